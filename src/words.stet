@@ -1,0 +1,49 @@
+// Splits text into the words that are compared, in a way that doesn't depend on where lines break.
+import unicode
+
+pub fn split(line: Str) -> List<Text> {
+  var words = List<Text>()
+  composed = unicode.nfc(line)
+  for spaced in unicode.words(composed) {
+    if is_bookkeeping(spaced) { continue }
+    var word = ""
+    for c in spaced.chars {
+      if stands_alone(c) {
+        if not word.is_empty() { words.push(replace(edit word, "")) }
+        words.push("{c}")
+      } else {
+        word.push_char(c)
+      }
+    }
+
+    if not word.is_empty() { words.push(word) }
+  }
+
+  words
+}
+
+// A line may break at a dash or a Chinese or Japanese character, where there's no space.
+fn stands_alone(c: Char) -> Bool { c is '-' | '–' | '—' or unicode.char_width(c) == 2 }
+
+// Nobody says these, and they come and go as a script is edited.
+fn is_bookkeeping(word: Str) -> Bool {
+  word == "*" or word.equals_no_case_ascii("(cont'd)") or word.equals_no_case_ascii("(cont’d)")
+}
+
+// Returns a word without its case or punctuation, for judging whether two scenes are alike.
+pub fn loose(word: Str) -> Text {
+  var letters = ""
+  for c in word.chars {
+    if unicode.is_letter(c) or unicode.is_digit(c) { letters.push_char(unicode.fold_char(c)) }
+  }
+
+  letters
+}
+
+expect split("  Well,\tno.\r\n") == ["Well,", "no."]
+expect split("well-known") == split("well-\nknown")
+expect split("wait—no") == split("wait\n—no")
+expect split("歌おう") == split("歌\nおう")
+expect split("cafe\u{301}") == split("café")
+expect split("MARA (CONT'D)   *") == ["MARA"]
+expect loose("“Don't!”") == "dont"
