@@ -1,0 +1,211 @@
+// Reads a Fountain script, and separates what the writer typed from its scene numbers and stars.
+import unicode
+import ./comments
+import ./margin
+
+pub type Kind = blank | unprinted | title_page | heading | notice | cue | speech | action
+
+pub data Line {
+  kind: Kind,
+  // `text + rest` is the line as the writer typed it. A number or a star goes between the two.
+  text: Text,
+  rest: Text,
+  printed: Text,  // trimmed, and with no comments or scene number
+  number: Text?,  // the scene number that a heading or an omitted notice came with
+  position: Int,  // the line's number in its file
+}
+
+// A scene runs from its heading up to the next scene's. An omitted notice doesn't end it, so that
+// whatever is typed below a notice still belongs to a scene.
+pub data Scene { start: Size, end: Size, heading: Text, number: Text?, position: Int }
+
+pub data Script { lines: List<Line>, scenes: List<Scene> }
+
+pub const notice_text = ".OMITTED"
+
+const heading_prefixes: List<Text> = [
+  "INT./EXT", "EXT./INT", "INT/EXT", "EXT/INT", "INT", "EXT", "EST", "I/E",
+]
+
+// Returns each line with its ending, after its position.
+pub fn split_lines(source: Str) -> List<(Int, Text)> {
+  var lines = List<(Int, Text)>(), rest = source
+  while not rest.is_empty() {
+    size = if rest.find('\n') is some(at) { at + 1 } else { rest.size }
+    lines.push((lines.size + 1, rest[..size]))
+    rest = rest[size..]
+  }
+
+  lines
+}
+
+pub fn parse(source: [(Int, Text)]) -> Script {
+  typed = source.filter_map(((position, line)) => some((position, try margin.without_stars(line))))
+  visible = comments.blank_out(typed.map(((_, line)) => line))
+
+  var lines = List<Line>(), previous = Kind.blank
+  for index, (position, line) in typed {
+    kind = if index == 0 and starts_title_page(visible[0]) {
+      Kind.title_page
+    } else {
+      classify(line, visible[index].trim(), previous)
+    }
+
+    lines.push(make_line(kind, line, visible[index], position))
+    if kind != :unprinted { previous = kind }
+  }
+
+  demote_silent_cues(edit lines)
+  Script { scenes: find_scenes(lines), lines }
+}
+
+pub fn Script.body(self, scene: Scene) -> [Line] { @lines[scene.start + 1..scene.end] }
+
+// The lines before the first scene.
+pub fn Script.opening(self) -> [Line] { @lines[..(@scenes.first()?.start else @lines.size)] }
+
+// The numbers of the scenes and the omitted notices, in order.
+pub fn Script.numbers(self) -> List<Text> { @lines.filter_map(line => line.number) }
+
+pub fn Line.takes_number(self) -> Bool { @kind is :heading | :notice }
+
+// Returns where a scene is set, without INT. or EXT. or the time of day.
+pub fn Scene.place(self) -> Str {
+  place = after_heading_prefix(@heading) else @heading[..]
+  for at in reverse 0..place.size {
+    if [" - ", " -- ", " – ", " — "].any(dash => place.bytes[at..].starts_with(dash)) {
+      return place[..at].trim()
+    }
+  }
+
+  place.trim()
+}
+
+fn classify(line: Str, printed: Str, previous: Kind) -> Kind {
+  is_speaking = previous is :cue | :speech
+  if line.is_blank() {
+    // In Fountain, a line of exactly two spaces is a pause within a speech.
+    return if is_speaking and line is "  \n" | "  \r\n" { :unprinted } else { :blank }
+  }
+
+  if printed.is_empty() { return :unprinted }
+  (title, number) = cut_number(printed)
+  if is_notice(title, has_number: number is not none) { return :notice }
+  if is_heading(title, is_set_apart: previous == :blank or number is not none) { return :heading }
+  if is_speaking or printed.starts_with("~") { return :speech }
+  if previous == :title_page { return :title_page }
+  if previous == :action { return :action }
+  if printed[0] is '#' | '=' { return :unprinted }  // a section, a synopsis or a page break
+  if could_be_cue(printed) { :cue } else { :action }
+}
+
+fn make_line(kind: Kind, line: Str, visible: Str, position: Int) -> Line {
+  if kind is not (:heading | :notice) {
+    text = line.trim_end()
+    return Line {
+      kind,
+      text,
+      rest: line[text.size..],
+      printed: visible.trim(),
+      number: none,
+      position,
+    }
+  }
+
+  // Notes may come before or after the number.
+  end = visible.trim_end().size
+  (title, number) = cut_number(visible[..end])
+  text = line[..title.size].trim_suffix(" ")
+  Line { kind, text, rest: line[end..], printed: title.trim().trim_prefix("."), number, position }
+}
+
+// Splits "INT. HALL #24a#" into "INT. HALL " and 24A.
+fn cut_number(printed: Str) -> (Str, Text?) {
+  inner = printed.strip_suffix("#") else return (printed, none)
+  (title, some(number)) = inner.cut_last('#') else return (printed, none)
+  is_number =
+    not number.is_empty() and number.bytes.all(b => b.is_digit() or b.is_letter() or b is '.' | '-')
+  if is_number { (title, number.upper_ascii()) } else { (printed, none) }
+}
+
+fn starts_title_page(line: Str) -> Bool {
+  (key, some(_)) = line.cut(':') else return false
+  [
+    "title", "credit", "author", "authors", "source", "draft date", "date", "contact", "revision",
+  ].any(known => key.equals_no_case_ascii(known))
+}
+
+fn is_notice(title: Str, has_number: Bool) -> Bool {
+  (has_number or title.starts_with("."))
+    and title.trim().trim_chars(".").upper_ascii() is "OMITTED" | "OMIT"
+}
+
+// Fountain wants a blank line before a heading. A plain INT. or EXT. in capitals counts without
+// one, since a scene that was missed would go unnumbered.
+fn is_heading(title: Str, is_set_apart: Bool) -> Bool {
+  if not is_set_apart {
+    return (title.starts_with("INT. ") or title.starts_with("EXT. ")) and is_in_capitals(title)
+  }
+
+  if title.strip_prefix(".") is some(forced) {
+    return forced.char_list().first() is some(c) and (unicode.is_letter(c) or c.is_digit())
+  }
+
+  after_heading_prefix(title) is not none
+}
+
+fn after_heading_prefix(title: Str) -> Str? {
+  for prefix in heading_prefixes {
+    if title.first_bytes(prefix.size).equals_no_case_ascii(prefix)
+        and title.get(prefix.size) is some('.' | ' ') {
+      return title[prefix.size + 1..]
+    }
+  }
+
+  none
+}
+
+fn could_be_cue(printed: Str) -> Bool {
+  if printed[0] == '@' { return true }
+  if printed[0] is '!' | '>' or printed.ends_with(" TO:") or printed == "FADE IN:" { return false }
+  is_in_capitals(printed.cut('(').0)
+}
+
+fn is_in_capitals(text: Str) -> Bool {
+  chars = text.char_list()
+  chars.any(c => unicode.is_upper(c)) and not chars.any(c => unicode.is_lower(c))
+}
+
+// Capitals with nothing said below them are action.
+fn demote_silent_cues(edit lines: List<Line>) {
+  var next = Kind.blank
+  for index in reverse 0..lines.size {
+    edit line = lines[index]
+    if line.kind == :cue and next != :speech { line.kind = :action }
+    if line.kind != :unprinted { next = line.kind }
+  }
+}
+
+fn find_scenes(lines: [Line]) -> List<Scene> {
+  var scenes = List<Scene>()
+  for start, line in lines {
+    if line.kind != :heading { continue }
+    if edit scenes.last() is some(scene) { scene.end = start }
+    scenes.push(Scene {
+      start,
+      end: lines.size,
+      heading: line.printed,
+      number: line.number,
+      position: line.position,
+    })
+  }
+
+  scenes
+}
+
+// Returns the name in a cue, without an extension such as (V.O.) or the mark for dual dialogue.
+pub fn Line.speaker(self) -> Text {
+  require @kind == :cue
+
+  unicode.upper(@printed.trim_prefix("@").cut('(').0.trim_suffix("^").words().list().join(" "))
+}

@@ -1,0 +1,40 @@
+fn read(source: Str) -> Script { parse(split_lines(source)) }
+fn kinds(source: Str) -> Text { read(source).lines.map(line => line.kind.name).join(" ") }
+
+test "each kind of line is recognized" {
+  expect kinds("TITLE: X\nDATE: Y\n\n# Act I\nint. hall\n\nShe waits.\nMARA\n\n.OMITTED #2#")
+    == "title_page title_page blank unprinted heading blank action action blank notice"
+  expect kinds("MARA (softly)\n(aside)\nHello.\n  \nSTILL ME\n\n~La la\n\n@McCoy\nHi.")
+    == "cue speech speech unprinted speech blank speech blank cue speech"
+  expect kinds("BANG\n\n!BOOM\nIt falls.\n\nCUT TO:\nEXT. YARD\n\n...and then\n\n.DREAM")
+    == "action blank action action blank action heading blank action blank heading"
+}
+
+test "words that only look like a heading or a notice aren't one" {
+  expect kinds("MARA\nEst. 1920, it says.\nOMITTED\n\nInterior light.")
+    == "cue speech speech blank action"
+}
+
+test "a scene in the boneyard isn't a scene, and a note doesn't end a speech" {
+  expect read("/*\n\nINT. HALL #1#\n\n*/\nINT. YARD #2#\n").numbers() == ["2"]
+  expect kinds("MARA\n[[louder?]]\nHello.") == "cue unprinted speech"
+}
+
+test "a heading's number is set apart from what the writer typed" {
+  line = read("INT. ROOM #4 [[a]]  #24a# [[b]] \r\n").lines[0]
+  expect line.number == "24A" and line.printed == "INT. ROOM #4"
+  expect line.text == "INT. ROOM #4 [[a]] " and line.rest == " [[b]] \r\n"
+}
+
+test "scenes run from heading to heading, past omitted notices" {
+  script = read("Black.\n\nINT. HALL - WINGS - DAY #1#\n\nOMITTED #2#\n\n.DREAM\nMist.\n")
+  expect script.opening().size == 2
+  expect script.scenes.map(scene => script.body(scene).size) == [3, 1]
+  expect script.scenes.map(scene => scene.place()) == ["HALL - WINGS", "DREAM"]
+  expect script.numbers() == ["1", "2"]
+}
+
+test "any text with no marks in it is kept whole" (pieces: List<Text>) {
+  source = pieces.join("\n").replace("#", "").replace("\u{a0}", "")
+  expect read(source).lines.map(line => line.text + line.rest).join("") == source
+}
