@@ -1,10 +1,15 @@
 // Splits text into the words that are compared, in a way that doesn't depend on where lines break.
 import unicode
 
+// This comes out as a word of its own.
+pub const lyric_mark = "~"
+
 pub fn split(line: Str) -> List<Text> {
   var words = List<Text>()
   composed = unicode.nfc(line)
-  for spaced in unicode.words(composed) {
+  for typed in unicode.words(composed) {
+    if typed.starts_with(lyric_mark) { words.push(lyric_mark) }
+    spaced = typed.trim_prefix(lyric_mark)
     if is_bookkeeping(spaced) { continue }
     var word = ""
     for c in spaced.chars {
@@ -46,4 +51,5 @@ expect split("wait—no") == split("wait\n—no")
 expect split("歌おう") == split("歌\nおう")
 expect split("cafe\u{301}") == split("café")
 expect split("MARA (CONT'D)   *") == ["MARA"]
+expect split("~La ~*") == ["~", "La", "~"]
 expect loose("“Don't!”") == "dont"

@@ -1,0 +1,107 @@
+fn changes_in(issued: Str, draft: Str) -> Changes {
+  compare(
+    script.parse(script.split_lines(issued)).lines,
+    script.parse(script.split_lines(draft)).lines,
+  )
+}
+
+fn starred(issued: Str, draft: Str) -> List<Text> {
+  lines = draft.lines()
+  changes_in(issued, draft).starred.keys().sorted().map(position => "{lines[position - 1]}")
+}
+
+test "only the line with the changed word is starred, however it's wrapped" {
+  expect starred("MARA\nI love the\nold red barn.", "MARA\nI love\nthe old blue\nbarn.")
+    == ["the old blue"]
+  expect starred("~One day\n~more.", "~One\n~day\n~more!") == ["~more!"]
+  expect starred("MARA\nGo.", "MARA\n(softly)\nGo.") == ["(softly)"]
+}
+
+test "a new speech is starred from its cue down" {
+  expect starred("MARA\nGo.", "MARA\nGo.\n\nJO\nGo.") == ["JO", "Go."]
+  expect starred("MARA\nI\nsee.", "MARA\nI\ngo.\n\nJO\nOh.\n\nMARA\nI\nsee.\nYes.")
+    == ["MARA", "I", "go.", "JO", "Oh.", "Yes."]
+  expect starred("Go now.", "MARA\nGo now.") == ["MARA", "Go now."]
+}
+
+test "a change of speaker is starred, and so is a cue's extension, but not CONT'D" {
+  expect starred("MARA\nGo.", "JO\nGo.") == ["JO", "Go."]
+  expect starred("MARA\nGo.\nNow.\n\nJO\nNo.", "MARA\nGo.\n\nJO\nNow.\nNo.") == ["Go.", "Now."]
+  expect starred("MARA\nGo.", "MARA (V.O.)\nGo.") == ["MARA (V.O.)"]
+  expect changes_in("MARA\nGo.", "MARA (CONT'D)\nGo. [[why?]]") == Changes {}
+}
+
+test "going from spoken to sung, or back, is starred" {
+  expect starred("MARA\nOne\ntwo", "MARA\n~One\ntwo") == ["~One"]
+  expect starred("MARA\n~One\n~two", "MARA\n~One\ntwo") == ["two"]
+  expect starred("MARA\nOne two\nthree", "MARA\nOne\n~ two\nfour") == ["~ two", "four"]
+}
+
+test "the line that words were cut from is starred" {
+  issued = "MARA\na b\nc d\ne f"
+  expect starred(issued, "MARA\nb\nc d\ne f") == ["b"]
+  expect starred(issued, "MARA\na\nc d\ne f") == ["a"]
+  expect starred(issued, "MARA\na b\nd\ne f") == ["d"]
+  expect starred(issued, "MARA\na b\ne f") == ["e f"]
+  expect starred(issued, "MARA\na b\nc d\n\nJO\ng") == ["c d", "JO", "g"]
+}
+
+test "a speech that's cut whole is reported, and its neighbors aren't starred" {
+  expect changes_in("MARA\nGo.\n\nJO\nNo.\n\n~La", "MARA\nGo.")
+    == Changes { cut_speeches: ["JO", ""] }
+  expect changes_in("MARA\nI\ngo.\n\nJO\nOh.\n\nMARA\nI\nsee.\nYes.", "MARA\nI\nsee.\nNo.")
+    == Changes { starred: Set.of([4]), cut_speeches: ["MARA", "JO"] }
+  expect changes_in("~La", "~Ooh") == Changes { starred: Set.of([1]) }
+}
+
+test "changed action is reported, and isn't starred" {
+  expect changes_in("She sits.", "She stands.") == Changes { is_action_changed: true }
+  expect starred("MARA\nGo.\nNow.", "MARA\nGo.\n\nHe waits.\n\nMARA (CONT'D)\nNow.")
+    == ["MARA (CONT'D)"]
+}
+
+test "rewrapping is no change, even where it makes action look like dialogue" {
+  expect changes_in("IT FALLS. They run.", "IT FALLS.\nThey run.") == Changes {}
+  expect changes_in("~One day\n~more to go", "~One day ~more\nto go") == Changes {}
+  expect changes_in("MARA\nA well-known face.", "  MARA\r\n\tA  well-\r\n\tknown face. ")
+    == Changes {}
+}
+
+table Token | text: Str {
+  plain     | "la"
+  shouted   | "NO!"
+  dashed    | "well-known"
+  aside     | "(beat)"
+  hash      | "#1"
+  dotted    | ".45"
+  estimate  | "EST."
+  asterisk  | "*"
+}
+
+// Each word says whether a line ends after it.
+fn wrapped(speech: [(Token, Bool)], line_start: Str) -> Text {
+  var text = "MARA\n{line_start}"
+  for (token, ends_line) in speech {
+    text += token.text + if ends_line { "\n{line_start}" } else { " " }
+  }
+
+  text + "end"
+}
+
+test "no two wrappings of a speech differ" (speech: List<(Token, Bool, Bool)>, is_sung: Bool) {
+  line_start = if is_sung { "~" } else { "" }
+  issued = wrapped(speech.map(word => (word.0, word.1)), line_start)
+  draft = wrapped(speech.map(word => (word.0, word.2)), line_start)
+  expect changes_in(issued, draft) == Changes {}
+}
+
+fn said(speech: [(Token, Bool)]) -> List<Token> {
+  speech.map(word => word.0).filter(token => token != :asterisk)
+}
+
+test "a speech has a star just when its words differ" (
+  was: List<(Token, Bool)>,
+  now: List<(Token, Bool)>,
+) {
+  expect starred(wrapped(was, ""), wrapped(now, "")).is_empty() == (said(was) == said(now))
+}
