@@ -1,0 +1,178 @@
+// Decides which issued scene each of the draft's scenes is, or says that it can't tell.
+import ./likeness { Likeness, Percent }
+import ./script { Scene, Script }
+
+// `same_as` holds an index into the issued copy's scenes.
+pub type Decision = new | same_as(Size)
+
+pub data Candidate { scene: Scene, score: Percent }
+pub data Question { scene: Scene, candidates: List<Candidate> }
+pub data Uncertain { questions: List<Question> }
+
+const sure_score = 65  // A match needs this score,
+const sure_lead = 15   // and this much more than any rival on either side.
+
+// A scene that's this like a missing one isn't called new without asking.
+const possible_score = 30
+
+// How far the numbers on the draft's headings can be believed. Writers copy and overtype headings,
+// and their software may renumber the whole script.
+type Trust = believed | doubted | ignored
+
+// This many scenes under the wrong numbers means that the draft was renumbered.
+const renumbered_count = 3
+
+// Throughout, `now` is the index of a scene in the draft, and `was` that of an issued one.
+type Matcher {
+  issued: [Scene],
+  draft: [Scene],
+  likeness: [List<Likeness>],
+  trust: Trust,
+  decisions: List<Decision?>,
+  is_taken: List<Bool>,
+}
+
+// Returns a decision for each of the draft's scenes. `answers` has those that a person has made.
+pub fn decide(issued: Script, draft: Script, answers: [Decision?]) -> List<Decision> {
+  require answers.size == draft.scenes.size
+
+  scores = likeness.measure(issued, draft)
+  var matcher = Matcher {
+    issued: issued.scenes,
+    draft: draft.scenes,
+    likeness: scores,
+    trust: :ignored,
+    decisions: copy answers,
+    is_taken: List.filled_by(issued.scenes.size, was => answers.has(:same_as(was))),
+  }
+
+  matcher.trust = judge_numbers(matcher)
+  matcher.match_sure_scenes()
+
+  questions = matcher.questions()
+  if not questions.is_empty() { fail Uncertain { questions } }
+  matcher.decisions.map(decision => decision else :new)
+}
+
+// Matches the scenes by their content alone, and sees whether their numbers agree.
+fn judge_numbers(take trial: Matcher) -> Trust {
+  trial.match_sure_scenes()
+  var wrong = 0
+  for now, decision in trial.decisions {
+    if decision is some(:same_as(was)) and trial.has_other_number(now, was) { wrong += 1 }
+  }
+
+  if wrong == 0 { :believed } else if wrong < renumbered_count { :doubted } else { :ignored }
+}
+
+// Each match removes a rival from the others, so this goes on until nothing more is settled.
+fn Matcher.match_sure_scenes(edit self) {
+  loop {
+    taken = @is_taken.count(is_taken => is_taken)
+    for now in 0..@draft.size {
+      if @clear_match(now) is some(was) { @pair(now, was) }
+    }
+
+    @match_by_position()
+    if @is_taken.count(is_taken => is_taken) == taken { return }
+  }
+}
+
+fn Matcher.clear_match(self, now: Size) -> Size? {
+  if @decisions[now] is not none { return none }
+  was = try @unmatched().max_by(each => @score(now, each))
+  is_unchanged = @likeness[now][was].score == 100
+  if @is_sure(now, was, lead: if is_unchanged { 1 } else { sure_lead }) { was } else { none }
+}
+
+// Twins, such as an establishing shot that's repeated, are told apart by where they stand. That
+// needs a run of unmatched scenes that has the same length and neighbors in both scripts.
+fn Matcher.match_by_position(edit self) {
+  var run = List<Size>(), start = 0
+  for now in 0..=@draft.size {
+    // The two scripts' ends count as a matched pair.
+    match if now < @draft.size { @decisions[now] } else { :same_as(@issued.size) } {
+      none => run.push(now)
+      some(:new) => {}
+      some(:same_as(end)) => {
+        if end - start == run.size and not @is_taken[start..end].has(true) {
+          for offset, each in run {
+            if @is_sure(each, start + offset, lead: 0) { @pair(each, start + offset) }
+          }
+        }
+
+        run.clear()
+        start = end + 1
+      }
+    }
+  }
+}
+
+fn Matcher.is_sure(self, now: Size, was: Size, lead: Int) -> Bool {
+  score = @score(now, was)
+  if score < sure_score or @numbers_disagree(now, was) { return false }
+  for rival in 0..@issued.size {
+    if rival != was and not @is_taken[rival] and @score(now, rival) + lead > score { return false }
+  }
+
+  for rival, decision in @decisions {
+    if rival != now and decision is none and @score(rival, was) + lead > score { return false }
+  }
+
+  true
+}
+
+fn Matcher.score(self, now: Size, was: Size) -> Int {
+  bonus = if @trust == :believed and @has_same_number(now, was) { sure_lead } else { 0 }
+  Int(@likeness[now][was].score) + bonus
+}
+
+fn Matcher.numbers_disagree(self, now: Size, was: Size) -> Bool {
+  if @trust == :ignored or @has_same_number(now, was) { return false }
+  @has_other_number(now, was)
+    or any rival in 0..@draft.size { @decisions[rival] is none and @has_same_number(rival, was) }
+}
+
+fn Matcher.has_same_number(self, now: Size, was: Size) -> Bool {
+  @draft[now].number is not none and @draft[now].number == @issued[was].number
+}
+
+fn Matcher.has_other_number(self, now: Size, was: Size) -> Bool {
+  @draft[now].number is not none and @draft[now].number != @issued[was].number
+}
+
+fn Matcher.pair(edit self, now: Size, was: Size) {
+  @decisions[now] = :same_as(was)
+  @is_taken[was] = true
+}
+
+fn Matcher.unmatched(self) -> List<Size> {
+  var found = List<Size>()
+  for was, is_taken in @is_taken {
+    if not is_taken { found.push(was) }
+  }
+
+  found
+}
+
+fn Matcher.questions(self) -> List<Question> {
+  unmatched = @unmatched()
+  var questions = List<Question>()
+  for now, scene in @draft {
+    if @decisions[now] is not none { continue }
+    candidates = unmatched
+      .filter(was => @is_possible(now, was))
+      .sorted_by(was => -@score(now, was))
+      .map(was => Candidate { scene: @issued[was], score: @likeness[now][was].score })
+    if not candidates.is_empty() { questions.push(Question { scene, candidates }) }
+  }
+
+  questions
+}
+
+fn Matcher.is_possible(self, now: Size, was: Size) -> Bool {
+  alike = @likeness[now][was]
+  alike.score >= possible_score
+    or alike.shares_passage
+    or (@trust != :ignored and @has_same_number(now, was))
+}

@@ -1,0 +1,84 @@
+import ./samples { Sample, barn, kitchen, numbered, reprise, roof, station, theatre, unnumbered }
+
+// Returns each scene's issued number or "new", or else the candidates of each question.
+fn outcome(originals: [Sample], edited: Str) -> Text {
+  issued = script.parse(script.split_lines(numbered(originals)))
+  draft = script.parse(script.split_lines(edited))
+  no_answer: Decision? = none
+  decisions = decide(issued, draft, List.filled(draft.scenes.size, no_answer)) catch e {
+    return e.questions
+      .map(question => question.candidates.filter_map(each => each.scene.number).join("/") + "?")
+      .join(" ")
+  }
+
+  decisions.map(each => if each is :same_as(was) { "{was + 1}" } else { "new" }).join(" ")
+}
+
+test "scenes are found with no numbers to help, through cuts, moves and insertions" {
+  expect outcome([kitchen, roof, station], unnumbered([station, barn, kitchen])) == "3 new 1"
+}
+
+test "a scene survives a light edit, a new location or a renamed speaker" {
+  edited = each(
+    Sample { ..kitchen, body: kitchen.body.replace("twice", "three times") },
+    Sample { ..kitchen, heading: "EXT. GARDEN - DUSK" },
+    Sample { ..kitchen, body: kitchen.body.replace("MARA", "MARIA") },
+  )
+  expect outcome([kitchen, roof], unnumbered([edited, roof])) == "1 2"
+}
+
+test "a rewrite in the same place is raised, even under its old number" {
+  rewrite = Sample { ..kitchen, body: "MARA\nI sold your piano." }
+  expect outcome([kitchen, roof], unnumbered([rewrite, roof])) == "1?"
+  expect outcome([kitchen, roof], numbered([rewrite, roof])) == "1?"
+}
+
+test "its old number tips the balance for a scene that's partly rewritten" {
+  rewrite = Sample { ..kitchen, body: "MARA\nThe kettle has gone. I sold it with your piano." }
+  expect outcome([kitchen], rewrite.plain()) == "1?"
+  expect outcome([kitchen], rewrite.at("1")) == "1"
+}
+
+test "a different scene typed under an old number is raised" {
+  expect outcome([kitchen, roof], numbered([barn, roof])) == "1?"
+}
+
+test "a heading that was copied with its number starts a new scene" {
+  expect outcome([kitchen], Sample { ..kitchen, body: barn.body }.at("1") + kitchen.at("1"))
+    == "new 1"
+}
+
+test "a scene under another's number is raised" {
+  expect outcome([kitchen, roof], roof.at("1")) == "2/1?"
+}
+
+test "the numbers of a draft that was renumbered are ignored" {
+  issued = [theatre, theatre, kitchen, roof, station]
+  expect outcome(issued, numbered([station, theatre, theatre, kitchen, roof])) == "1/2? 1/2?"
+  expect outcome([kitchen, roof, station], numbered([barn, kitchen, roof, station])) == "new 1 2 3"
+}
+
+test "a song and its reprise are told apart" {
+  expect outcome([roof, kitchen, reprise], unnumbered([reprise, kitchen])) == "3 2"
+}
+
+test "twins are told apart by their numbers or their neighbors, or else raised" {
+  issued = [theatre, kitchen, theatre, roof]
+  expect outcome(issued, unnumbered(issued)) == "1 2 3 4"
+  expect outcome(issued, unnumbered([kitchen, theatre, roof])) == "2 3 4"
+  expect outcome(issued, unnumbered([kitchen, roof]) + theatre.at("3")) == "2 4 3"
+  expect outcome(issued, unnumbered([kitchen, roof, theatre])) == "1/3?"
+  expect outcome([theatre, theatre, theatre], unnumbered([theatre, theatre])) == "1/2/3? 1/2/3?"
+}
+
+test "a scene that's split evenly, or copied whole, is raised" {
+  first = Sample { ..kitchen, body: "MARA\nThe kettle has boiled" }
+  second = Sample { ..kitchen, body: "MARA\ntwice and nobody came down." }
+  expect outcome([kitchen], unnumbered([first, second])) == "1? 1?"
+  expect outcome([kitchen], kitchen.at("1") + kitchen.at("1")) == "1? 1?"
+}
+
+test "two scenes that are merged somewhere else are raised" {
+  merged = Sample { ..barn, body: "{kitchen.body}\n\n{roof.body}" }
+  expect outcome([kitchen, roof], merged.plain()) == "2/1?"
+}
