@@ -1,0 +1,119 @@
+// Works out the revised script's running order: its scenes and omitted notices, with their numbers.
+import diff
+import ./matching { Decision }
+import ./numbers
+import ./refusal { Refusal }
+import ./script { Line, Script }
+
+// `was` is the index of an issued scene, and `now` that of a scene in the draft.
+pub type Role =
+  | kept(was: Size, now: Size)
+  | moved(was: Size, now: Size)
+  | added(now: Size)
+  | notice          // an omitted notice that the draft already has
+  | missing_notice  // one that has to be inserted
+
+// `line` is the index of the entry's line in the draft, or of the line that it's inserted before.
+pub data Entry { role: Role, line: Size, number: Text }
+data Slot { role: Role, line: Size, number: Text? }
+
+pub fn arrange(issued: Script, draft: Script, decisions: [Decision]) -> List<Entry> {
+  present = draft_slots(issued, draft, decisions)
+  check_notices(present, draft)
+  slots = with_missing_notices(present, issued, draft)
+  filled = numbers.fill(slots.map(slot => slot.number), issued.numbers())
+  List.filled_by(slots.size, at => Entry {
+    role: slots[at].role,
+    line: slots[at].line,
+    number: filled[at],
+  })
+}
+
+fn draft_slots(issued: Script, draft: Script, decisions: [Decision]) -> List<Slot> {
+  in_place = scenes_in_place(decisions)
+  var slots = List<Slot>()
+  for now, scene in draft.scenes {
+    slots.push(match decisions[now] {
+      :new => Slot { role: :added(now), line: scene.start, number: none }
+      :same_as(was) => Slot {
+        role: if in_place.has(was) { :kept(was, now) } else { :moved(was, now) },
+        line: scene.start,
+        number: issued.scenes[was].number,
+      }
+    })
+  }
+
+  for index, line in draft.lines {
+    if line.kind == :notice {
+      slots.push(Slot { role: :notice, line: index, number: line.number })
+    }
+  }
+
+  slots.sorted_by(slot => slot.line)
+}
+
+// Returns the most issued scenes that are still in their old order. The rest count as moved.
+fn scenes_in_place(decisions: [Decision]) -> Set<Size> {
+  var order = List<Size>(), in_place = Set<Size>()
+  for decision in decisions {
+    if decision is :same_as(was) { order.push(was) }
+  }
+
+  for step in diff.items(order.sorted(), order) {
+    if step is :same(_, at) { in_place.add(order[at]) }
+  }
+
+  in_place
+}
+
+// The writer may have typed a notice, so one that's wrong is refused and never deleted.
+fn check_notices(slots: [Slot], draft: Script) {
+  for slot in slots {
+    if slot.role != :notice { continue }
+    position = draft.lines[slot.line].position
+    number = slot.number else fail Refusal {
+      message: "the omitted notice on line {position} of the draft has no scene number",
+    }
+
+    if slots.first_where(other => other.line != slot.line and other.number == number)
+        is some(other) {
+      fail Refusal {
+        message: "line {position} of the draft omits scene {number}, which is also on line "
+          + "{draft.lines[other.line].position}; delete one of them",
+      }
+    }
+  }
+}
+
+// A missing notice goes straight after whatever it followed in the issued copy, leaving aside
+// scenes that have moved away. So a new scene in its place comes after it, and is lettered from it.
+fn with_missing_notices(slots: [Slot], issued: Script, draft: Script) -> List<Slot> {
+  var missing = List.filled(slots.size + 1, List<Text>()), gap = 0
+  for number in issued.numbers() {
+    match slots.find_where(slot => slot.number == number) {
+      none => missing[gap].push(number)
+      some(at) => if slots[at].role is not :moved(_, _) { gap = at + 1 }
+    }
+  }
+
+  var all = List<Slot>()
+  for at, cut in missing {
+    line = above_outline(draft.lines, slots.get(at)?.line else draft.lines.size)
+    for number in cut { all.push(Slot { role: :missing_notice, line, number }) }
+    if slots.get(at) is some(slot) { all.push(slot) }
+  }
+
+  all
+}
+
+// Steps back over the section titles and synopses that introduce the scene at `index`.
+fn above_outline(lines: [Line], index: Size) -> Size {
+  var top = index
+  for at in reverse 0..index {
+    if lines[at].kind == :blank { continue }
+    if lines[at].kind != :unprinted or lines[at].printed != lines[at].text { break }
+    top = at
+  }
+
+  top
+}
