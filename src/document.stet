@@ -1,0 +1,52 @@
+// A script's file: the script itself, and how to write it back.
+import ./refusal { Refusal }
+import ./script { Script }
+
+const byte_order_mark = "\u{feff}"
+
+pub data Document {
+  script: Script,
+  prefix: Text,   // its byte-order mark, if it has one
+  newline: Text,  // the ending for lines that are added
+}
+
+// `name` says which copy this is, for messages.
+pub fn read(source: Str, name: Str) -> Document {
+  if source.replace("\r\n", "").contains("\r") {
+    fail Refusal { message: "{name} has a line that ends in CR alone; save it with LF or CR LF" }
+  }
+
+  lines = script.split_lines(source.trim_prefix(byte_order_mark))
+  parsed = script.parse(lines)
+  if not parsed.lines.any(line => line.takes_number()) {
+    fail Refusal { message: "{name} has no scene headings; is it a Fountain script?" }
+  }
+
+  Document {
+    script: parsed,
+    prefix: if source.starts_with(byte_order_mark) { byte_order_mark } else { "" },
+    newline: if source.contains("\r\n") { "\r\n" } else { "\n" },
+  }
+}
+
+// Reads a copy in which every scene has to have a number of its own.
+pub fn read_issued(source: Str) -> Document {
+  issued = read(source, "the issued copy")
+  var seen = Map<Text, Int>()
+  for line in issued.script.lines {
+    if not line.takes_number() { continue }
+    number = line.number else fail Refusal {
+      message: "the heading on line {line.position} of the issued copy has no scene number, such as #24#",
+    }
+
+    if seen.get(number) is some(first) {
+      fail Refusal {
+        message: "lines {first} and {line.position} of the issued copy are both scene {number}",
+      }
+    }
+
+    seen[number] = line.position
+  }
+
+  issued
+}
