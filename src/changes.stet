@@ -3,14 +3,17 @@
 // Paragraphs are compared first, and then the words of those that differ. Neither step looks at
 // where the lines break.
 import diff
-import ./script { Kind, Line }
+import ./script { Kind, Line, Scene, Script }
 import ./words
 
 pub data Changes {
   starred: Set<Int> = Set(),      // the positions of the draft's changed dialogue and lyrics
   cut_speeches: List<Text> = [],  // who lost a whole speech, which leaves no line to star
   is_action_changed: Bool = false,
+  former_heading: Text? = none,
 }
+
+pub fn Changes.is_empty(self) -> Bool { self == Changes {} }
 
 data Word {
   text: Text,
@@ -25,6 +28,12 @@ data Word {
 
 // A run of the issued items, and the run of the draft's that took its place. Either may be empty.
 data Hunk { was_start: Int, was_end: Int, now_start: Int, now_end: Int }
+
+pub fn compare_scenes(issued: Script, was: Scene, draft: Script, now: Scene) -> Changes {
+  var changes = compare(issued.body(was), draft.body(now))
+  if words.split(was.heading) != words.split(now.heading) { changes.former_heading = was.heading }
+  changes
+}
 
 pub fn compare(issued: [Line], draft: [Line]) -> Changes {
   was = paragraphs(issued)

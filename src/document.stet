@@ -1,11 +1,13 @@
-// A script's file: the script itself, and how to write it back.
+// A script's file: the script itself, its revision summary, and how to write it back.
 import ./refusal { Refusal }
 import ./script { Script }
+import ./summary { Summary }
 
 const byte_order_mark = "\u{feff}"
 
 pub data Document {
   script: Script,
+  summary: Summary?,
   prefix: Text,   // its byte-order mark, if it has one
   newline: Text,  // the ending for lines that are added
 }
@@ -16,7 +18,8 @@ pub fn read(source: Str, name: Str) -> Document {
     fail Refusal { message: "{name} has a line that ends in CR alone; save it with LF or CR LF" }
   }
 
-  lines = script.split_lines(source.trim_prefix(byte_order_mark))
+  var lines = script.split_lines(source.trim_prefix(byte_order_mark))
+  found = summary.extract(edit lines, name)
   parsed = script.parse(lines)
   if not parsed.lines.any(line => line.takes_number()) {
     fail Refusal { message: "{name} has no scene headings; is it a Fountain script?" }
@@ -24,6 +27,7 @@ pub fn read(source: Str, name: Str) -> Document {
 
   Document {
     script: parsed,
+    summary: found,
     prefix: if source.starts_with(byte_order_mark) { byte_order_mark } else { "" },
     newline: if source.contains("\r\n") { "\r\n" } else { "\n" },
   }

@@ -17,11 +17,18 @@ pub type Role =
 pub data Entry { role: Role, line: Size, number: Text }
 data Slot { role: Role, line: Size, number: Text? }
 
-pub fn arrange(issued: Script, draft: Script, decisions: [Decision]) -> List<Entry> {
-  present = draft_slots(issued, draft, decisions)
+// `lettered` has the numbers that an earlier run gave to this draft's new scenes. Somebody may have
+// seen them, so they stay on those scenes and go to no others.
+pub fn arrange(
+  issued: Script,
+  draft: Script,
+  decisions: [Decision],
+  lettered: [Text] = [],
+) -> List<Entry> {
+  present = draft_slots(issued, draft, decisions, lettered)
   check_notices(present, draft)
   slots = with_missing_notices(present, issued, draft)
-  filled = numbers.fill(slots.map(slot => slot.number), issued.numbers())
+  filled = numbers.fill(slots.map(slot => slot.number), issued.numbers() + lettered)
   List.filled_by(slots.size, at => Entry {
     role: slots[at].role,
     line: slots[at].line,
@@ -29,12 +36,21 @@ pub fn arrange(issued: Script, draft: Script, decisions: [Decision]) -> List<Ent
   })
 }
 
-fn draft_slots(issued: Script, draft: Script, decisions: [Decision]) -> List<Slot> {
+fn draft_slots(
+  issued: Script,
+  draft: Script,
+  decisions: [Decision],
+  lettered: [Text],
+) -> List<Slot> {
   in_place = scenes_in_place(decisions)
-  var slots = List<Slot>()
+  var slots = List<Slot>(), unclaimed = Set.of(lettered).difference(Set.of(issued.numbers()))
   for now, scene in draft.scenes {
     slots.push(match decisions[now] {
-      :new => Slot { role: :added(now), line: scene.start, number: none }
+      :new => Slot {
+        role: :added(now),
+        line: scene.start,
+        number: reclaim(scene.number, edit unclaimed),
+      }
       :same_as(was) => Slot {
         role: if in_place.has(was) { :kept(was, now) } else { :moved(was, now) },
         line: scene.start,
@@ -50,6 +66,10 @@ fn draft_slots(issued: Script, draft: Script, decisions: [Decision]) -> List<Slo
   }
 
   slots.sorted_by(slot => slot.line)
+}
+
+fn reclaim(number: Text?, edit unclaimed: Set<Text>) -> Text? {
+  if unclaimed.swap_remove(try number) { number } else { none }
 }
 
 // Returns the most issued scenes that are still in their old order. The rest count as moved.

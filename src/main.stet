@@ -4,13 +4,24 @@
 import cli
 import file_changes { Snapshot }
 import io
+import printf
 import ./matching { Uncertain }
 import ./refusal { Refusal }
-import ./revision
+import ./revision { Revision }
 
 // Marks DRAFT in place as the next revision of ISSUED, the last copy that the crew was given.
 // Both are Fountain scripts.
-data Options { issued: cli.File, draft: cli.File }
+data Options {
+  issued: cli.File,
+  draft: cli.File,
+  label: Label?,  // a name for the revision in its summary, such as "Blue, 7 January"
+}
+
+type Label = Text where is_one_line(it), "has to be one line of text, with no [[ in it"
+
+fn is_one_line(text: Str) -> Bool {
+  not text.is_blank() and not text.contains("[[") and text.bytes.all(byte => byte >= ' ')
+}
 
 Options is cli.Cli { issued as "ISSUED", draft as "DRAFT" }
 
@@ -21,8 +32,18 @@ fn run(options: Options) {
 
   issued = io.read_text(options.issued.path())
   draft = io.read_text(options.draft.path())
-  marked = revision.mark(issued, draft)
-  save(options.draft.path(), draft, marked)
+  marked = revision.mark(issued, draft, options.label)
+  save(options.draft.path(), draft, marked.text)
+  print_summary(marked)
+}
+
+fn print_summary(marked: Revision) {
+  for line in [marked.title] + marked.items { Console.print(printf.replace_control_chars(line)) }
+  if marked.is_repeat {
+    io.print_error(
+      "revmark: the draft had already been marked as this revision. If that one went to the crew, run this again with it as ISSUED."
+    )
+  }
 }
 
 // Fails if the writer has saved the draft again since it was read.

@@ -13,8 +13,16 @@ fn with_tool(scene: fn()) {
 
 test "the draft is marked in place, and the issued copy is left alone" with scenarios {
   with_tool(() => {
-    expect run_command("white draft") == CommandResult {}
-    expect read_file("draft") == revision.mark(white, edited)
+    expect run_command("white draft --label Blue") == CommandResult {
+      stdout: """
+        REVISION 1 SUMMARY: Blue
+        Omitted 2: EXT. ROOF - NIGHT
+        Added 2A: INT. BARN - DAWN (2 lines starred)
+
+        """,
+    }
+
+    expect read_file("draft") == revision.mark(white, edited, label: "Blue").text
     expect read_file("white") == white
   })
 }

@@ -1,11 +1,11 @@
-// Writes the draft out again with its numbers, notices and stars.
+// Writes the draft out again with its numbers, notices, stars and summary.
 import ./document { Document }
 import ./layout { Entry }
 import ./margin
 import ./script
 
 // `entries` are in script order, and `starred` holds lines' positions.
-pub fn render(draft: Document, entries: [Entry], starred: Set<Int>) -> Text {
+pub fn render(draft: Document, entries: [Entry], starred: Set<Int>, summary: [Text]) -> Text {
   lines = draft.script.lines
   var out = "", remaining = entries
   for index in 0..=lines.size {
@@ -27,7 +27,8 @@ pub fn render(draft: Document, entries: [Entry], starred: Set<Int>) -> Text {
     out += line.text + mark + line.rest
   }
 
-  draft.prefix + out
+  end_paragraph(edit out, draft.newline)
+  draft.prefix + out + summary.join(draft.newline) + draft.newline
 }
 
 fn end_paragraph(edit out: Text, newline: Str) {

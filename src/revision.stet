@@ -1,28 +1,119 @@
 // Marks a draft against the last issued copy. This is the whole job, apart from the files.
-import ./changes
-import ./document
-import ./layout
+import ./changes { Changes }
+import ./document { Document }
+import ./layout { Entry }
 import ./marking
 import ./matching { Decision }
+import ./refusal { Refusal }
+import ./script { Scene, Script }
+import ./summary
 
-pub fn mark(issued_text: Str, draft_text: Str) -> Text {
+pub data Revision {
+  text: Text,  // the marked draft
+  title: Text,
+  items: List<Text>,
+  is_repeat: Bool,  // The draft had already been marked as this revision.
+}
+
+pub fn mark(issued_text: Str, draft_text: Str, label: Str? = none) -> Revision {
   issued = document.read_issued(issued_text)
   draft = document.read(draft_text, "the draft")
-  (was, now) = (issued.script, draft.script)
-  no_answer: Decision? = none
-  decisions = matching.decide(was, now, List.filled(now.scenes.size, no_answer))
-  entries = layout.arrange(was, now, decisions)
+  number = Int(issued.summary?.revision else 0) + 1
+  earlier = earlier_items(draft, number)
 
-  var starred = changes.compare(was.opening(), now.opening()).starred
-  for entry in entries {
-    if entry.role is :kept(before, after) | :moved(before, after) {
-      starred.add_all(
-        changes.compare(was.body(was.scenes[before]), now.body(now.scenes[after])).starred
-      )
-    } else if entry.role is :added(after) {
-      starred.add_all(changes.compare([], now.body(now.scenes[after])).starred)
+  no_answer: Decision? = none
+  decisions =
+    matching.decide(issued.script, draft.script, List.filled(draft.script.scenes.size, no_answer))
+  entries = layout.arrange(issued.script, draft.script, decisions, added_numbers(earlier))
+  report = Report(issued.script, draft.script, entries)
+
+  title = "REVISION {number} SUMMARY" + (label.map(name => ": {name}") else "")
+  text = marking.render(draft, entries, report.starred, summary.block(number, title, report.items))
+  Revision { text, title, items: report.items, is_repeat: not earlier.is_empty() }
+}
+
+// Returns what the draft's summary says, if the draft has already been marked as this revision.
+fn earlier_items(draft: Document, number: Int) -> List<Text> {
+  found = draft.summary else return []
+  if found.revision != number and found.revision != number - 1 {
+    fail Refusal {
+      message: "the draft comes from revision {found.revision}, but the issued copy is "
+        + (if number == 1 { "unrevised" } else { "revision {number - 1}" })
+        + "; name the last issued copy first, and then a draft that was made from it",
     }
   }
 
-  marking.render(draft, entries, starred)
+  if not found.is_intact {
+    fail Refusal {
+      message: "the draft's revision summary has been typed in, and replacing it would lose those words; "
+        + "move out any that matter, and delete it along with its two [[revmark]] lines",
+    }
+  }
+
+  if found.revision == number { found.items } else { [] }
+}
+
+fn added_numbers(items: [Text]) -> List<Text> {
+  items.filter_map(item => item.strip_prefix("Added ").map(rest => "{rest.cut(':').0}"))
+}
+
+// All that changed: the lines to star, and what the summary has to say.
+type Report { starred: Set<Int> = Set(), items: List<Text> = [] }
+
+fn Report.new(issued: Script, draft: Script, entries: [Entry]) -> Report {
+  var report = Report {}
+  opening = changes.compare(issued.opening(), draft.opening())
+  if not opening.is_empty() { report.add("Changed before the first scene", opening) }
+  for entry in entries { report.add_entry(entry, issued, draft) }
+  if report.items.is_empty() { report.items.push("No changes.") }
+  report
+}
+
+fn Report.add_entry(edit self, entry: Entry, issued: Script, draft: Script) {
+  match entry.role {
+    :added(now) => {
+      scene = draft.scenes[now]
+      @add(item("Added", entry.number, scene), Changes {
+        starred: changes.compare([], draft.body(scene)).starred,
+      })
+    }
+    :kept(was, now) | :moved(was, now) => {
+      (before, after) = (issued.scenes[was], draft.scenes[now])
+      found = changes.compare_scenes(issued, before, draft, after)
+      if entry.role is :moved(_, _) {
+        @add(item("Moved", entry.number, after), found)
+      } else if not found.is_empty() {
+        @add(item("Changed", entry.number, after), found)
+      }
+    }
+    :notice | :missing_notice => {
+      // A scene that an earlier revision omitted isn't news.
+      scene = issued.scenes.first_where(each => each.number == entry.number) else return
+      @add(item("Omitted", entry.number, scene), Changes {})
+    }
+  }
+}
+
+fn item(verb: Str, number: Str, scene: Scene) -> Text { "{verb} {number}: {scene.heading}" }
+
+fn Report.add(edit self, subject: Str, found: Changes) {
+  @starred.add_all(found.starred)
+  var details = List<Text>()
+  if found.former_heading is some(heading) { details.push("was {heading}") }
+  if not found.starred.is_empty() {
+    details.push("{found.starred.size.with_noun("line", "lines")} starred")
+  }
+
+  for speaker, cuts in found.cut_speeches.group_by(name => name) {
+    details.push(
+      if speaker.is_empty() {
+        "{cuts.size.with_noun("verse", "verses")} cut"
+      } else {
+        "{cuts.size.with_noun("speech", "speeches")} of {speaker} cut"
+      }
+    )
+  }
+
+  if found.is_action_changed { details.push("action changed") }
+  @items.push(if details.is_empty() { subject } else { "{subject} ({details.join("; ")})" })
 }

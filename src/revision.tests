@@ -1,6 +1,9 @@
 import ./margin
 import ./refusal { Refusal }
-import ./samples { barn, kitchen, numbered, roof, station, unnumbered }
+import ./samples { barn, kitchen, numbered, roof, station, theatre, unnumbered }
+
+// Returns the marked draft as far as its summary.
+fn marked(issued: Str, draft: Str) -> Text { mark(issued, draft).text.cut_text("[[revmark").0 }
 
 fn with_star(text: Str, line: Str) -> Text { text.replace(line, line + margin.star_after(line)) }
 
@@ -42,8 +45,6 @@ test "a byte-order mark, line endings and trailing spaces are kept" {
       + with_star("Mind your step, sir.\t\r\n\r\n.OMITTED #3#\r\n\r\n", "Mind your step, sir.")
 }
 
-fn marked(issued: Str, draft: Str) -> Text { mark(issued, draft) }
-
 fn refusal_of(issued: Str, draft: Str) -> Text {
   _ = marked(issued, draft) catch Refusal(e) { return e.message }
   "accepted"
@@ -57,4 +58,51 @@ test "scripts that can't be trusted are refused" {
     == "lines 1 and 7 of the issued copy are both scene 1"
   expect refusal_of(good, "") == "the draft has no scene headings; is it a Fountain script?"
   expect refusal_of(good, good.replace("\n", "\r")).contains("CR alone")
+}
+
+test "the summary names each change, in script order" {
+  issued = numbered([theatre, kitchen, roof, station])
+  draft = unnumbered([kitchen, barn, station, theatre])
+    .replace("STATION - DAY", "STATION - DUSK")
+    .replace("Rain", "Now rain")
+    .replace("twice", "once")
+  expect mark(issued.replace("down.", "down.\n\nJO\nOh."), draft).items == [
+    "Changed 2: INT. KITCHEN - DAY (1 line starred; 1 speech of JO cut)",
+    "Omitted 3: EXT. ROOF - NIGHT",
+    "Added 3A: INT. BARN - DAWN (2 lines starred)",
+    "Changed 4: INT. STATION - DUSK (was INT. STATION - DAY)",
+    "Moved 1: EXT. THEATRE - NIGHT (action changed)",
+  ]
+}
+
+const white = numbered([kitchen, roof])
+
+fn blue() -> Text { mark(white, unnumbered([kitchen, barn])).text }
+
+test "each revision replaces the summary of the one before" {
+  pink = mark(blue(), blue(), label: "Pink")
+  expect pink.title == "REVISION 2 SUMMARY: Pink" and pink.items == ["No changes."]
+  expect not pink.text.contains("REVISION 1") and not pink.is_repeat
+}
+
+test "marking a draft again changes nothing, and its letters stay with their scenes" {
+  again = mark(white, blue())
+  expect again.text == blue() and again.is_repeat
+  inserted = mark(white, blue().replace("{barn.heading} #", "{theatre.plain()}{barn.heading} #"))
+  expect added_numbers(inserted.items) == ["A2A", "2A"]
+  replaced = mark(white, blue().replace("{barn.heading} #2A#", "INT. SHED"))
+  expect added_numbers(replaced.items) == ["2B"]
+}
+
+test "an issued copy or a draft that's out of date is refused" {
+  pink = mark(blue(), blue()).text
+  expect refusal_of(white, pink)
+    .starts_with("the draft comes from revision 2, but the issued copy is unrevised")
+  expect refusal_of(pink, blue())
+    .starts_with("the draft comes from revision 1, but the issued copy is revision 2")
+}
+
+test "words that are typed in or after the summary aren't lost" {
+  expect refusal_of(blue(), blue().replace("Added", "Ask Bob. Added")).contains("has been typed in")
+  expect marked(blue(), blue() + theatre.plain()).ends_with(theatre.at("2B"))
 }
