@@ -6,6 +6,7 @@ import file_changes { Snapshot }
 import io
 import printf
 import ./matching { Uncertain }
+import ./questions
 import ./refusal { Refusal }
 import ./revision { Revision }
 
@@ -14,16 +15,22 @@ import ./revision { Revision }
 data Options {
   issued: cli.File,
   draft: cli.File,
+  // say that the heading on that line of DRAFT is that issued scene, or "new"
+  matches: List<Match>,
+  dry_run: Bool,  // print the summary, and write nothing
   label: Label?,  // a name for the revision in its summary, such as "Blue, 7 January"
 }
 
+type Match = Text where questions.parse_answer(it) is not none, "has to be like 120=24 or 120=new"
 type Label = Text where is_one_line(it), "has to be one line of text, with no [[ in it"
 
 fn is_one_line(text: Str) -> Bool {
   not text.is_blank() and not text.contains("[[") and text.bytes.all(byte => byte >= ' ')
 }
 
-Options is cli.Cli { issued as "ISSUED", draft as "DRAFT" }
+Options is cli.Cli {
+  issued as "ISSUED", draft as "DRAFT", matches as "--match LINE=SCENE", dry_run as "-n --dry-run"
+}
 
 fn run(options: Options) {
   if io.is_same_file(options.issued.path(), options.draft.path()) {
@@ -32,8 +39,9 @@ fn run(options: Options) {
 
   issued = io.read_text(options.issued.path())
   draft = io.read_text(options.draft.path())
-  marked = revision.mark(issued, draft, options.label)
-  save(options.draft.path(), draft, marked.text)
+  answers = options.matches.filter_map(text => questions.parse_answer(text))
+  marked = revision.mark(issued, draft, answers, options.label)
+  if not options.dry_run { save(options.draft.path(), draft, marked.text) }
   print_summary(marked)
 }
 
@@ -60,7 +68,7 @@ fn main() -> u8 {
   options = cli.read<Options>("revmark") catch e { return cli.report(e) }
   run(options) catch failure {
     return match failure {
-      Uncertain(e) => report(1, "{e.questions.size} scenes are uncertain, so nothing was written")
+      Uncertain(e) => report(1, questions.describe(e.questions))
       Refusal(e) => report(2, e.message)
       io.Error(e) => report(2, "{e.unquoted()}")
     }

@@ -56,3 +56,63 @@ test "whatever fails, the draft is as typed or fully marked" with scenarios {
 test "two runs at once act as if one ran after the other" with scenarios {
   with_tool(() => check_concurrent("white draft", "white draft", busy: ["changed"]))
 }
+
+const rewritten = kitchen.at("1") + "{roof.heading} #2#\n\nJO\n~A different tune\n"
+
+test "an uncertain match is raised, and nothing is written until it's answered" with scenarios {
+  with_tool(() => {
+    write_file("draft", rewritten)
+    expect run_command("white draft") == CommandResult {
+      exit_code: 1,
+      stderr: """
+        revmark: 1 scene is uncertain, so nothing was written.
+
+        Line 7: EXT. ROOF - NIGHT #2#
+          --match 7=2    if it's EXT. ROOF - NIGHT (40% alike)
+          --match 7=new  if it's a new scene
+
+        Run the same command again, adding one --match for each.
+
+        """,
+    }
+
+    expect read_file("draft") == rewritten
+
+    (answer, number) = each(("2", "2"), ("new", "2A"))
+    expect run_command("white draft --match 7={answer}").stdout
+      .ends_with("Confirmed by hand {number}: {roof.heading}\n")
+    marked = read_file("draft")
+    expect marked is some(text) and text.contains("{roof.heading} #{number}#")
+    expect run_command("white draft").exit_code == 0 and read_file("draft") == marked
+  })
+}
+
+table BadOptions | arguments: Str              | message: Str {
+  malformed      | "--match 7="                | "has to be like 120=24"
+  no_heading     | "--match 2=1"               | "no scene heading on that line"
+  no_scene       | "--match 7=9"               | "no such scene"
+  omitted        | "--match 7=3"               | "omitted in an earlier issue"
+  line_twice     | "--match 7=2 --match 7=new" | "already has an answer"
+  number_twice   | "--match 1=2 --match 7=2"   | "another line has been given that number"
+  fence          | "--label '[[revmark: end '" | "has to be one line"
+}
+
+test "a wrong answer or label is refused" with scenarios {
+  with_tool(() => {
+    write_file("white", white + ".OMITTED #3#\n")
+    for options in BadOptions.all {
+      outcome = run_command("white draft {options.arguments}")
+      expect outcome.exit_code == 2 and outcome.stderr.contains(options.message)
+    }
+
+    expect read_file("draft") == edited
+  })
+}
+
+test "a dry run prints the summary and writes nothing" with scenarios {
+  with_tool(() => {
+    preview = run_command("white draft --dry-run")
+    expect read_file("draft") == edited
+    expect run_command("white draft") == preview
+  })
+}

@@ -4,9 +4,14 @@ import ./document { Document }
 import ./layout { Entry }
 import ./marking
 import ./matching { Decision }
+import ./questions { Answer }
 import ./refusal { Refusal }
 import ./script { Scene, Script }
 import ./summary
+
+// A later run reads back the summary's items that begin with these.
+const added = "Added"
+const confirmed = "Confirmed by hand"
 
 pub data Revision {
   text: Text,  // the marked draft
@@ -15,17 +20,23 @@ pub data Revision {
   is_repeat: Bool,  // The draft had already been marked as this revision.
 }
 
-pub fn mark(issued_text: Str, draft_text: Str, label: Str? = none) -> Revision {
+pub fn mark(
+  issued_text: Str,
+  draft_text: Str,
+  answers: [Answer] = [],
+  label: Str? = none,
+) -> Revision {
   issued = document.read_issued(issued_text)
   draft = document.read(draft_text, "the draft")
   number = Int(issued.summary?.revision else 0) + 1
   earlier = earlier_items(draft, number)
 
-  no_answer: Decision? = none
-  decisions =
-    matching.decide(issued.script, draft.script, List.filled(draft.script.scenes.size, no_answer))
+  var settled = questions.resolve(answers, issued.script, draft.script)
+  recall_answers(edit settled, earlier, issued.script, draft.script)
+  decisions = matching.decide(issued.script, draft.script, settled)
   entries = layout.arrange(issued.script, draft.script, decisions, added_numbers(earlier))
-  report = Report(issued.script, draft.script, entries)
+  var report = Report(issued.script, draft.script, entries)
+  report.items.append(confirmations(settled, entries, draft.script))
 
   title = "REVISION {number} SUMMARY" + (label.map(name => ": {name}") else "")
   text = marking.render(draft, entries, report.starred, summary.block(number, title, report.items))
@@ -54,7 +65,33 @@ fn earlier_items(draft: Document, number: Int) -> List<Text> {
 }
 
 fn added_numbers(items: [Text]) -> List<Text> {
-  items.filter_map(item => item.strip_prefix("Added ").map(rest => "{rest.cut(':').0}"))
+  items.filter_map(item => item.strip_prefix("{added} ").map(rest => "{rest.cut(':').0}"))
+}
+
+// The summary records each answer, so that marking the same draft again doesn't ask again.
+fn confirmations(settled: [Decision?], entries: [Entry], draft: Script) -> List<Text> {
+  var items = List<Text>()
+  for entry in entries {
+    if entry.role is :kept(_, now) | :moved(_, now) | :added(now) and settled[now] is not none {
+      items.push(item(confirmed, entry.number, draft.scenes[now]))
+    }
+  }
+
+  items
+}
+
+// A recorded answer stands while one scene has that number and heading, unless a new answer
+// differs.
+fn recall_answers(edit settled: List<Decision?>, earlier: [Text], issued: Script, draft: Script) {
+  for now, scene in draft.scenes {
+    number = scene.number else continue
+    if settled[now] is not none or not earlier.has(item(confirmed, number, scene)) { continue }
+    if draft.scenes.count(each => each.number == number) > 1 { continue }
+    match issued.scenes.find_where(each => each.number == number) {
+      none => settled[now] = :new
+      some(was) => if not settled.has(:same_as(was)) { settled[now] = :same_as(was) }
+    }
+  }
 }
 
 // All that changed: the lines to star, and what the summary has to say.
@@ -73,7 +110,7 @@ fn Report.add_entry(edit self, entry: Entry, issued: Script, draft: Script) {
   match entry.role {
     :added(now) => {
       scene = draft.scenes[now]
-      @add(item("Added", entry.number, scene), Changes {
+      @add(item(added, entry.number, scene), Changes {
         starred: changes.compare([], draft.body(scene)).starred,
       })
     }

@@ -106,3 +106,12 @@ test "words that are typed in or after the summary aren't lost" {
   expect refusal_of(blue(), blue().replace("Added", "Ask Bob. Added")).contains("has been typed in")
   expect marked(blue(), blue() + theatre.plain()).ends_with(theatre.at("2B"))
 }
+
+test "an answer can be changed before the issue, and isn't carried into the next revision" {
+  draft = kitchen.at("1") + barn.at("2")
+  same = mark(white, draft, [Answer { line: 7, number: "2" }]).text
+  expect added_numbers(mark(white, same, [Answer { line: 7, number: none }]).items) == ["2A"]
+  expect mark(same, same.replace("Who let these geese out?", "Hay!")) fails matching.Uncertain {
+    ..,
+  }
+}
