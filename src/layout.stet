@@ -119,6 +119,13 @@ fn with_missing_notices(slots: [Slot], issued: Script, draft: Script) -> List<Sl
   var all = List<Slot>()
   for at, cut in missing {
     line = above_outline(draft.lines, slots.get(at)?.line else draft.lines.size)
+    if not cut.is_empty() and draft.lines.get(line) is some(next) and next.starts_in_comment {
+      fail Refusal {
+        message: "a comment ends on line {next.position} of the draft, where it would hide an "
+          + "omitted notice; start the heading on a new line",
+      }
+    }
+
     for number in cut { all.push(Slot { role: :missing_notice, line, number }) }
     if slots.get(at) is some(slot) { all.push(slot) }
   }

@@ -32,7 +32,19 @@ Options is cli.Cli {
   issued as "ISSUED", draft as "DRAFT", matches as "--match LINE=SCENE", dry_run as "-n --dry-run"
 }
 
+// The program writes in just one way, and only what `revision.mark` has audited and returned.
+claim never uses files except [files.read, Snapshot.replace_if_unchanged]
+
+claim before Snapshot.replace_if_unchanged(_, _, saved, _) {
+  last revision.mark returned marked and saved == marked.text.bytes
+}
+
 fn run(options: Options) {
+  // Only the draft is written, and not in a dry run or while any scene is in doubt.
+  claim before Snapshot.replace_if_unchanged(_, path, _, _) {
+    path == options.draft.path() and not options.dry_run and matching.decide returned _
+  }
+
   if io.is_same_file(options.issued.path(), options.draft.path()) {
     fail Refusal { message: "the issued copy and the draft are the same file" }
   }

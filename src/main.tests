@@ -1,4 +1,5 @@
 // These tests run the real main on a simulated machine.
+import sim
 import server/scenarios {
   CommandResult, check_all_or_nothing, check_concurrent, read_file, run_command, write_file,
 }
@@ -114,5 +115,28 @@ test "a dry run prints the summary and writes nothing" with scenarios {
     preview = run_command("white draft --dry-run")
     expect read_file("draft") == edited
     expect run_command("white draft") == preview
+  })
+}
+
+test "what the writer saves during a run is kept, up to the last look at the draft" with scenarios {
+  with_tool(() => {
+    newer = edited + "One more line.\n"
+    var refused = 0, lost = 0
+    for operation in 1..=60 {
+      write_file("draft", edited)
+      (outcome, saved) = sim.pause_at_file_operation(
+        operation,
+        1m,
+        () => run_command("white draft"),
+        _ => write_file("draft", newer),
+      )
+      if operation == 60 { expect saved is none }  // So no operation was left out.
+      if outcome.exit_code == 2 { refused += 1 }
+      if saved is not none and read_file("draft")?.contains("One more line.") != true { lost += 1 }
+    }
+
+    // A save can't be seen once the library has opened the draft for its last look. From there to
+    // its rename is five file operations.
+    expect refused > 0 and lost == 5
   })
 }

@@ -41,14 +41,16 @@ pub fn without_stars(line: Str) -> Text? {
   kept
 }
 
-// A star stands alone. Joined to a word, it's the writer's emphasis.
+// A star stands alone, or before a comment or a scene number.
+// Joined to a word, it's the writer's emphasis.
 fn find_star(line: Str) -> Size? {
   for at in 0..line.size {
     if not line.bytes[at..].starts_with(star) { continue }
-    end = at + star.size
-    if (at == 0 or line[at - 1].is_space()) and (end == line.size or line[end].is_space()) {
-      return at
-    }
+    after = line.bytes[at + star.size..]
+    ends_word = after.is_empty()
+      or after[0].is_space()
+      or ["[[", "/*", "#"].any(mark => after.starts_with(mark))
+    if ends_word and (at == 0 or line[at - 1].is_space()) { return at }
   }
 
   none

@@ -17,6 +17,10 @@ test "a star that rewrapping has moved is still taken out" {
   expect without_stars("  {star}\n") is none
 }
 
+expect without_stars("one   {star}[[why?]]") == "one[[why?]]"
+expect without_stars("INT. HALL {star}/**/") == "INT. HALL/**/"
+expect without_stars("INT {star}#1#") == "INT#1#"
+
 test "the writer's asterisks stay" {
   line = each("Hello.        *\n", "so \u{a0}*very* nice", "note\u{a0}*", "  \n")
   expect without_stars(line) == line

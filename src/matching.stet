@@ -35,6 +35,7 @@ type Matcher {
 // Returns a decision for each of the draft's scenes. `answers` has those that a person has made.
 pub fn decide(issued: Script, draft: Script, answers: [Decision?]) -> List<Decision> {
   require answers.size == draft.scenes.size
+  claim if succeeds { last Matcher.questions returned open and open.is_empty() }
 
   scores = likeness.measure(issued, draft)
   var matcher = Matcher {

@@ -1,4 +1,5 @@
 // Marks a draft against the last issued copy. This is the whole job, apart from the files.
+import ./audit
 import ./changes { Changes }
 import ./document { Document }
 import ./layout { Entry }
@@ -26,6 +27,8 @@ pub fn mark(
   answers: [Answer] = [],
   label: Str? = none,
 ) -> Revision {
+  claim if succeeds { audit.passes(issued_text, draft_text, result.text) }
+
   issued = document.read_issued(issued_text)
   draft = document.read(draft_text, "the draft")
   number = Int(issued.summary?.revision else 0) + 1
@@ -40,6 +43,10 @@ pub fn mark(
 
   title = "REVISION {number} SUMMARY" + (label.map(name => ": {name}") else "")
   text = marking.render(draft, entries, report.starred, summary.block(number, title, report.items))
+  if not audit.passes(issued_text, draft_text, text) {
+    panic("marking this draft would damage its words or its numbers, so nothing was written")
+  }
+
   Revision { text, title, items: report.items, is_repeat: not earlier.is_empty() }
 }
 

@@ -13,6 +13,7 @@ pub data Line {
   printed: Text,  // trimmed, and with no comments or scene number
   number: Text?,  // the scene number that a heading or an omitted notice came with
   position: Int,  // the line's number in its file
+  starts_in_comment: Bool = false,
 }
 
 // A scene runs from its heading up to the next scene's. An omitted notice doesn't end it, so that
@@ -51,7 +52,8 @@ pub fn parse(source: [(Int, Text)]) -> Script {
       classify(line, visible[index].trim(), previous)
     }
 
-    lines.push(make_line(kind, line, visible[index], position))
+    starts_in_comment = index > 0 and not visible[index - 1].ends_with("\n")
+    lines.push(Line { ..make_line(kind, line, visible[index], position), starts_in_comment })
     if kind != :unprinted { previous = kind }
   }
 
