@@ -1,0 +1,33 @@
+#!/bin/sh
+# Marks a script of 2,000 scenes, which is ten times as long as a feature. The draft has no numbers,
+# and all of it is rewrapped. In each hundred scenes, one is cut, one is reworded and one is added.
+set -e
+
+write_script() {
+  awk -v is_draft="$1" 'BEGIN {
+    for (scene = 1; scene <= 2000; scene++) {
+      if (is_draft && scene % 100 == 10) continue
+      printf "INT. ROOM %d - DAY%s\n\n", scene % 30, is_draft ? "" : " #" scene "#"
+      seed = scene
+      for (speech = 0; speech < 8; speech++) {
+        print "SINGER " (scene + speech) % 12
+        if (is_draft && scene % 100 == 20 && speech == 3) printf "Well, "
+        for (word = 1; word <= 20; word++) {
+          seed = seed * 16807 % 2147483647
+          printf "w%d%s", seed % 499, word % (is_draft ? 4 : 5) ? " " : "\n"
+        }
+        print ""
+      }
+      if (is_draft && scene % 100 == 30) printf "EXT. PIER - NIGHT\n\nFireworks.\n\n"
+    }
+  }'
+}
+
+write_script 0 > white
+write_script 1 > draft
+"$PROGRAM" white draft > summary
+
+[ "$(grep -c '^\.OMITTED #[0-9]*10#$' draft)" = 20 ]
+[ "$(grep -c '^EXT. PIER - NIGHT #[0-9]*30A#$' draft)" = 20 ]
+[ "$(grep -c '^Well, .*\*$' draft)" = 20 ]
+[ "$(grep -c '\*' draft)" = 20 ]
