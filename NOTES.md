@@ -18,3 +18,40 @@
 5. Changed dialogue and lyrics are starred, and rewrapping alone never earns a star.
 6. The writer's words stay exactly as typed.
 7. The issued copy is never changed, and the draft is never left half marked.
+
+## Other rules
+Matching
+- Likeness is 25% location, 15% speakers and 60% wording. A match is sure at 65%, if it leads every
+  rival by 15 points. An unchanged scene needs only to lead, and twins can be told by their neighbors.
+- A number on a draft's heading adds 15 points, unless some scene is plainly under a wrong number.
+  One or two such scenes are raised. Three mean that the draft was renumbered, and its numbers are
+  ignored.
+- An unmatched scene is raised if a missing one is 30% like it, shares half of either's wording or
+  had its number. Otherwise it's new, and any number that the writer gave it is replaced.
+- A scene in the `/* boneyard */` is cut. Comments, sections, synopses and the title page aren't
+  compared.
+- A line in capitals that begins with INT. or EXT. is a heading even with no blank line above it.
+
+Numbers
+- After 24 come 24A to 24Z, with I and O, and then 24AA. That holds at the script's end too. A1 comes
+  before 1, and A24A between 24 and 24A. Letters are written in capitals.
+- A new scene in a cut scene's place comes after its notice, and is lettered from it.
+- The notices are the record of cut numbers, so one that's deleted from the draft is put back.
+- A notice in the draft is refused if it's repeated, has no number or names a scene that's still
+  there. Text below a notice belongs to the scene above it.
+- A heading on the line where a comment ends is refused if a notice has to go above it.
+- When a draft is marked again, its new scenes keep the letters that they were given.
+
+Stars
+- A star stands in column 64, after a no-break space. Only such stars are cleared for the next
+  revision. An asterisk typed by hand stays, and isn't compared if it stands alone.
+- Case, punctuation, parentheticals, the speaker, and spoken against sung all count as changes.
+  Spacing and (CONT'D) don't.
+- All of a new scene's speeches are starred. A scene that only moved gets no stars.
+- A cut within a speech stars the line where the words were, or the nearest one that's left. A speech
+  that's cut whole has no line to star, so the summary reports it.
+
+The summary
+- It covers one revision, and replaces the one before. Its number is the issued copy's plus one.
+- A draft is refused if its summary has been typed in, or is from any revision but this one or the
+  issued one. A draft with no summary is accepted.

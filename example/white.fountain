@@ -1,0 +1,33 @@
+Title: The Last Train to Margate
+
+INT. BOARDING HOUSE KITCHEN - MORNING #23#
+
+Steam everywhere. MARA stacks plates nobody has used.
+
+MARA
+The kettle has boiled twice and
+nobody has come down for it.
+
+JO
+They're all at the station.
+
+EXT. BOARDING HOUSE ROOF - NIGHT #24#
+
+Jo climbs out between the chimneys.
+
+JO
+~Over the chimneys, under the moon
+~Morning is coming a little too soon
+
+INT. TICKET OFFICE - DAY #25#
+
+PORTER
+No singles to Margate. Only returns.
+
+EXT. PLATFORM TWO - DAY #26#
+
+The company waits with its luggage.
+
+COMPANY
+~All aboard, all aboard
+~For the life we can't afford
