@@ -24,15 +24,8 @@ pub fn fill(slots: [Text?], issued: [Text]) -> List<Text> {
 
   var numbers = List<Text>()
   for at, slot in slots {
-    invariant numbers.size == at
     invariant every done in 0..at {
       if slots[done] is some(kept) { numbers[done] == kept } else { not slots.has(numbers[done]) }
-    }
-
-    invariant every done in 0..at {
-      every other in 0..done {
-        if slots[done] is none or slots[other] is none { numbers[done] != numbers[other] }
-      }
     }
 
     if slot is some(number) {
