@@ -30,7 +30,8 @@ Matching
   had its number. Otherwise it's new, and any number that the writer gave it is replaced.
 - A scene in the `/* boneyard */` is cut. Comments, sections, synopses and the title page aren't
   compared.
-- A line in capitals that begins with INT. or EXT. is a heading even with no blank line above it.
+- A line in capitals that begins with INT. or EXT. is a heading even with no blank line above it,
+  except straight below dialogue, where it's part of the speech.
 
 Numbers
 - After 24 come 24A to 24Z, with I and O, and then 24AA. That holds at the script's end too. A1 comes

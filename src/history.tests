@@ -146,3 +146,7 @@ test "however odd a draft's markup is, its marks pass the audit" (fragments: Lis
 test "a notice isn't hidden in a boneyard that ends on the next heading's line" {
   check_odd_draft(each("\n\n/*\nold\n\n*/ INT. BARN\n", "*/*/\r\n*/INT. HALL"))
 }
+
+test "a notice's blank line doesn't turn the end of a speech into a heading" {
+  check_odd_draft("\r\nINT. HALL\r\nINT. HALL")
+}

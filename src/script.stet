@@ -49,7 +49,8 @@ pub fn parse(source: [(Int, Text)]) -> Script {
     kind = if index == 0 and starts_title_page(visible[0]) {
       Kind.title_page
     } else {
-      classify(line, visible[index].trim(), previous)
+      follows_gap = index > 0 and typed[index - 1].1.is_blank()
+      classify(line, visible[index].trim(), previous, follows_gap)
     }
 
     starts_in_comment = index > 0 and not visible[index - 1].ends_with("\n")
@@ -83,7 +84,7 @@ pub fn Scene.place(self) -> Str {
   place.trim()
 }
 
-fn classify(line: Str, printed: Str, previous: Kind) -> Kind {
+fn classify(line: Str, printed: Str, previous: Kind, follows_gap: Bool) -> Kind {
   is_speaking = previous is :cue | :speech
   if line.is_blank() {
     // In Fountain, a line of exactly two spaces is a pause within a speech.
@@ -93,6 +94,9 @@ fn classify(line: Str, printed: Str, previous: Kind) -> Kind {
   if printed.is_empty() { return :unprinted }
   (title, number) = cut_number(printed)
   if is_notice(title, has_number: number is not none) { return :notice }
+
+  // A character may read a heading aloud, and rewrapping may leave it on a line of its own.
+  if is_speaking and not follows_gap and number is none { return :speech }
   if is_heading(title, is_set_apart: previous == :blank or number is not none) { return :heading }
   if is_speaking or printed.starts_with("~") { return :speech }
   if previous == :title_page { return :title_page }

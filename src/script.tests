@@ -11,6 +11,7 @@ test "each kind of line is recognized" {
 }
 
 test "words that only look like a heading or a notice aren't one" {
+  expect kinds("MARA\nIt says\nINT. HALL\n  \nINT. YARD") == "cue speech speech unprinted heading"
   expect kinds("MARA\nEst. 1920, it says.\nOMITTED\n\nInterior light.")
     == "cue speech speech blank action"
 }
