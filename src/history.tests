@@ -128,7 +128,7 @@ table Fragment   | text: Str {
 
 fn check_odd_draft(ending: Str) {
   issued = "INT. HALL #1#\n\nMARA\ndéjà vu\n\n.OMITTED #2#\n\nEXT. YARD #3#\n"
-  _ = revision.mark(issued, "INT. HALL #1#\n\nMARA\ndéjà {ending}", [
+  marked = revision.mark(issued, "INT. HALL #1#\n\nMARA\ndéjà {ending}", [
     Answer { line: 1, number: "1" },
   ]) catch failure {
     if failure is Refusal(e) {
@@ -137,6 +137,8 @@ fn check_odd_draft(ending: Str) {
 
     return
   }
+
+  expect marked.text.starts_with("INT. HALL #1#\n") and marked.text.contains("#3#")
 }
 
 test "however odd a draft's markup is, its marks pass the audit" (fragments: List<Fragment>) {
