@@ -1,6 +1,6 @@
 import ./margin
 import ./refusal { Refusal }
-import ./samples { barn, kitchen, numbered, roof, station, theatre, unnumbered }
+import ./samples { Sample, barn, kitchen, numbered, roof, station, theatre, unnumbered }
 
 // Returns the marked draft as far as its summary.
 fn marked(issued: Str, draft: Str) -> Text { mark(issued, draft).text.cut_text("[[revmark").0 }
@@ -114,4 +114,39 @@ test "an answer can be changed before the issue, and isn't carried into the next
   expect mark(same, same.replace("Who let these geese out?", "Hay!")) fails matching.Uncertain {
     ..,
   }
+}
+
+// Returns the questions as they're put to the user.
+fn asked(issued: Str, draft: Str) -> Text {
+  _ = mark(issued, draft) catch matching.Uncertain(e) { return questions.describe(e.questions) }
+  "nothing"
+}
+
+const pier = Sample { heading: "EXT. PIER - DAY", body: "Establishing." }
+
+test "a cut scene's number doesn't go to a like scene in another place without asking" {
+  body = each(pier.body, "", roof.body)
+  issued = numbered([kitchen, Sample { ..pier, body }, theatre, station])
+  kept = theatre.at("3") + station.at("4")
+  cemetery = Sample { heading: "EXT. CEMETERY - NIGHT", body }
+  draft = kitchen.at("1") + kept + cemetery.plain()
+  expect asked(issued, draft).contains("Line 16: EXT. CEMETERY - NIGHT\n  --match 16=2 ")
+
+  replaced = mark(issued, draft, [Answer { line: 16, number: none }])
+  expect replaced.text.starts_with(
+    kitchen.at("1") + ".OMITTED #2#\n\n{kept}{cemetery.heading} #4A#"
+  )
+  expect replaced.items[0] == "Omitted 2: EXT. PIER - DAY"
+  expect mark(issued, replaced.text).text == replaced.text
+
+  relocated = mark(issued, draft, [Answer { line: 16, number: "2" }])
+  expect relocated.text.starts_with(kitchen.at("1") + kept + cemetery.at("2"))
+  expect mark(issued, relocated.text).text == relocated.text
+}
+
+test "a scene's heading can change without a question only under its own number" {
+  issued = numbered([kitchen, pier, roof])
+  expect mark(issued, issued.replace("PIER", "STATION")).items
+    == ["Changed 2: EXT. STATION - DAY (was EXT. PIER - DAY)"]
+  expect asked(issued, issued.replace("ROOF - NIGHT #3#", "ROOF - DAWN")).contains("--match 11=3 ")
 }
