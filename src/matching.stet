@@ -35,7 +35,23 @@ type Matcher {
 // Returns a decision for each of the draft's scenes. `answers` has those that a person has made.
 pub fn decide(issued: Script, draft: Script, answers: [Decision?]) -> List<Decision> {
   require answers.size == draft.scenes.size
+  require every answer in answers {
+    if answer is some(:same_as(was)) { was < issued.scenes.size }
+  }
+
   claim if succeeds { last Matcher.questions returned open and open.is_empty() }
+
+  // A scene under a different heading gets an issued number only if the writer left that number on
+  // it, or somebody confirmed the match.
+  claim if succeeds {
+    every now in 0..draft.scenes.size {
+      if result[now] is :same_as(was) {
+        draft.scenes[now].setting() == issued.scenes[was].setting()
+          or draft.scenes[now].number == issued.scenes[was].number
+          or answers[now] == result[now]
+      }
+    }
+  }
 
   scores = likeness.measure(issued, draft)
   var matcher = Matcher {

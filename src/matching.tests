@@ -82,3 +82,54 @@ test "two scenes that are merged somewhere else are raised" {
   merged = Sample { ..barn, body: "{kitchen.body}\n\n{roof.body}" }
   expect outcome([kitchen, roof], merged.plain()) == "2/1?"
 }
+
+// Headings with the same `setting` differ only in case, spacing and punctuation.
+table Heading | text: Str                | setting: Int {
+  pier        | "EXT. PIER HEAD - DAY"   | 1
+  lower_case  | "ext. Pier Head - day"   | 1
+  punctuated  | "EXT PIER-HEAD — DAY."   | 1
+  unspaced    | "EXT.PIERHEAD-DAY"       | 1
+  inside      | "INT. PIER HEAD - DAY"   | 2
+  later       | "EXT. PIER HEAD - NIGHT" | 3
+  timeless    | "EXT. PIER HEAD"         | 4
+  reordered   | "EXT. HEAD PIER - DAY"   | 5
+  second      | "EXT. PIER HEAD 2 - DAY" | 6
+  elsewhere   | "EXT. CEMETERY - DAY"    | 7
+  work        | "EXT. काम - DAY"         | 8
+  less        | "EXT. कम - DAY"          | 9
+}
+
+test "an unnumbered scene is matched unasked just when its heading is the issued one" {
+  for was in Heading.all {
+    for now in Heading.all {
+      issued = Sample { ..roof, heading: was.text }
+      expect outcome([issued], Sample { ..roof, heading: now.text }.plain())
+        == if was.setting == now.setting { "1" } else { "1?" }
+    }
+  }
+}
+
+table Body | text: Text {
+  empty    | ""
+  shot     | "Establishing."
+  chorus   | roof.body
+  talk     | kitchen.body
+}
+
+type Number = Int where 1 <= it <= 4
+
+test "a scene under a different heading gets no number but its own unasked" (
+  originals: List<(Heading, Body)>,
+  edited: List<(Heading, Body, Number?)>,
+) {
+  draft = edited.map(((heading, body, number)) => {
+    scene = Sample { heading: heading.text, body: body.text }
+    if number is some(typed) { scene.at("{typed}") } else { scene.plain() }
+  })
+
+  issued = originals.map(((heading, body)) => Sample { heading: heading.text, body: body.text })
+  for now, decision in outcome(issued, draft.join("")).words().list() {
+    number = decision.to_int() else continue
+    expect edited[now].0.setting == originals[number - 1].0.setting or edited[now].2 == number
+  }
+}

@@ -2,6 +2,7 @@
 import unicode
 import ./comments
 import ./margin
+import ./words
 
 pub type Kind = blank | unprinted | title_page | heading | notice | cue | speech | action
 
@@ -82,6 +83,12 @@ pub fn Scene.place(self) -> Str {
   }
 
   place.trim()
+}
+
+// Returns a heading's INT. or EXT., place and time of day, without case, spacing or punctuation.
+pub fn Scene.setting(self) -> Text {
+  spelled = unicode.fold_full(words.split(@heading).join(""))
+  unicode.split_where(spelled, c => unicode.is_punctuation_or_symbol(c)).join("")
 }
 
 fn classify(line: Str, printed: Str, previous: Kind, follows_gap: Bool) -> Kind {
