@@ -12,7 +12,8 @@
 
 ## Rules that must always hold
 1. A scene keeps the number that it was issued with.
-2. An issued number is never given to another scene, even after a cut.
+2. An issued number is never given to another scene, even after a cut. A scene under a different
+   heading gets one only if the writer left that number on it, or somebody confirmed the match.
 3. Every issued number is still in the script, once: on its scene or on an omitted notice.
 4. Nothing is written while a scene's match is uncertain.
 5. Changed dialogue and lyrics are starred, and rewrapping alone never earns a star.
@@ -26,6 +27,10 @@ Matching
 - A number on a draft's heading adds 15 points, unless some scene is plainly under a wrong number.
   One or two such scenes are raised. Three mean that the draft was renumbered, and its numbers are
   ignored.
+- A sure match is still raised if the headings differ, unless the draft's carries that scene's number
+  and its numbers aren't ignored. Other scenes are judged as if that match stood, so answering it can
+  raise another question.
+- Headings are compared whole, so (FLASHBACK) makes one differ, and so does I/E for INT./EXT.
 - An unmatched scene is raised if a missing one is 30% like it, shares half of either's wording or
   had its number. Otherwise it's new, and any number that the writer gave it is replaced.
 - A scene in the `/* boneyard */` is cut. Comments, sections, synopses and the title page aren't

@@ -27,6 +27,7 @@ type Matcher {
   issued: [Scene],
   draft: [Scene],
   likeness: [List<Likeness>],
+  answers: [Decision?],
   trust: Trust,
   decisions: List<Decision?>,
   is_taken: List<Bool>,
@@ -35,10 +36,6 @@ type Matcher {
 // Returns a decision for each of the draft's scenes. `answers` has those that a person has made.
 pub fn decide(issued: Script, draft: Script, answers: [Decision?]) -> List<Decision> {
   require answers.size == draft.scenes.size
-  require every answer in answers {
-    if answer is some(:same_as(was)) { was < issued.scenes.size }
-  }
-
   claim if succeeds { last Matcher.questions returned open and open.is_empty() }
 
   // A scene under a different heading gets an issued number only if the writer left that number on
@@ -58,6 +55,7 @@ pub fn decide(issued: Script, draft: Script, answers: [Decision?]) -> List<Decis
     issued: issued.scenes,
     draft: draft.scenes,
     likeness: scores,
+    answers,
     trust: :ignored,
     decisions: copy answers,
     is_taken: List.filled_by(issued.scenes.size, was => answers.has(:same_as(was))),
@@ -154,6 +152,10 @@ fn Matcher.has_same_number(self, now: Size, was: Size) -> Bool {
   @draft[now].number is not none and @draft[now].number == @issued[was].number
 }
 
+fn Matcher.keeps_number(self, now: Size, was: Size) -> Bool {
+  @trust != :ignored and @has_same_number(now, was)
+}
+
 fn Matcher.has_other_number(self, now: Size, was: Size) -> Bool {
   @draft[now].number is not none and @draft[now].number != @issued[was].number
 }
@@ -173,12 +175,25 @@ fn Matcher.unmatched(self) -> List<Size> {
 }
 
 fn Matcher.questions(self) -> List<Question> {
+  claim if result.is_empty() {
+    every now in 0..@draft.size {
+      if @decisions[now] is some(:same_as(was)) {
+        was < @issued.size and not @needs_confirming(now, was)
+      }
+    }
+  }
+
   unmatched = @unmatched()
   var questions = List<Question>()
   for now, scene in @draft {
-    if @decisions[now] is not none { continue }
-    candidates = unmatched
-      .filter(was => @is_possible(now, was))
+    possible = match @decisions[now] {
+      none => unmatched.filter(was => @is_possible(now, was))
+      some(:same_as(was)) if @needs_confirming(now, was) =>
+        [was] + unmatched.filter(rival => @is_possible(now, rival))
+      else => continue
+    }
+
+    candidates = possible
       .sorted_by(was => -@score(now, was))
       .map(was => Candidate { scene: @issued[was], score: @likeness[now][was].score })
     if not candidates.is_empty() { questions.push(Question { scene, candidates }) }
@@ -187,9 +202,15 @@ fn Matcher.questions(self) -> List<Question> {
   questions
 }
 
+// The text can't show whether a scene under another heading was relocated or replaced. This is
+// asked only after matching, since such a match still shows whether the draft was renumbered.
+fn Matcher.needs_confirming(self, now: Size, was: Size) -> Bool {
+  @draft[now].setting() != @issued[was].setting()
+    and not @keeps_number(now, was)
+    and @answers[now] != :same_as(was)
+}
+
 fn Matcher.is_possible(self, now: Size, was: Size) -> Bool {
   alike = @likeness[now][was]
-  alike.score >= possible_score
-    or alike.shares_passage
-    or (@trust != :ignored and @has_same_number(now, was))
+  alike.score >= possible_score or alike.shares_passage or @keeps_number(now, was)
 }

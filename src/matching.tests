@@ -18,13 +18,32 @@ test "scenes are found with no numbers to help, through cuts, moves and insertio
   expect outcome([kitchen, roof, station], unnumbered([station, barn, kitchen])) == "3 new 1"
 }
 
-test "a scene survives a light edit, a new location or a renamed speaker" {
+test "a scene survives a light edit or a renamed speaker" {
   edited = each(
     Sample { ..kitchen, body: kitchen.body.replace("twice", "three times") },
-    Sample { ..kitchen, heading: "EXT. GARDEN - DUSK" },
     Sample { ..kitchen, body: kitchen.body.replace("MARA", "MARIA") },
   )
   expect outcome([kitchen, roof], unnumbered([edited, roof])) == "1 2"
+}
+
+const garden = Sample { ..kitchen, heading: "EXT. GARDEN - DUSK" }
+
+test "a scene in a new location is raised, unless it has its number and that isn't ignored" {
+  expect outcome([kitchen, roof], unnumbered([garden, roof])) == "1?"
+  expect outcome([kitchen, roof], numbered([garden, roof])) == "1 2"
+  expect outcome([kitchen, roof, station, theatre], numbered([
+    garden,
+    barn,
+    roof,
+    station,
+    theatre,
+  ])) == "1?"
+}
+
+test "a scene in a new location still counts toward a renumbering, and raises no other scene" {
+  expect outcome([kitchen, roof, station], numbered([barn, garden, roof, station])) == "1?"
+  newcomer = Sample { ..kitchen, body: "MARA\nHay!" }
+  expect outcome([kitchen], unnumbered([garden, newcomer])) == "1?"
 }
 
 test "a rewrite in the same place is raised, even under its old number" {

@@ -63,7 +63,7 @@ test "scripts that can't be trusted are refused" {
 test "the summary names each change, in script order" {
   issued = numbered([theatre, kitchen, roof, station])
   draft = unnumbered([kitchen, barn, station, theatre])
-    .replace("STATION - DAY", "STATION - DUSK")
+    .replace("STATION - DAY", "STATION - DUSK #4#")
     .replace("Rain", "Now rain")
     .replace("twice", "once")
   expect mark(issued.replace("down.", "down.\n\nJO\nOh."), draft).items == [
