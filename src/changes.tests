@@ -105,3 +105,21 @@ test "a speech has a star just when its words differ" (
 ) {
   expect starred(wrapped(was, ""), wrapped(now, "")).is_empty() == (said(was) == said(now))
 }
+
+test "a line isn't starred for having the same words as a changed neighbor" {
+  tilde = each("~", "")
+  expect starred(
+    "JO\n{tilde}I want the sea\n{tilde}I want the sky",
+    "JO\n{tilde}I want the sea\n{tilde}I want the sand\n{tilde}I want the sky",
+  ) == ["{tilde}I want the sand"]
+
+  rest = "\n{tilde}All aboard\n{tilde}For the life we can't afford"
+  expect starred("JO\n{tilde}All aboard{rest}", "JO\n{tilde}Come along{rest}")
+    == ["{tilde}Come along"]
+}
+
+test "a speech that's said twice is starred only where it changed" {
+  speech = "JO\nAll aboard\nNow\n\n"
+  expect changes_in(speech + speech + "MARA\nNo.", "JO\nCome along\nNow\n\n{speech}MARA\nNo.")
+    == Changes { starred: Set.of([2]) }
+}
