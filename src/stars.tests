@@ -1,0 +1,92 @@
+// Edits generated scenes whose lines are much alike, beside a model that knows what was done to
+// each.
+import ./changes { Changes }
+import ./script
+
+table Phrase | text: Str {
+  sea        | "I want the sea"
+  sky        | "I want the sky"
+  opening    | "I want"
+  ending     | "the sea"
+  once       | "la"
+  twice      | "la la"
+}
+
+// A phrase with a word in it that the issued copy doesn't have.
+data Fresh { phrase: Phrase, at: u8 }
+
+fn Fresh.text(self) -> Text {
+  var words: List<Str> = @phrase.text.words().list()
+  words.insert(@at % (words.size + 1), "anew")
+  words.join(" ")
+}
+
+type Edit =
+  | keep(Phrase)
+  | reword(Phrase, Fresh)
+  | add(Fresh)
+  | split(Phrase, Phrase)
+  | join(Phrase, Phrase)
+
+fn Edit.issued(self) -> List<Text> {
+  match self {
+    :keep(phrase) | :reword(phrase, _) => [phrase.text]
+    :add(_) => []
+    :split(first, second) => ["{first.text} {second.text}"]
+    :join(first, second) => [first.text, second.text]
+  }
+}
+
+fn Edit.draft(self) -> List<Text> {
+  match self {
+    :keep(phrase) => [phrase.text]
+    :reword(_, fresh) | :add(fresh) => [fresh.text()]
+    :split(first, second) => [first.text, second.text]
+    :join(first, second) => ["{first.text} {second.text}"]
+  }
+}
+
+type Speaker = jo | mara
+data Speech { speaker: Speaker, is_sung: Bool, edits: List<Edit> }
+
+fn Speech.typed(self, lines: [Text]) -> Text {
+  tilde = if @is_sung { "~" } else { "" }
+  "@{@speaker.name}\n" + lines.map(line => "{tilde}{line}\n").join("") + "\n"
+}
+
+fn changes_in(issued: Str, draft: Str) -> Changes {
+  changes.compare(
+    script.parse(script.split_lines(issued)).lines,
+    script.parse(script.split_lines(draft)).lines,
+  )
+}
+
+test "just the added and reworded lines are starred, and nothing is called cut" (
+  scene: List<Speech>,
+) {
+  speeches = scene.filter(speech => speech.edits.any(step => step is not :add(_)))
+  issued = speeches.map(each => each.typed(each.edits.flat_map(step => step.issued()))).join("")
+  draft = speeches.map(each => each.typed(each.edits.flat_map(step => step.draft()))).join("")
+  fresh = script.split_lines(draft).filter(((_, line)) => line.contains("anew"))
+  expect changes_in(issued, draft) == Changes { starred: Set.of(fresh.map(line => line.0)) }
+}
+
+// Each line says whether it's sung, and whether it's new. Which of two equal lines is the new one
+// can't be told, so either may have the star.
+test "when lines are only added, even as repeats, the unstarred ones are the issued speech" (
+  lines: List<(Phrase, Bool, Bool)>,
+) {
+  var issued: List<Text> = ["JO", "Listen."], draft = copy issued
+  for (phrase, is_sung, is_new) in lines {
+    line = (if is_sung { "~" } else { "" }) + phrase.text
+    draft.push(line)
+    if not is_new { issued.push(line) }
+  }
+
+  starred = changes_in(issued.join("\n"), draft.join("\n")).starred
+  for position in reverse 1..=draft.size {
+    if starred.has(position) { _ = draft.remove(position - 1) }
+  }
+
+  expect draft == issued
+}
