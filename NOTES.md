@@ -16,7 +16,8 @@
    heading gets one only if the writer left that number on it, or somebody confirmed the match.
 3. Every issued number is still in the script, once: on its scene or on an omitted notice.
 4. Nothing is written while a scene's match is uncertain.
-5. Changed dialogue and lyrics are starred, and rewrapping alone never earns a star.
+5. Every line with new words in dialogue or lyrics is starred, and adding or rewording a line stars no
+   other. Rewrapping alone never earns a star.
 6. The writer's words stay exactly as typed.
 7. The issued copy is never changed, and the draft is never left half marked.
 
@@ -54,6 +55,10 @@ Stars
 - Case, punctuation, parentheticals, the speaker, and spoken against sung all count as changes.
   Spacing and (CONT'D) don't.
 - All of a new scene's speeches are starred. A scene that only moved gets no stars.
+- Where an edit can be read in several ways, the reading with the fewest stars is taken, and then the
+  one that leaves most lines exactly as issued. Of two equal lines, the second is the added one.
+- In a speech of hundreds of lines, a line is only looked for near where a word diff puts it. If much
+  of that speech is rewritten, a line that stands may be starred too.
 - A cut within a speech stars the line where the words were, or the nearest one that's left. A speech
   that's cut whole has no line to star, so the summary reports it.
 

@@ -1,8 +1,9 @@
 // Compares two versions of a scene, and finds the lines that earn a star.
 //
-// Paragraphs are compared first, and then the words of those that differ. Neither step looks at
-// where the lines break.
+// Paragraphs are compared first. In those that differ, the draft's unchanged lines are found,
+// however they're wrapped, and then the words between them are compared.
 import diff
+import ./alignment { Start }
 import ./script { Kind, Line, Scene, Script }
 import ./words
 
@@ -38,7 +39,7 @@ pub fn compare_scenes(issued: Script, was: Scene, draft: Script, now: Scene) -> 
 pub fn compare(issued: [Line], draft: [Line]) -> Changes {
   was = paragraphs(issued)
   now = paragraphs(draft)
-  edits = diff.items(was.map(p => p.map(word => word.text)), now.map(p => p.map(word => word.text)))
+  edits = align_paragraphs(was, now)
 
   var changes = Changes {}
   for step in edits {
@@ -54,6 +55,17 @@ pub fn compare(issued: [Line], draft: [Line]) -> Changes {
   }
 
   changes
+}
+
+fn align_paragraphs(was: [List<Word>], now: [List<Word>]) -> List<diff.ItemChange> {
+  before = was.map(paragraph => paragraph.map(word => word.text))
+  after = now.map(paragraph => paragraph.map(word => word.text))
+  alignment.by_lines(
+    List.filled(was.size, Start.passage),
+    List.filled(now.size, Start.passage),
+    diff.items(before, after),
+    (i, j) => before[i] == after[j],
+  )
 }
 
 fn action_in(passage: [Word]) -> List<Text> {
@@ -103,13 +115,15 @@ fn paragraphs(lines: [Line]) -> List<List<Word>> {
   done
 }
 
-fn hunks(edits: [diff.ItemChange]) -> List<Hunk> {
-  var found = List<Hunk>(), hunk = Hunk.empty_at(0, 0)
+// `was` and `now` say where the lists that were compared begin.
+fn hunks(edits: [diff.ItemChange], was: Int = 0, now: Int = 0) -> List<Hunk> {
+  var found = List<Hunk>(), hunk = Hunk.empty_at(was, now)
   for step in edits {
     match step {
       :removed(_) => hunk.was_end += 1
       :added(_) => hunk.now_end += 1
-      :same(before, after) => found.push(replace(edit hunk, Hunk.empty_at(before + 1, after + 1)))
+      :same(_, _) =>
+        found.push(replace(edit hunk, Hunk.empty_at(hunk.was_end + 1, hunk.now_end + 1)))
     }
   }
 
@@ -124,21 +138,51 @@ fn Hunk.empty_at(was: Int, now: Int) -> Hunk {
 fn Hunk.removes(self) -> Bool { @was_start < @was_end }
 fn Hunk.adds(self) -> Bool { @now_start < @now_end }
 
-// Stars a word that went from spoken to sung, or back. Rewrapping moves tildes too, but only
-// between words in the middle of a lyric.
 fn Changes.compare_delivery(edit self, was: Word, now: Word) {
-  if was.has_tilde == now.has_tilde { return }
+  if is_delivery_changed(was, now) { @starred.add(now.position) }
+}
+
+// Did a word go from spoken to sung, or back? Rewrapping moves tildes too, but only between words
+// in the middle of a lyric.
+fn is_delivery_changed(was: Word, now: Word) -> Bool {
   bare = if was.has_tilde { now } else { was }
-  if bare.starts_line or not bare.follows_tilde { @starred.add(now.position) }
+  was.has_tilde != now.has_tilde and (bare.starts_line or not bare.follows_tilde)
 }
 
 // The same word from another mouth is a change.
 fn Word.key(self) -> (Text, Text, Bool) { (@text, @speaker, @kind == :cue) }
 
+fn is_unchanged(was: Word, now: Word) -> Bool {
+  was.text == now.text
+    and was.speaker == now.speaker
+    and was.kind == now.kind
+    and not is_delivery_changed(was, now)
+}
+
+fn diff_words(was: [Word], now: [Word]) -> List<diff.ItemChange> {
+  diff.items(was.map(word => word.key()), now.map(word => word.key()))
+}
+
+fn starts(speech: [Word]) -> List<Start> {
+  List.filled_by(speech.size, at => {
+    if not is_mid_speech(speech, at) {
+      Start.passage
+    } else if speech[at].starts_line {
+      Start.line
+    } else {
+      Start.nothing
+    }
+  })
+}
+
 fn Changes.compare_speech(edit self, was: [Word], now: [Word]) {
-  edits = diff.items(was.map(word => word.key()), now.map(word => word.key()))
+  edits = alignment.by_lines(starts(was), starts(now), diff_words(was, now), (i, j) => {
+    is_unchanged(was[i], now[j])
+  })
+
   var was_at = 0, now_at = 0
-  for found in hunks(edits) + [Hunk.empty_at(was.size, now.size)] {
+  for found in hunks(edits).flat_map(gap => gap.word_hunks(was, now))
+      + [Hunk.empty_at(was.size, now.size)] {
     hunk = found.aligned(was, now, room: found.was_start - was_at)
     for offset in 0..hunk.was_start - was_at {
       @compare_delivery(was[was_at + offset], now[now_at + offset])
@@ -149,6 +193,29 @@ fn Changes.compare_speech(edit self, was: [Word], now: [Word]) {
     (was_at, now_at) = (hunk.was_end, hunk.now_end)
   }
 }
+
+// Compares the words in a gap between unchanged lines.
+fn Hunk.word_hunks(self, was: [Word], now: [Word]) -> List<Hunk> {
+  (removed, added) = (was[@was_start..@was_end], now[@now_start..@now_end])
+  found = hunks(diff_words(removed, added), @was_start, @now_start)
+  first = found.first_where(hunk => hunk.adds()) else return found
+  last = found.last_where(hunk => hunk.adds()) else return found
+  if (removed + added).any(word => word.kind == :cue) or line_count(added) < line_count(removed) {
+    return found
+  }
+
+  // Each issued line has one in its place, so none was cut, whatever words they share. Only a line
+  // that reaches out of the gap can have lost words that belong to a neighbor.
+  from = if starts_line(was, @was_start) { self } else { first }
+  to = if starts_line(was, @was_end) { self } else { last }
+  found.filter(hunk => hunk.was_start < from.was_start)
+    + [Hunk { ..from, was_end: to.was_end, now_end: to.now_end }]
+    + found.filter(hunk => hunk.was_end > to.was_end)
+}
+
+fn line_count(passage: [Word]) -> Int { passage.count(word => word.starts_line) }
+
+fn starts_line(speech: [Word], at: Int) -> Bool { at == speech.size or speech[at].starts_line }
 
 // Two speeches by one character begin alike, so a diff may cut or add one of them from the middle
 // of the other. This slides such a hunk back, over at most `room` words, to cover whole speeches.

@@ -123,3 +123,25 @@ test "a speech that's said twice is starred only where it changed" {
   expect changes_in(speech + speech + "MARA\nNo.", "JO\nCome along\nNow\n\n{speech}MARA\nNo.")
     == Changes { starred: Set.of([2]) }
 }
+
+test "a rewrapped line isn't taken for another with the same words" {
+  expect starred("JO\nI want\nthe sea\nI want the sea", "JO\nOh I want\nI want the sea\nNow")
+    == ["Oh I want", "Now"]
+  expect starred("JO\nSail away my love\nSail away", "JO\nSail away\nmy dear Sail away")
+    == ["my dear Sail away"]
+  expect starred("JO\nla\nla la\nsky", "JO\nOh\nla\nla\nNow sky") == ["Oh", "Now sky"]
+}
+
+test "a line isn't starred because its neighbors traded words" {
+  expect starred("JO\nOne\nOh\nTwo and three", "JO\nTwo and three\nOh\nOne")
+    == ["Two and three", "One"]
+  expect starred("JO\na\nb\nEnd", "JO\nx\ny a\nEnd") == ["x", "y a"]
+  expect starred("JO\na b\nb\nEnd", "JO\na\nx b\nEnd") == ["x b"]
+}
+
+test "a cut is starred beside repeated or changed lines" {
+  expect starred("JO\nGo\nGo\nEnd", "JO\nGo\nEnd") == ["End"]
+  expect starred("JO\na b\nc\nEnd", "JO\nx b\nEnd") == ["x b", "End"]
+  expect starred("JO\na\nb\nEnd", "JO\nx\na\nEnd") == ["x", "End"]
+  expect starred("JO\na b c\nd e", "JO\na b\nd x e") == ["a b", "d x e"]
+}

@@ -31,3 +31,18 @@ write_script 1 > draft
 [ "$(grep -c '^EXT. PIER - NIGHT #[0-9]*30A#$' draft)" = 20 ]
 [ "$(grep -c '^Well, .*\*$' draft)" = 20 ]
 [ "$(grep -c '\*' draft)" = 20 ]
+
+# One song of 20,000 equal lines, which is the most work for finding the lines that stand.
+write_song() {
+  awk -v is_draft="$1" 'BEGIN {
+    print "INT. HALL #1#\n\nJO"
+    for (line = 0; line < 20000; line++) print is_draft && line % 1000 == 0 ? "~Come along" : "~All aboard"
+  }'
+}
+
+write_song 0 > white
+write_song 1 > draft
+"$PROGRAM" white draft > summary
+
+[ "$(grep -c '^~Come along.*\*$' draft)" = 20 ]
+[ "$(grep -c '\*' draft)" = 20 ]
