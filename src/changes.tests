@@ -145,3 +145,17 @@ test "a cut is starred beside repeated or changed lines" {
   expect starred("JO\na\nb\nEnd", "JO\nx\na\nEnd") == ["x", "End"]
   expect starred("JO\na b c\nd e", "JO\na b\nd x e") == ["a b", "d x e"]
 }
+
+const first_verse = "~Over the chimneys\n~Morning is coming\n"
+const second_verse = "~Down in the kitchen\n~The kettle is humming\n"
+const unbroken = "JO\n{first_verse}{second_verse}"
+const broken = "JO\n{first_verse}\n{second_verse}"
+
+test "adding or removing a break between verses is rewrapping" {
+  (issued, draft) = each((unbroken, broken), (broken, unbroken))
+  expect changes_in(issued, draft) == Changes {}
+
+  reworded = draft.replace("humming", "singing")
+  expect starred(issued, reworded) == ["~The kettle is singing"]
+  expect changes_in(issued, reworded).cut_speeches.is_empty()
+}
