@@ -46,12 +46,28 @@ fn Edit.draft(self) -> List<Text> {
   }
 }
 
+// `breaks` says whether there's a blank line above each lyric, in the issued copy and the draft.
 type Speaker = jo | mara
-data Speech { speaker: Speaker, is_sung: Bool, edits: List<Edit> }
+data Speech { speaker: Speaker, is_sung: Bool, edits: List<Edit>, breaks: List<(Bool, Bool)> }
 
-fn Speech.typed(self, lines: [Text]) -> Text {
-  tilde = if @is_sung { "~" } else { "" }
-  "@{@speaker.name}\n" + lines.map(line => "{tilde}{line}\n").join("") + "\n"
+fn Speech.issued(self) -> Text {
+  @typed(@edits.flat_map(step => step.issued()), @breaks.map(pair => pair.0))
+}
+
+fn Speech.draft(self) -> Text {
+  @typed(@edits.flat_map(step => step.draft()), @breaks.map(pair => pair.1))
+}
+
+fn Speech.typed(self, lines: [Text], breaks: [Bool]) -> Text {
+  "@{@speaker.name}\n{if @is_sung { song(lines, breaks) } else { lines.join("\n") }}\n\n"
+}
+
+fn song(lines: [Text], breaks: [Bool] = []) -> Text {
+  List
+    .filled_by(lines.size, at => {
+      if at > 0 and breaks.get(at - 1) == true { "\n~{lines[at]}" } else { "~{lines[at]}" }
+    })
+    .join("\n")
 }
 
 fn changes_in(issued: Str, draft: Str) -> Changes {
@@ -65,8 +81,8 @@ test "just the added and reworded lines are starred, and nothing is called cut" 
   scene: List<Speech>,
 ) {
   speeches = scene.filter(speech => speech.edits.any(step => step is not :add(_)))
-  issued = speeches.map(each => each.typed(each.edits.flat_map(step => step.issued()))).join("")
-  draft = speeches.map(each => each.typed(each.edits.flat_map(step => step.draft()))).join("")
+  issued = speeches.map(each => each.issued()).join("")
+  draft = speeches.map(each => each.draft()).join("")
   fresh = script.split_lines(draft).filter(((_, line)) => line.contains("anew"))
   expect changes_in(issued, draft) == Changes { starred: Set.of(fresh.map(line => line.0)) }
 }
@@ -89,4 +105,20 @@ test "when lines are only added, even as repeats, the unstarred ones are the iss
   }
 
   expect draft == issued
+}
+
+type Verse = List<Phrase> where not it.is_empty()
+
+test "a verse that's cut whole is reported and stars nothing, wherever the breaks now are" (
+  first: Verse,
+  second: Verse,
+  more: List<Verse>,
+  choice: u8,
+  breaks: List<Bool>,
+) {
+  var verses = ([first, second] + more).map(verse => verse.map(phrase => "{phrase.text}"))
+  issued = "JO\n" + verses.map(verse => song(verse)).join("\n\n")
+  _ = verses.remove(choice % verses.size)
+  draft = "JO\n" + song(verses.flat_map(verse => verse), breaks)
+  expect changes_in(issued, draft) == Changes { cut_speeches: [""] }
 }
