@@ -17,7 +17,7 @@
 3. Every issued number is still in the script, once: on its scene or on an omitted notice.
 4. Nothing is written while a scene's match is uncertain.
 5. Every line with new words in dialogue or lyrics is starred, and adding or rewording a line stars no
-   other. Rewrapping alone never earns a star.
+   other. Rewrapping alone, verse breaks included, never earns a star.
 6. The writer's words stay exactly as typed.
 7. The issued copy is never changed, and the draft is never left half marked.
 
@@ -57,10 +57,13 @@ Stars
 - All of a new scene's speeches are starred. A scene that only moved gets no stars.
 - Where an edit can be read in several ways, the reading with the fewest stars is taken, and then the
   one that leaves most lines exactly as issued. Of two equal lines, the second is the added one.
-- In a speech of hundreds of lines, a line is only looked for near where a word diff puts it. If much
-  of that speech is rewritten, a line that stands may be starred too.
+- A line is only looked for near where a word diff puts it. So a speech of thousands of lines, with
+  hundreds of words changed, may get a star on a line that stands.
 - A cut within a speech stars the line where the words were, or the nearest one that's left. A speech
-  that's cut whole has no line to star, so the summary reports it.
+  that's cut whole has no line to star, so the summary reports it. It reports a verse that's cut whole
+  too, unless a new verse or as many new lyrics stand in its place.
+- A singer's name covers every verse up to the next line that isn't a lyric, so changing it stars them
+  all. A verse that only loses its name, as when action is put above it, isn't starred.
 
 The summary
 - It covers one revision, and replaces the one before. Its number is the issued copy's plus one.

@@ -10,15 +10,20 @@ pub type Start = nothing | line | passage
 // Trying every line at every issued item would take quadratic time. So a line is looked for near
 // where a plain diff puts it: as far off as that diff has changes, within these bounds.
 const min_reach = 100
-const max_tries = 1_000_000
+const max_tries = 10_000_000
 
 // Costs are compared field by field, so the later fields only break ties.
 data Cost {
-  stars: Int = 0,  // one for each changed line, and for each cut between two that are kept
+  // One for each changed line, and for each cut between two that are kept.
+  stars: Int = 0,
   // What may turn out to need another star: an issued line or passage that's lost with no star of
   // its own, or a change that begins or ends in the middle of an issued line.
   doubts: Int = 0,
-  altered: Int = 0,  // the draft's lines that don't stand exactly as issued
+  // The draft's lines that don't stand exactly as issued.
+  altered: Int = 0,
+  // Two for a break between passages that has moved, and one for stars that begin partway through a
+  // passage. This keeps stars in the verse that changed, when the next one has the same lines.
+  seams: Int = 0,
 }
 
 Cost is Ordered
@@ -35,7 +40,7 @@ data Span { start: Size, end: Size }
 // A line that's found at the issued item `was`, and the next such line in its reading.
 data Kept { line: Span, was: Size, next: Size? }
 
-type Search { was: [Start], allows_rewrapping: Bool = true, kept: List<Kept> = [] }
+type Search { was: [Start], now: [Start], allows_rewrapping: Bool = true, kept: List<Kept> = [] }
 
 // Returns a diff in which each of the draft's lines is either all the same or all added.
 // `rough` is a plain diff of the two lists, and `is_same` takes an index into each.
@@ -46,7 +51,7 @@ pub fn by_lines(
   is_same: fn(Int, Int) -> Bool,
 ) -> List<diff.ItemChange> {
   lines = lines_of(now)
-  var search = Search { was }
+  var search = Search { was, now }
 
   // An echo above and below a line could pass for that line, split around a copy of itself.
   search.allows_rewrapping = not search.only_adds(lines, is_same)
@@ -126,15 +131,14 @@ fn Search.row_above(
   is_same: fn(Int, Int) -> Bool,
 ) -> Row {
   var readings = List<Reading?>()
-  var kept_later: Reading? = none    // the line is kept further on, after a cut
-  var next_passage: Reading? = none  // a whole passage is cut before the line
-  var replacing: Reading? = none     // the line is starred, and replaces issued words
-  var skipping: Reading? = none      // the same, when it has already replaced an issued line
+  var kept_later: Reading? = none      // the line is kept further on, after a cut
+  var after_passages: Reading? = none  // the same, when just whole passages are cut
+  var replacing: Reading? = none       // the line is starred, and replaces issued words
+  var skipping: Reading? = none        // the same, when it has already replaced an issued line
   for at in reverse low..=high {
     start = start_at(@was, at)
-    lines_begun = if start == :nothing { 0 } else { 1 }
-    skip = Cost { doubts: lines_begun }
-    edge = Cost { doubts: 1 - lines_begun }
+    skip = Cost { doubts: one_if(start != :nothing) }
+    edge = Cost { doubts: one_if(start == :nothing) }
 
     ends_here = plus(below.at(at), edge)
     replacing = cheaper(ends_here, if start == :nothing { replacing } else { skipping })
@@ -142,12 +146,13 @@ fn Search.row_above(
 
     kept = if @has_words_at(line, at, is_same) { @keep(line, at, below) } else { none }
     var best = cheaper(kept, plus(kept_later, Cost { stars: 1 }))
-    if start == :passage { best = cheaper(best, plus(next_passage, skip)) }
-    best = cheaper(best, plus(replacing, Cost { ..edge, stars: 1, altered: 1 }))
-    readings.push(best)
+    if start == :passage {
+      best = cheaper(best, plus(after_passages, skip))
+      after_passages = cheaper(kept, plus(after_passages, skip))
+    }
 
+    readings.push(cheaper(best, plus(replacing, Cost { ..edge, stars: 1, altered: 1 })))
     kept_later = cheaper(kept, plus(kept_later, skip))
-    if start == :passage { next_passage = best }
   }
 
   Row { start: low, readings: readings.reversed() }
@@ -157,11 +162,21 @@ fn Search.keep(edit self, line: Span, at: Int, below: Row) -> Reading? {
   rest = try below.at(at + line.size())
   is_rewrapped = not @is_one_line(at, at + line.size())
   if is_rewrapped and not @allows_rewrapping { return none }
+  moves_break = (start_at(@was, at) == :passage) != (start_at(@now, line.start) == :passage)
+  splits_passage = start_at(@now, line.end) != :passage
+    and rest.first_kept is some(next)
+    and @kept[next].line.start > line.end
+  cost = Cost {
+    altered: one_if(is_rewrapped),
+    seams: 2 * one_if(moves_break) + one_if(splits_passage),
+  }
+
   @kept.push(Kept { line, was: at, next: rest.first_kept })
-  plus(
-    Reading { ..rest, first_kept: @kept.size - 1 },
-    Cost { altered: if is_rewrapped { 1 } else { 0 } },
-  )
+  plus(Reading { ..rest, first_kept: @kept.size - 1 }, cost)
+}
+
+fn one_if(condition: Bool) -> Int {
+  if condition { 1 } else { 0 }
 }
 
 fn Row.at(self, at: Int) -> Reading? { try @readings.get(at - @start) }
@@ -178,6 +193,7 @@ fn plus(reading: Reading?, extra: Cost) -> Reading? {
       stars: cost.stars + extra.stars,
       doubts: cost.doubts + extra.doubts,
       altered: cost.altered + extra.altered,
+      seams: cost.seams + extra.seams,
     },
     first_kept,
   }

@@ -22,6 +22,7 @@ data Word {
   speaker: Text,
   position: Int,  // its line's
   paragraph: Int,
+  verse: Int,  // from 1 in a song that has breaks, and 0 for what leads into it or is outside one
   starts_line: Bool,
   has_tilde: Bool,
   follows_tilde: Bool,
@@ -74,19 +75,29 @@ fn action_in(passage: [Word]) -> List<Text> {
 
 fn speech_in(passage: [Word]) -> List<Word> { passage.filter(word => word.kind != :action) }
 
+// A song is one paragraph, even with blank lines between its verses.
 fn paragraphs(lines: [Line]) -> List<List<Word>> {
-  var done = List<List<Word>>(), current = List<Word>(), speaker = "", follows_tilde = false
+  var done = List<List<Word>>(), current = List<Word>(), speaker = "", verse = 0
+  var follows_tilde = false, follows_lyric = false, follows_blank = false
   for line in lines {
-    match line.kind {
-      :unprinted | :title_page => continue
-      :blank | :heading | :notice => {
-        if not current.is_empty() { done.push(replace(edit current, [])) }
-        (speaker, follows_tilde) = ("", false)
-        continue
-      }
-      :cue => speaker = line.speaker()
-      :speech | :action => {}
+    if line.kind is :unprinted | :title_page { continue }
+    if line.kind is :blank | :heading | :notice {
+      follows_blank = true
+      if line.kind != :blank { follows_lyric = false }
+      continue
     }
+
+    is_lyric = line.printed.starts_with(words.lyric_mark)
+    if follows_blank and follows_lyric and is_lyric {
+      if verse == 0 { mark_first_verse(edit current) }
+      verse = max(verse, 1) + 1
+    } else if follows_blank {
+      if not current.is_empty() { done.push(replace(edit current, [])) }
+      (speaker, verse, follows_tilde) = ("", 0, false)
+    }
+
+    (follows_lyric, follows_blank) = (is_lyric, false)
+    if line.kind == :cue { speaker = line.speaker() }
 
     var starts_line = true, has_tilde = false
     for text in words.split(line.printed) {
@@ -101,6 +112,7 @@ fn paragraphs(lines: [Line]) -> List<List<Word>> {
         speaker,
         position: line.position,
         paragraph: done.size,
+        verse,
         starts_line,
         has_tilde,
         follows_tilde,
@@ -113,6 +125,12 @@ fn paragraphs(lines: [Line]) -> List<List<Word>> {
 
   if not current.is_empty() { done.push(current) }
   done
+}
+
+fn mark_first_verse(edit song: List<Word>) {
+  for edit word in song {
+    if word.has_tilde or word.follows_tilde { word.verse = 1 }
+  }
 }
 
 // `was` and `now` say where the lists that were compared begin.
@@ -154,9 +172,16 @@ fn Word.key(self) -> (Text, Text, Bool) { (@text, @speaker, @kind == :cue) }
 
 fn is_unchanged(was: Word, now: Word) -> Bool {
   was.text == now.text
-    and was.speaker == now.speaker
+    and is_same_speaker(was, now)
     and was.kind == now.kind
     and not is_delivery_changed(was, now)
+}
+
+// A later verse that's parted from its cue, as by a line of action, hasn't changed singer.
+fn is_same_speaker(was: Word, now: Word) -> Bool {
+  was.speaker == now.speaker
+    or (was.verse > 1 and now.speaker.is_empty())
+    or (now.verse > 1 and was.speaker.is_empty())
 }
 
 fn diff_words(was: [Word], now: [Word]) -> List<diff.ItemChange> {
@@ -165,7 +190,7 @@ fn diff_words(was: [Word], now: [Word]) -> List<diff.ItemChange> {
 
 fn starts(speech: [Word]) -> List<Start> {
   List.filled_by(speech.size, at => {
-    if not is_mid_speech(speech, at) {
+    if begins_passage(speech, at) {
       Start.passage
     } else if speech[at].starts_line {
       Start.line
@@ -200,9 +225,7 @@ fn Hunk.word_hunks(self, was: [Word], now: [Word]) -> List<Hunk> {
   found = hunks(diff_words(removed, added), @was_start, @now_start)
   first = found.first_where(hunk => hunk.adds()) else return found
   last = found.last_where(hunk => hunk.adds()) else return found
-  if (removed + added).any(word => word.kind == :cue) or line_count(added) < line_count(removed) {
-    return found
-  }
+  if has_cue(removed) or has_cue(added) or line_count(added) < line_count(removed) { return found }
 
   // Each issued line has one in its place, so none was cut, whatever words they share. Only a line
   // that reaches out of the gap can have lost words that belong to a neighbor.
@@ -219,13 +242,19 @@ fn starts_line(speech: [Word], at: Int) -> Bool { at == speech.size or speech[at
 
 // Two speeches by one character begin alike, so a diff may cut or add one of them from the middle
 // of the other. This slides such a hunk back, over at most `room` words, to cover whole speeches.
+// Verses have no cue to go by, so it covers whole ones only by sliding over lines that wrap alike.
 fn Hunk.aligned(self, was: [Word], now: [Word], room: Int) -> Hunk {
   if @adds() == @removes() { return self }
   side = if @adds() { now } else { was }
   (start, end) = if @adds() { (@now_start, @now_end) } else { (@was_start, @was_end) }
+  var wraps_alike = true
   for back in 0..=room {
-    if back > 0 and side[start - back].key() != side[end - back].key() { break }
-    if is_mid_speech(side, start - back) or is_mid_speech(side, end - back) { continue }
+    (from, to) = (start - back, end - back)
+    if back > 0 and side[from].key() != side[to].key() { break }
+    if starts_line(side, from) != starts_line(side, to) { wraps_alike = false }
+    covers_speeches = not is_mid_speech(side, from) and not is_mid_speech(side, to)
+    covers_verses = wraps_alike and begins_passage(side, from) and ends_passage(side, to)
+    if not covers_speeches and not covers_verses { continue }
     return Hunk {
       was_start: @was_start - back,
       was_end: @was_end - back,
@@ -242,19 +271,33 @@ fn is_mid_speech(speech: [Word], at: Int) -> Bool {
   0 < at < speech.size and speech[at - 1].paragraph == speech[at].paragraph
 }
 
+// Does a speech or a verse begin with the word at this index?
+fn begins_passage(speech: [Word], at: Int) -> Bool {
+  not is_mid_speech(speech, at) or speech[at - 1].verse != speech[at].verse
+}
+
+// Does one end before it? A cue runs on into the first verse.
+fn ends_passage(speech: [Word], at: Int) -> Bool {
+  not is_mid_speech(speech, at) or (begins_passage(speech, at) and speech[at].verse > 1)
+}
+
 // Stars the line that words were cut from, unless new words in their place already show the change.
+// Only the issued copy's verses count for this, since moving a break earns no star.
 fn Changes.note_cut(edit self, hunk: Hunk, was: [Word], now: [Word]) {
-  var stars_before =
-    is_mid_speech(was, hunk.was_start) and not (hunk.adds() and is_mid_speech(now, hunk.now_start))
+  var stars_before = not begins_passage(was, hunk.was_start)
+    and not (hunk.adds() and is_mid_speech(now, hunk.now_start))
   var stars_after =
-    is_mid_speech(was, hunk.was_end) and not (hunk.adds() and is_mid_speech(now, hunk.now_end))
-  if stars_before and stars_after and is_mid_speech(now, hunk.now_end) {
+    not ends_passage(was, hunk.was_end) and not (hunk.adds() and is_mid_speech(now, hunk.now_end))
+  removed = was[hunk.was_start..hunk.was_end]
+  is_in_one_verse = removed.all(word => word.verse <= 1 or word.verse == removed[0].verse)
+  if stars_before and stars_after and is_in_one_verse and is_mid_speech(now, hunk.now_end) {
     stars_after = was[hunk.was_start].starts_line
     stars_before = not stars_after
   }
 
   if stars_before { @starred.add(now[hunk.now_start - 1].position) }
   if stars_after { @starred.add(now[hunk.now_end].position) }
+  if is_reworded_song(removed, now[hunk.now_start..hunk.now_end]) { return }
 
   var replacements = whole_speeches(now, hunk.now_start, hunk.now_end)
   for speaker in whole_speeches(was, hunk.was_start, hunk.was_end) {
@@ -266,13 +309,26 @@ fn Changes.note_cut(edit self, hunk: Hunk, was: [Word], now: [Word]) {
   }
 }
 
-// Returns who speaks each paragraph that lies wholly in this range. For a lyric with no cue, it's
-// "".
+// Is there a lyric for each one that's gone? Then no verse was cut, even if its break was.
+fn is_reworded_song(removed: [Word], added: [Word]) -> Bool {
+  not has_cue(removed)
+    and not has_cue(added)
+    and added.count(word => word.has_tilde) >= removed.count(word => word.has_tilde)
+}
+
+fn has_cue(passage: [Word]) -> Bool { passage.any(word => word.kind == :cue) }
+
+// Returns who speaks each speech or verse that lies wholly in this range. For one with no cue in
+// it, that's "".
 fn whole_speeches(speech: [Word], start: Int, end: Int) -> List<Text> {
-  var speakers = List<Text>(), has_begun = false
+  var speakers = List<Text>(), open: Text? = none
   for at in start..end {
-    if not is_mid_speech(speech, at) { has_begun = true }
-    if has_begun and not is_mid_speech(speech, at + 1) { speakers.push(speech[at].speaker) }
+    word = speech[at]
+    if open is none and begins_passage(speech, at) {
+      open = if word.kind == :cue { word.speaker } else { "" }
+    }
+
+    if ends_passage(speech, at + 1) and open.take() is some(speaker) { speakers.push(speaker) }
   }
 
   speakers

@@ -159,3 +159,52 @@ test "adding or removing a break between verses is rewrapping" {
   expect starred(issued, reworded) == ["~The kettle is singing"]
   expect changes_in(issued, reworded).cut_speeches.is_empty()
 }
+
+test "a verse that's cut whole is reported, even when other words change" {
+  gap = each("", "\n")
+  song = "{broken}\n~Goodnight now\n"
+  expect changes_in(song, "JO\n{first_verse}{gap}~Goodnight now\n")
+    == Changes { cut_speeches: [""] }
+  expect changes_in(song, "JO\n{second_verse}{gap}~Goodnight now\n")
+    == Changes { cut_speeches: [""] }
+  expect changes_in(song, "JO\n{first_verse.replace("coming", "here")}{gap}~Goodnight now\n")
+    == Changes { starred: Set.of([3]), cut_speeches: [""] }
+  expect changes_in("JO\n~a b\n~Hey\n\n~c d\n~Hey\n\n~e", "JO\n~a x\n~Hey\n{gap}~e")
+    == Changes { starred: Set.of([2]), cut_speeches: [""] }
+}
+
+test "a verse that's reworded whole isn't called cut, with or without its break" {
+  found = changes_in(broken, "JO\n{first_verse}{each("", "\n")}~Up we go\n~And away\n")
+  expect found.starred.size == 2 and found.cut_speeches.is_empty()
+}
+
+test "a cut within a verse is starred in that verse, wherever the breaks now are" {
+  gap = each("", "\n")
+  expect starred(broken, "JO\n~Over the chimneys\n{gap}{second_verse}") == ["~Over the chimneys"]
+  expect starred(broken, "JO\n{first_verse}{gap}~The kettle is humming")
+    == ["~The kettle is humming"]
+  expect starred(broken, "JO\n~Over the chimneys\n{gap}~The kettle is humming").size == 2
+  expect starred(unbroken, "JO\n~Over the chimneys\n{gap}{second_verse}")
+    == ["~Down in the kitchen"]
+}
+
+test "stars stay in the verse that changed, when the next has the same lines" {
+  expect changes_in("JO\n~a\n\n~b\n~c", "JO\n~a\n~b\n\n~b\n~c").starred == Set.of([3])
+  expect changes_in("JO\n~a\n\n~b\n~c\n~d", "JO\n~a\n\n~b\n~x\n~c\n\n~b\n~c\n~d").starred
+    == Set.of([4, 5, 6])
+}
+
+test "a song's singer lasts through its breaks, until there's another name" {
+  expect starred(broken, broken.replace("JO", "MARA")).size == 5
+  expect starred(broken, "JO\n{first_verse}\nMARA\n{second_verse}").size == 3
+  expect changes_in(broken, "JO\n{first_verse}\nShe dances.\n\n{second_verse}")
+    == Changes { is_action_changed: true }
+  expect changes_in(broken, second_verse) == Changes { cut_speeches: ["JO"] }
+  expect changes_in(unbroken, "JO\n{first_verse}\n[[slower]]\n\n{second_verse}") == Changes {}
+}
+
+test "a long verse that's cut from a song of equal lines is found" {
+  (long, short) = ("~I want the sea\n".repeat(600), "~I want the sea\n".repeat(150))
+  expect changes_in("JO\n{long}\n{short}\n{long}~End", "JO\n{long}{long}~End")
+    == Changes { cut_speeches: [""] }
+}
