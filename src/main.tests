@@ -140,3 +140,111 @@ test "what the writer saves during a run is kept, up to the last look at the dra
     expect refused > 0 and lost == 5
   })
 }
+
+const locked = """
+  INT. KITCHEN - DAY #1#
+
+  Steam everywhere. Mara stacks plates nobody has used.
+
+  MARA
+  The kettle has boiled twice and nobody has come down for it.
+
+  JO
+  They're all at the station.
+
+  EXT. PIER - DAY #2#
+
+  Establishing.
+
+  EXT. ROOF - NIGHT #3#
+
+  Jo climbs out between the chimneys.
+
+  JO
+  ~Over the chimneys, under the moon
+  ~Morning is coming a little too soon
+
+  INT. TICKET OFFICE - DAY #4#
+
+  PORTER
+  No singles to Margate. Only returns.
+
+
+  """
+
+fn run_on(issued: Str, draft: Str, options: Str = "") -> CommandResult {
+  write_file("white", issued)
+  write_file("draft", draft)
+  run_command("white draft {options}")
+}
+
+test "a scene under a new heading is raised, unless it has its number" with scenarios {
+  with_tool(() => {
+    pier = "EXT. PIER - DAY #2#\n\nEstablishing.\n\n"
+    replaced = locked.replace(pier, "") + "EXT. CEMETERY - NIGHT\n\nEstablishing.\n"
+    retimed = locked.replace("ROOF - NIGHT #3#", "ROOF - DAWN")
+    for (draft, choice) in [(replaced, "24=2"), (retimed, "15=3")] {
+      raised = run_on(locked, draft)
+      expect raised.exit_code == 1 and raised.stdout == "" and raised.stderr.contains(choice)
+      expect read_file("draft") == draft
+    }
+
+    expect run_on(locked, replaced, "--match 24=new") == CommandResult {
+      stdout: """
+        REVISION 1 SUMMARY
+        Omitted 2: EXT. PIER - DAY
+        Added 4A: EXT. CEMETERY - NIGHT
+        Confirmed by hand 4A: EXT. CEMETERY - NIGHT
+
+        """,
+    }
+
+    expected = locked.replace(pier, ".OMITTED #2#\n\n") + "EXT. CEMETERY - NIGHT #4A#\n"
+    expect read_file("draft") is some(marked) and marked.starts_with(expected)
+    expect run_on(locked, locked.replace("PIER", "STATION")) == CommandResult {
+      stdout: "REVISION 1 SUMMARY\nChanged 2: EXT. STATION - DAY (was EXT. PIER - DAY)\n",
+    }
+  })
+}
+
+fn starred_lines() -> List<Text> {
+  marked = read_file("draft") else panic("the draft is there")
+  marked.lines().filter(line => line.ends_with("*")).map(line => "{line.cut_text("  ").0}")
+}
+
+test "singers get a star on just the lyric that changed" with scenarios {
+  with_tool(() => {
+    platform = "EXT. PLATFORM TWO - DAY #1#\n\n"
+      + "The company waits with its luggage, and the porter counts the trunks again.\n\nCOMPANY\n"
+    chorus = "~All aboard\n~For the life we can't afford\n"
+    (was, now, changed) = each(
+      (
+        "~I want the sea\n~I want the sky\n",
+        "~I want the sea\n~I want the sand\n~I want the sky\n",
+        "~I want the sand",
+      ),
+      ("~All aboard\n{chorus}", "~Come along\n{chorus}", "~Come along"),
+    )
+    expect run_on(platform + was, platform + now) == CommandResult {
+      stdout: "REVISION 1 SUMMARY\nChanged 1: EXT. PLATFORM TWO - DAY (1 line starred)\n",
+    }
+
+    expect starred_lines() == [changed]
+  })
+}
+
+test "a break between verses gets no star and no mention" with scenarios {
+  with_tool(() => {
+    first = "EXT. ROOF - NIGHT #1#\n\nJo climbs out between the chimneys.\n\n{roof.body}\n"
+    second = "~Down in the kitchen the lamps are all low\n~The kettle is humming and ready to go\n"
+    expect run_on(first + second, "{first}\n{second.replace("humming", "singing")}")
+      == CommandResult {
+        stdout: "REVISION 1 SUMMARY\nChanged 1: EXT. ROOF - NIGHT (1 line starred)\n",
+      }
+
+    expect starred_lines() == ["~The kettle is singing and ready to go"]
+    expect run_on("{first}\n{second}", first + second)
+      == CommandResult { stdout: "REVISION 1 SUMMARY\nNo changes.\n" }
+    expect starred_lines().is_empty()
+  })
+}
