@@ -311,9 +311,11 @@ fn Changes.note_cut(edit self, hunk: Hunk, was: [Word], now: [Word]) {
 
 // Is there a lyric for each one that's gone? Then no verse was cut, even if its break was.
 fn is_reworded_song(removed: [Word], added: [Word]) -> Bool {
+  lyrics = added.count(word => word.has_tilde)
   not has_cue(removed)
     and not has_cue(added)
-    and added.count(word => word.has_tilde) >= removed.count(word => word.has_tilde)
+    and lyrics > 0
+    and lyrics >= removed.count(word => word.has_tilde)
 }
 
 fn has_cue(passage: [Word]) -> Bool { passage.any(word => word.kind == :cue) }

@@ -208,3 +208,5 @@ test "a long verse that's cut from a song of equal lines is found" {
   expect changes_in("JO\n{long}\n{short}\n{long}~End", "JO\n{long}{long}~End")
     == Changes { cut_speeches: [""] }
 }
+
+expect changes_in("~\nHum along", "~") == Changes { cut_speeches: [""] }
