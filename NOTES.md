@@ -62,8 +62,8 @@ Stars
 - A cut within a speech stars the line where the words were, or the nearest one that's left. A speech
   that's cut whole has no line to star, so the summary reports it. It reports a verse that's cut whole
   too, unless a new verse or as many new lyrics stand in its place.
-- A singer's name covers every verse up to the next line that isn't a lyric, so changing it stars them
-  all. A verse that only loses its name, as when action is put above it, isn't starred.
+- A singer's name covers every verse of the song, so changing it stars them all. A verse that only
+  loses its name, as when action is put above it, isn't starred.
 
 The summary
 - It covers one revision, and replaces the one before. Its number is the issued copy's plus one.
