@@ -210,3 +210,17 @@ test "a long verse that's cut from a song of equal lines is found" {
 }
 
 expect changes_in("~\nHum along", "~") == Changes { cut_speeches: [""] }
+
+const apology = "JO\nI sold the piano. I'm sorry.\nWe needed the money."
+
+test "a shortened line is starred, whatever changes beside it" {
+  expect starred(apology, "JO\nI sold the piano.\nYou never played it.")
+    == ["I sold the piano.", "You never played it."]
+  expect starred(apology, "JO\nI sold the piano.\nIt's gone.\nWe needed the money.")
+    == ["I sold the piano.", "It's gone."]
+  expect starred("JO\n~Under the moon\n~Darling, I promise", "JO\n~Humming a tune\n~I promise")
+    == ["~Humming a tune", "~I promise"]
+  expect starred("JO\na b c\nd e f", "JO\na b\ne f") == ["a b", "e f"]
+  expect starred("JO\na\nb c d\ne", "JO\nx\nc\ny") == ["x", "c", "y"]
+  expect starred("JO (V.O.)\nGo.", "JO\nStay.") == ["JO", "Stay."]
+}
