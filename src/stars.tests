@@ -122,3 +122,36 @@ test "a verse that's cut whole is reported and stars nothing, wherever the break
   draft = "JO\n" + song(verses.flat_map(verse => verse), breaks)
   expect changes_in(issued, draft) == Changes { cut_speeches: [""] }
 }
+
+type Few = Int where 0 <= it <= 3
+type Trim = keep | reword(Few) | add | shorten(first: Few, last: Few) | wrap_down(Few)
+
+// Every other word is the same in all lines, so a neighbor often has the word that was cut.
+fn numbered_line(number: Int) -> List<Text> {
+  ["la", "a{number}", "la", "b{number}", "la", "c{number}", "la"]
+}
+
+test "a line is starred if it lost words, and not if they only wrapped" (
+  trims: List<Trim>,
+  is_sung: Bool,
+) {
+  tilde = if is_sung { "~" } else { "" }
+  var issued = "JO\n", draft = "JO\n", starred = Set<Int>(), wrapped = List<Text>()
+  for number, trim in trims + [Trim.keep] {
+    var line = numbered_line(number)
+    if trim != :add { issued += "{tilde}{line.join(" ")}\n" }
+    from_above = replace(edit wrapped, [])
+    match trim {
+      :keep => {}
+      :reword(count) => for at in 0..min(count + 1, 3) { line[2 * at + 1] = "anew" }
+      :add => line = ["all", "anew"]
+      :shorten(first, last) => line = copy line[first..line.size - last]
+      :wrap_down(count) => wrapped = line.split_off(line.size - count)
+    }
+
+    draft += "{tilde}{(from_above + line).join(" ")}\n"
+    if line + wrapped != numbered_line(number) { starred.add(number + 2) }
+  }
+
+  expect changes_in(issued, draft) == Changes { starred }
+}
