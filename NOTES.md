@@ -9,6 +9,8 @@
   says that numbers can't change, so it keeps its number, out of order, and the summary says so.
 - **May a scene that was omitted in an earlier issue come back under its old number?** The issued
   copy no longer has its text, so nothing shows that it's the same scene. It gets a new number.
+- **Is a line "shortened" if it also took in words that wrapped?** It isn't an issued line with words
+  taken off, so it's treated as any other cut: new words beside the cut can take its star.
 
 ## Rules that must always hold
 1. A scene keeps the number that it was issued with.
@@ -17,9 +19,11 @@
 3. Every issued number is still in the script, once: on its scene or on an omitted notice.
 4. Nothing is written while a scene's match is uncertain.
 5. Every line with new words in dialogue or lyrics is starred, and adding or rewording a line stars no
-   other. Rewrapping alone, verse breaks included, never earns a star.
+   other, apart from README.md's limit on a replaced word that wraps. Rewrapping alone, verse breaks
+   included, never earns a star.
 6. The writer's words stay exactly as typed.
 7. The issued copy is never changed, and the draft is never left half marked.
+8. A line of dialogue or lyrics that's shortened by a cut is starred, whatever happens to its neighbors.
 
 ## Other rules
 Matching
@@ -59,6 +63,9 @@ Stars
   one that leaves most lines exactly as issued. Of two equal lines, the second is the added one.
 - A line is only looked for near where a word diff puts it. So a speech of thousands of lines, with
   hundreds of words changed, may get a star on a line that stands.
+- A line that's left of an issued one is starred if the word next to it, at either end, went and didn't
+  wrap. That's in addition to any star that the next rule gives. A word hasn't wrapped if the neighbor
+  had it anyway, or if it turns up beyond new words without most of the words that went with it.
 - A cut within a speech stars the line where the words were, or the nearest one that's left. A speech
   that's cut whole has no line to star, so the summary reports it. It reports a verse that's cut whole
   too, unless a new verse or as many new lyrics stand in its place.

@@ -135,6 +135,7 @@ fn Search.row_above(
   var after_passages: Reading? = none  // the same, when just whole passages are cut
   var replacing: Reading? = none       // the line is starred, and replaces issued words
   var skipping: Reading? = none        // the same, when it has already replaced an issued line
+  var stands_next = false              // the line can be kept where the next issued one starts
   for at in reverse low..=high {
     start = start_at(@was, at)
     skip = Cost { doubts: one_if(start != :nothing) }
@@ -151,7 +152,10 @@ fn Search.row_above(
       after_passages = cheaper(kept, plus(after_passages, skip))
     }
 
-    readings.push(cheaper(best, plus(replacing, Cost { ..edge, stars: 1, altered: 1 })))
+    // Starring a line that stands wouldn't spare the shortened one above it.
+    if start != :nothing { stands_next = kept is not none }
+    stars = 1 + one_if(start == :nothing and stands_next)
+    readings.push(cheaper(best, plus(replacing, Cost { ..edge, stars, altered: 1 })))
     kept_later = cheaper(kept, plus(kept_later, skip))
   }
 

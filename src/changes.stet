@@ -205,9 +205,16 @@ fn Changes.compare_speech(edit self, was: [Word], now: [Word]) {
     is_unchanged(was[i], now[j])
   })
 
+  var changed = List<Hunk>()
+  for gap in hunks(edits) {
+    found = gap.word_hunks(was, now)
+    @star_shortened(gap, was, now)
+    for hunk in found { @star_shortened(hunk, was, now) }
+    changed.append(gap.join_rewordings(found, was, now))
+  }
+
   var was_at = 0, now_at = 0
-  for found in hunks(edits).flat_map(gap => gap.word_hunks(was, now))
-      + [Hunk.empty_at(was.size, now.size)] {
+  for found in changed + [Hunk.empty_at(was.size, now.size)] {
     hunk = found.aligned(was, now, room: found.was_start - was_at)
     for offset in 0..hunk.was_start - was_at {
       @compare_delivery(was[was_at + offset], now[now_at + offset])
@@ -222,7 +229,12 @@ fn Changes.compare_speech(edit self, was: [Word], now: [Word]) {
 // Compares the words in a gap between unchanged lines.
 fn Hunk.word_hunks(self, was: [Word], now: [Word]) -> List<Hunk> {
   (removed, added) = (was[@was_start..@was_end], now[@now_start..@now_end])
-  found = hunks(diff_words(removed, added), @was_start, @now_start)
+  hunks(diff_words(removed, added), @was_start, @now_start)
+}
+
+// Makes one hunk of those that were found in this gap, if its lines were only reworded.
+fn Hunk.join_rewordings(self, found: [Hunk], was: [Word], now: [Word]) -> List<Hunk> {
+  (removed, added) = (was[@was_start..@was_end], now[@now_start..@now_end])
   first = found.first_where(hunk => hunk.adds()) else return found
   last = found.last_where(hunk => hunk.adds()) else return found
   if has_cue(removed) or has_cue(added) or line_count(added) < line_count(removed) { return found }
@@ -279,6 +291,50 @@ fn begins_passage(speech: [Word], at: Int) -> Bool {
 // Does one end before it? A cue runs on into the first verse.
 fn ends_passage(speech: [Word], at: Int) -> Bool {
   not is_mid_speech(speech, at) or (begins_passage(speech, at) and speech[at].verse > 1)
+}
+
+// Stars the line on either side of a hunk, if it's what is left of an issued line that reached into
+// the hunk, and the rest hasn't wrapped.
+fn Changes.star_shortened(edit self, hunk: Hunk, was: [Word], now: [Word]) {
+  if not hunk.removes() { return }
+  (removed, added) = (was[hunk.was_start..hunk.was_end], now[hunk.now_start..hunk.now_end])
+
+  if starts_line(now, hunk.now_start)
+      and now[..hunk.now_start].find_last_where(word => word.starts_line) is some(above)
+      and was.get(hunk.was_start - (hunk.now_start - above))?.position == removed[0].position
+      and not has_wrapped(removed, added) {
+    @starred.add(now[above].position)
+  }
+
+  if now.get(hunk.now_end) is some(below)
+      and below.starts_line
+      and was.get(hunk.was_end + first_line_size(now[hunk.now_end..]) - 1)?.position
+        == was[hunk.was_end - 1].position
+      and not has_wrapped(removed.reversed(), added.reversed()) {
+    @starred.add(below.position)
+  }
+}
+
+fn first_line_size(passage: [Word]) -> Int {
+  passage.find_where(word => word.position != passage[0].position) else passage.size
+}
+
+// Is the first of the removed words among the added ones? Both lists run outward from the line that
+// it left. It doesn't count if the neighboring line had that word already.
+fn has_wrapped(removed: [Word], added: [Word]) -> Bool {
+  (nearest, taken_off) = (removed[0].key(), first_line_size(removed))
+  shared = shared_count(removed, added)
+  others = removed[..taken_off].filter(word => word.key() != nearest) + removed[taken_off..]
+  if shared_count(others, added) >= shared { return false }
+  if added[0].key() == nearest { return true }
+
+  // Beyond new words it could be there by chance, unless most of what followed it is there too.
+  run = min(taken_off + 1, removed.size)
+  2 * (shared - shared_count(removed[run..], added)) > run
+}
+
+fn shared_count(was: [Word], now: [Word]) -> Int {
+  diff_words(was, now).count(step => step is :same(_, _))
 }
 
 // Stars the line that words were cut from, unless new words in their place already show the change.

@@ -11,8 +11,10 @@ fn starred(issued: Str, draft: Str) -> List<Text> {
 }
 
 test "only the line with the changed word is starred, however it's wrapped" {
-  expect starred("MARA\nI love the\nold red barn.", "MARA\nI love\nthe old blue\nbarn.")
-    == ["the old blue"]
+  expect starred("MARA\nI love the\nold red barn.", "MARA\nI love\nthe\nold blue barn.")
+    == ["old blue barn."]
+  expect starred("MARA\nI love the\nold red barn.", "MARA\nI love\nthe old\nblue barn.")
+    == ["blue barn."]
   expect starred("~One day\n~more.", "~One\n~day\n~more!") == ["~more!"]
   expect starred("MARA\nGo.", "MARA\n(softly)\nGo.") == ["(softly)"]
 }
@@ -136,7 +138,6 @@ test "a line isn't starred because its neighbors traded words" {
   expect starred("JO\nOne\nOh\nTwo and three", "JO\nTwo and three\nOh\nOne")
     == ["Two and three", "One"]
   expect starred("JO\na\nb\nEnd", "JO\nx\ny a\nEnd") == ["x", "y a"]
-  expect starred("JO\na b\nb\nEnd", "JO\na\nx b\nEnd") == ["x b"]
 }
 
 test "a cut is starred beside repeated or changed lines" {
@@ -223,4 +224,46 @@ test "a shortened line is starred, whatever changes beside it" {
   expect starred("JO\na b c\nd e f", "JO\na b\ne f") == ["a b", "e f"]
   expect starred("JO\na\nb c d\ne", "JO\nx\nc\ny") == ["x", "c", "y"]
   expect starred("JO (V.O.)\nGo.", "JO\nStay.") == ["JO", "Stay."]
+}
+
+test "a line isn't starred for words that only wrapped" {
+  for below in ["I'm sorry. We needed the rent.", "Oh, I'm sorry. You never played it."] {
+    expect starred(apology, "JO\nI sold the piano.\n{below}") == ["{below}"]
+  }
+
+  expect starred(apology, apology.replace(" I'm", "\n(beat)\nI'm")) == ["(beat)"]
+  expect starred("JO\na b\nc d e", "JO\nx b c\nd e") == ["x b c"]
+  expect starred("JO\nI sold the piano.", "JO\nI sold the\nold piano.") == ["old piano."]
+}
+
+test "where some words wrapped and some went, the one next to what's left decides" {
+  issued = "JO\na b c d\ne f g h"
+  expect starred(issued, "JO\na b\nc e f g x") == ["c e f g x"]
+  expect starred(issued, "JO\na b\nd e f g x") == ["a b", "d e f g x"]
+  expect starred(issued, "JO\nx b c d f\ng h") == ["x b c d f"]
+  expect starred(issued, "JO\nx b c d e\ng h") == ["x b c d e", "g h"]
+}
+
+test "a word whose replacement wrapped looks like a cut, so both lines are starred" {
+  expect starred("JO\na b c\nd e", "JO\na b\nx d e") == ["a b", "x d e"]
+  expect starred("MARA\nI love the\nold red barn.", "MARA\nI love\nthe old blue\nbarn.")
+    == ["the old blue", "barn."]
+}
+
+test "a cut word hasn't wrapped just because the next line has one like it" {
+  expect starred("JO\na b\nb\nEnd", "JO\na\nx b\nEnd") == ["a", "x b"]
+  below = each("I needed the rent.", "You said I could.")
+  expect starred("JO\nIt's sold. I know.\nI needed the money.", "JO\nIt's sold.\n{below}").size == 2
+  expect starred("JO\nIt's sold. I know.\nGo.", "JO\nIt's sold.\nYou said I could.").size == 2
+  expect starred("JO\n~Come home tonight\n~It's late", "JO\n~Come home\n~We dance tonight").size
+    == 2
+}
+
+test "if either of two lines could have lost a word, both are starred" {
+  expect starred("JO\na la\nla b", "JO\na\nla x\nb") == ["a", "la x", "b"]
+}
+
+test "a shortened line's star doesn't go to a neighbor that stands" {
+  expect starred("JO\na la\nla b la\nla c", "JO\na\nla b la\nc") == ["a", "c"]
+  expect starred("JO\na la\nla b c d\nEnd", "JO\na\nla b\nc d x\nEnd") == ["a", "c d x"]
 }

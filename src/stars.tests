@@ -137,7 +137,9 @@ test "a line is starred if it lost words, and not if they only wrapped" (
 ) {
   tilde = if is_sung { "~" } else { "" }
   var issued = "JO\n", draft = "JO\n", starred = Set<Int>(), wrapped = List<Text>()
-  for number, trim in trims + [Trim.keep] {
+  for number, drawn in trims + [Trim.keep] {
+    // A lone "la" on a changed line could have come from the line above it or the one below.
+    trim = if wrapped.size == 1 and drawn is :add | :reword(_) { Trim.keep } else { drawn }
     var line = numbered_line(number)
     if trim != :add { issued += "{tilde}{line.join(" ")}\n" }
     from_above = replace(edit wrapped, [])
@@ -145,7 +147,10 @@ test "a line is starred if it lost words, and not if they only wrapped" (
       :keep => {}
       :reword(count) => for at in 0..min(count + 1, 3) { line[2 * at + 1] = "anew" }
       :add => line = ["all", "anew"]
-      :shorten(first, last) => line = copy line[first..line.size - last]
+      // With words from above, it would no longer be an issued line with some taken off.
+      :shorten(first, last) => if from_above.is_empty() {
+        line = copy line[first..line.size - last]
+      }
       :wrap_down(count) => wrapped = line.split_off(line.size - count)
     }
 
