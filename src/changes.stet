@@ -4,7 +4,11 @@
 // however they're wrapped, and then the words between them are compared.
 import diff
 import ./alignment { Start }
-import ./script { Kind, Line, Scene, Script }
+import ./passages {
+  Word, begins_passage, ends_passage, first_line_size, has_cue, is_mid_speech, line_count,
+  shared_count, starts_line,
+}
+import ./script { Line, Scene, Script }
 import ./words
 
 pub data Changes {
@@ -16,18 +20,6 @@ pub data Changes {
 
 pub fn Changes.is_empty(self) -> Bool { self == Changes {} }
 
-data Word {
-  text: Text,
-  kind: Kind,
-  speaker: Text,
-  position: Int,  // its line's
-  paragraph: Int,
-  verse: Int,  // from 1 in a song that has breaks, and 0 for what leads into it or is outside one
-  starts_line: Bool,
-  has_tilde: Bool,
-  follows_tilde: Bool,
-}
-
 // A run of the issued items, and the run of the draft's that took its place. Either may be empty.
 data Hunk { was_start: Int, was_end: Int, now_start: Int, now_end: Int }
 
@@ -38,8 +30,8 @@ pub fn compare_scenes(issued: Script, was: Scene, draft: Script, now: Scene) -> 
 }
 
 pub fn compare(issued: [Line], draft: [Line]) -> Changes {
-  was = paragraphs(issued)
-  now = paragraphs(draft)
+  was = passages.paragraphs(issued)
+  now = passages.paragraphs(draft)
   edits = align_paragraphs(was, now)
 
   var changes = Changes {}
@@ -51,8 +43,8 @@ pub fn compare(issued: [Line], draft: [Line]) -> Changes {
   for hunk in hunks(edits) {
     removed = was[hunk.was_start..hunk.was_end].flat_map(paragraph => paragraph)
     added = now[hunk.now_start..hunk.now_end].flat_map(paragraph => paragraph)
-    if action_in(removed) != action_in(added) { changes.is_action_changed = true }
-    changes.compare_speech(speech_in(removed), speech_in(added))
+    if passages.action_in(removed) != passages.action_in(added) { changes.is_action_changed = true }
+    changes.compare_speech(passages.speech_in(removed), passages.speech_in(added))
   }
 
   changes
@@ -67,70 +59,6 @@ fn align_paragraphs(was: [List<Word>], now: [List<Word>]) -> List<diff.ItemChang
     diff.items(before, after),
     (i, j) => before[i] == after[j],
   )
-}
-
-fn action_in(passage: [Word]) -> List<Text> {
-  passage.filter(word => word.kind == :action).map(word => word.text)
-}
-
-fn speech_in(passage: [Word]) -> List<Word> { passage.filter(word => word.kind != :action) }
-
-// A song is one paragraph, even with blank lines between its verses.
-fn paragraphs(lines: [Line]) -> List<List<Word>> {
-  var done = List<List<Word>>(), current = List<Word>(), speaker = "", verse = 0
-  var follows_tilde = false, follows_lyric = false, follows_blank = false
-  for line in lines {
-    if line.kind is :unprinted | :title_page { continue }
-    if line.kind is :blank | :heading | :notice {
-      follows_blank = true
-      if line.kind != :blank { follows_lyric = false }
-      continue
-    }
-
-    is_lyric = line.printed.starts_with(words.lyric_mark)
-    if follows_blank and follows_lyric and is_lyric {
-      if verse == 0 { mark_first_verse(edit current) }
-      verse = max(verse, 1) + 1
-    } else if follows_blank {
-      if not current.is_empty() { done.push(replace(edit current, [])) }
-      (speaker, verse, follows_tilde) = ("", 0, false)
-    }
-
-    (follows_lyric, follows_blank) = (is_lyric, false)
-    if line.kind == :cue { speaker = line.speaker() }
-
-    var starts_line = true, has_tilde = false
-    for text in words.split(line.printed) {
-      if text == words.lyric_mark {
-        has_tilde = true
-        continue
-      }
-
-      current.push(Word {
-        text,
-        kind: line.kind,
-        speaker,
-        position: line.position,
-        paragraph: done.size,
-        verse,
-        starts_line,
-        has_tilde,
-        follows_tilde,
-      })
-
-      if has_tilde { follows_tilde = true }
-      (starts_line, has_tilde) = (false, false)
-    }
-  }
-
-  if not current.is_empty() { done.push(current) }
-  done
-}
-
-fn mark_first_verse(edit song: List<Word>) {
-  for edit word in song {
-    if word.has_tilde or word.follows_tilde { word.verse = 1 }
-  }
 }
 
 // `was` and `now` say where the lists that were compared begin.
@@ -157,53 +85,16 @@ fn Hunk.removes(self) -> Bool { @was_start < @was_end }
 fn Hunk.adds(self) -> Bool { @now_start < @now_end }
 
 fn Changes.compare_delivery(edit self, was: Word, now: Word) {
-  if is_delivery_changed(was, now) { @starred.add(now.position) }
-}
-
-// Did a word go from spoken to sung, or back? Rewrapping moves tildes too, but only between words
-// in the middle of a lyric.
-fn is_delivery_changed(was: Word, now: Word) -> Bool {
-  bare = if was.has_tilde { now } else { was }
-  was.has_tilde != now.has_tilde and (bare.starts_line or not bare.follows_tilde)
-}
-
-// The same word from another mouth is a change.
-fn Word.key(self) -> (Text, Text, Bool) { (@text, @speaker, @kind == :cue) }
-
-fn is_unchanged(was: Word, now: Word) -> Bool {
-  was.text == now.text
-    and is_same_speaker(was, now)
-    and was.kind == now.kind
-    and not is_delivery_changed(was, now)
-}
-
-// A later verse that's parted from its cue, as by a line of action, hasn't changed singer.
-fn is_same_speaker(was: Word, now: Word) -> Bool {
-  was.speaker == now.speaker
-    or (was.verse > 1 and now.speaker.is_empty())
-    or (now.verse > 1 and was.speaker.is_empty())
-}
-
-fn diff_words(was: [Word], now: [Word]) -> List<diff.ItemChange> {
-  diff.items(was.map(word => word.key()), now.map(word => word.key()))
-}
-
-fn starts(speech: [Word]) -> List<Start> {
-  List.filled_by(speech.size, at => {
-    if begins_passage(speech, at) {
-      Start.passage
-    } else if speech[at].starts_line {
-      Start.line
-    } else {
-      Start.nothing
-    }
-  })
+  if passages.is_delivery_changed(was, now) { @starred.add(now.position) }
 }
 
 fn Changes.compare_speech(edit self, was: [Word], now: [Word]) {
-  edits = alignment.by_lines(starts(was), starts(now), diff_words(was, now), (i, j) => {
-    is_unchanged(was[i], now[j])
-  })
+  edits = alignment.by_lines(
+    passages.starts(was),
+    passages.starts(now),
+    passages.diff_words(was, now),
+    (i, j) => { passages.is_unchanged(was[i], now[j]) },
+  )
 
   var changed = List<Hunk>()
   for gap in hunks(edits) {
@@ -229,7 +120,7 @@ fn Changes.compare_speech(edit self, was: [Word], now: [Word]) {
 // Compares the words in a gap between unchanged lines.
 fn Hunk.word_hunks(self, was: [Word], now: [Word]) -> List<Hunk> {
   (removed, added) = (was[@was_start..@was_end], now[@now_start..@now_end])
-  hunks(diff_words(removed, added), @was_start, @now_start)
+  hunks(passages.diff_words(removed, added), @was_start, @now_start)
 }
 
 // Makes one hunk of those that were found in this gap, if its lines were only reworded.
@@ -247,10 +138,6 @@ fn Hunk.join_rewordings(self, found: [Hunk], was: [Word], now: [Word]) -> List<H
     + [Hunk { ..from, was_end: to.was_end, now_end: to.now_end }]
     + found.filter(hunk => hunk.was_end > to.was_end)
 }
-
-fn line_count(passage: [Word]) -> Int { passage.count(word => word.starts_line) }
-
-fn starts_line(speech: [Word], at: Int) -> Bool { at == speech.size or speech[at].starts_line }
 
 // Two speeches by one character begin alike, so a diff may cut or add one of them from the middle
 // of the other. This slides such a hunk back, over at most `room` words, to cover whole speeches.
@@ -278,21 +165,6 @@ fn Hunk.aligned(self, was: [Word], now: [Word], room: Int) -> Hunk {
   self
 }
 
-// Is the word at this index in the same paragraph as the one before it?
-fn is_mid_speech(speech: [Word], at: Int) -> Bool {
-  0 < at < speech.size and speech[at - 1].paragraph == speech[at].paragraph
-}
-
-// Does a speech or a verse begin with the word at this index?
-fn begins_passage(speech: [Word], at: Int) -> Bool {
-  not is_mid_speech(speech, at) or speech[at - 1].verse != speech[at].verse
-}
-
-// Does one end before it? A cue runs on into the first verse.
-fn ends_passage(speech: [Word], at: Int) -> Bool {
-  not is_mid_speech(speech, at) or (begins_passage(speech, at) and speech[at].verse > 1)
-}
-
 // Stars the line on either side of a hunk, if it's what is left of an issued line that reached into
 // the hunk, and the rest hasn't wrapped.
 fn Changes.star_shortened(edit self, hunk: Hunk, was: [Word], now: [Word]) {
@@ -315,10 +187,6 @@ fn Changes.star_shortened(edit self, hunk: Hunk, was: [Word], now: [Word]) {
   }
 }
 
-fn first_line_size(passage: [Word]) -> Int {
-  passage.find_where(word => word.position != passage[0].position) else passage.size
-}
-
 // Is the first of the removed words among the added ones? Both lists run outward from the line that
 // it left. It doesn't count if the neighboring line had that word already.
 fn has_wrapped(removed: [Word], added: [Word]) -> Bool {
@@ -331,10 +199,6 @@ fn has_wrapped(removed: [Word], added: [Word]) -> Bool {
   // Beyond new words it could be there by chance, unless most of what followed it is there too.
   run = min(taken_off + 1, removed.size)
   2 * (shared - shared_count(removed[run..], added)) > run
-}
-
-fn shared_count(was: [Word], now: [Word]) -> Int {
-  diff_words(was, now).count(step => step is :same(_, _))
 }
 
 // Stars the line that words were cut from, unless new words in their place already show the change.
@@ -373,8 +237,6 @@ fn is_reworded_song(removed: [Word], added: [Word]) -> Bool {
     and lyrics > 0
     and lyrics >= removed.count(word => word.has_tilde)
 }
-
-fn has_cue(passage: [Word]) -> Bool { passage.any(word => word.kind == :cue) }
 
 // Returns who speaks each speech or verse that lies wholly in this range. For one with no cue in
 // it, that's "".

@@ -1,0 +1,150 @@
+// Reads a scene's lines as paragraphs of words, each of which knows its speaker, verse and line.
+import diff
+import ./alignment { Start }
+import ./script { Kind, Line }
+import ./words
+
+pub data Word {
+  text: Text,
+  kind: Kind,
+  speaker: Text,
+  position: Int,  // its line's
+  paragraph: Int,
+  verse: Int,  // from 1 in a song that has breaks, and 0 for what leads into it or is outside one
+  starts_line: Bool,
+  has_tilde: Bool,
+  follows_tilde: Bool,
+}
+
+pub fn action_in(passage: [Word]) -> List<Text> {
+  passage.filter(word => word.kind == :action).map(word => word.text)
+}
+
+pub fn speech_in(passage: [Word]) -> List<Word> { passage.filter(word => word.kind != :action) }
+
+// A song is one paragraph, even with blank lines between its verses.
+pub fn paragraphs(lines: [Line]) -> List<List<Word>> {
+  var done = List<List<Word>>(), current = List<Word>(), speaker = "", verse = 0
+  var follows_tilde = false, follows_lyric = false, follows_blank = false
+  for line in lines {
+    if line.kind is :unprinted | :title_page { continue }
+    if line.kind is :blank | :heading | :notice {
+      follows_blank = true
+      if line.kind != :blank { follows_lyric = false }
+      continue
+    }
+
+    is_lyric = line.printed.starts_with(words.lyric_mark)
+    if follows_blank and follows_lyric and is_lyric {
+      if verse == 0 { mark_first_verse(edit current) }
+      verse = max(verse, 1) + 1
+    } else if follows_blank {
+      if not current.is_empty() { done.push(replace(edit current, [])) }
+      (speaker, verse, follows_tilde) = ("", 0, false)
+    }
+
+    (follows_lyric, follows_blank) = (is_lyric, false)
+    if line.kind == :cue { speaker = line.speaker() }
+
+    var starts_line = true, has_tilde = false
+    for text in words.split(line.printed) {
+      if text == words.lyric_mark {
+        has_tilde = true
+        continue
+      }
+
+      current.push(Word {
+        text,
+        kind: line.kind,
+        speaker,
+        position: line.position,
+        paragraph: done.size,
+        verse,
+        starts_line,
+        has_tilde,
+        follows_tilde,
+      })
+
+      if has_tilde { follows_tilde = true }
+      (starts_line, has_tilde) = (false, false)
+    }
+  }
+
+  if not current.is_empty() { done.push(current) }
+  done
+}
+
+fn mark_first_verse(edit song: List<Word>) {
+  for edit word in song {
+    if word.has_tilde or word.follows_tilde { word.verse = 1 }
+  }
+}
+
+// Did a word go from spoken to sung, or back? Rewrapping moves tildes too, but only between words
+// in the middle of a lyric.
+pub fn is_delivery_changed(was: Word, now: Word) -> Bool {
+  bare = if was.has_tilde { now } else { was }
+  was.has_tilde != now.has_tilde and (bare.starts_line or not bare.follows_tilde)
+}
+
+// The same word from another mouth is a change.
+pub fn Word.key(self) -> (Text, Text, Bool) { (@text, @speaker, @kind == :cue) }
+
+pub fn is_unchanged(was: Word, now: Word) -> Bool {
+  was.text == now.text
+    and is_same_speaker(was, now)
+    and was.kind == now.kind
+    and not is_delivery_changed(was, now)
+}
+
+// A later verse that's parted from its cue, as by a line of action, hasn't changed singer.
+fn is_same_speaker(was: Word, now: Word) -> Bool {
+  was.speaker == now.speaker
+    or (was.verse > 1 and now.speaker.is_empty())
+    or (now.verse > 1 and was.speaker.is_empty())
+}
+
+pub fn diff_words(was: [Word], now: [Word]) -> List<diff.ItemChange> {
+  diff.items(was.map(word => word.key()), now.map(word => word.key()))
+}
+
+pub fn starts(speech: [Word]) -> List<Start> {
+  List.filled_by(speech.size, at => {
+    if begins_passage(speech, at) {
+      Start.passage
+    } else if speech[at].starts_line {
+      Start.line
+    } else {
+      Start.nothing
+    }
+  })
+}
+
+pub fn line_count(passage: [Word]) -> Int { passage.count(word => word.starts_line) }
+
+pub fn starts_line(speech: [Word], at: Int) -> Bool { at == speech.size or speech[at].starts_line }
+
+// Is the word at this index in the same paragraph as the one before it?
+pub fn is_mid_speech(speech: [Word], at: Int) -> Bool {
+  0 < at < speech.size and speech[at - 1].paragraph == speech[at].paragraph
+}
+
+// Does a speech or a verse begin with the word at this index?
+pub fn begins_passage(speech: [Word], at: Int) -> Bool {
+  not is_mid_speech(speech, at) or speech[at - 1].verse != speech[at].verse
+}
+
+// Does one end before it? A cue runs on into the first verse.
+pub fn ends_passage(speech: [Word], at: Int) -> Bool {
+  not is_mid_speech(speech, at) or (begins_passage(speech, at) and speech[at].verse > 1)
+}
+
+pub fn first_line_size(passage: [Word]) -> Int {
+  passage.find_where(word => word.position != passage[0].position) else passage.size
+}
+
+pub fn shared_count(was: [Word], now: [Word]) -> Int {
+  diff_words(was, now).count(step => step is :same(_, _))
+}
+
+pub fn has_cue(passage: [Word]) -> Bool { passage.any(word => word.kind == :cue) }
