@@ -267,3 +267,14 @@ test "a shortened line's star doesn't go to a neighbor that stands" {
   expect starred("JO\na la\nla b la\nla c", "JO\na\nla b la\nc") == ["a", "c"]
   expect starred("JO\na la\nla b c d\nEnd", "JO\na\nla b\nc d x\nEnd") == ["a", "c d x"]
 }
+
+const asked = "MARA\nWell, are you coming?\n\nJO\nI told you once, and I won't say it twice.\n\n"
+const asked_anew = asked.replace("coming", "staying").replace("once", "before")
+const plea = "MARA\nPlease.\n\nJO\nGo home.\n\n"
+
+test "a new speech's name is starred, and not a reworded one's" {
+  expect changes_in(asked, asked_anew + plea) == Changes { starred: Set.of([2, 5, 7, 8, 10, 11]) }
+  expect changes_in(asked, plea + asked_anew) == Changes { starred: Set.of([1, 2, 4, 5, 8, 11]) }
+  expect changes_in("MARA\nYes.\n\nJO\nNo.", "MARA\nMaybe.\n\nJO\nNever.\n\n{plea}")
+    == Changes { starred: Set.of([2, 5, 7, 8, 10, 11]) }
+}
