@@ -160,3 +160,29 @@ test "a line is starred if it lost words, and not if they only wrapped" (
 
   expect changes_in(issued, draft) == Changes { starred }
 }
+
+type Fate = kept | reworded(Few) | new
+data Turn { speaker: Speaker, fate: Fate, above: List<Phrase>, below: List<Phrase> }
+
+// Each speech has one line that's partly its own, among lines that any of them may have.
+test "a new speech is starred whole, and a reworded one only where it changed" (scene: List<Turn>) {
+  var issued = List<Text>(), draft = List<Text>(), starred = Set<Int>()
+  for number, turn in scene {
+    above = ["@{turn.speaker.name}"] + turn.above.first_items(2).map(phrase => "{phrase.text}")
+    below = turn.below.first_items(2).map(phrase => "{phrase.text}") + [""]
+    var own: List<Text> = ["I", "want", "a{number}", "b{number}"]
+    if turn.fate != :new { issued += above + [own.join(" ")] + below }
+    match turn.fate {
+      :kept => {}
+      :reworded(at) => {
+        own[at] = "anew"
+        starred.add(draft.size + above.size + 1)
+      }
+      :new => for line in 1..=above.size + below.size { starred.add(draft.size + line) }
+    }
+
+    draft += above + [own.join(" ")] + below
+  }
+
+  expect changes_in(issued.join("\n"), draft.join("\n")) == Changes { starred }
+}
