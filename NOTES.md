@@ -59,7 +59,13 @@ Stars
 - Case, punctuation, parentheticals, the speaker, and spoken against sung all count as changes.
   Spacing and (CONT'D) don't.
 - All of a new scene's speeches are starred. A scene that only moved gets no stars.
-- Where an edit can be read in several ways, the reading with the fewest stars is taken, and then the
+- A new speech is starred whole, with its name. A reworded one has no star on its name. Of a
+  character's speeches, the one most like the issued one is the reworded one, or else the first. If the
+  same characters still speak in the same order, each speech is taken as reworded in its place, unless
+  that needs more stars.
+- When a speech is split, the second name is starred, but not the words that stand, provided that the
+  piece has most of a line of them.
+- Where a speech's edit can be read in several ways, the reading with the fewest stars is taken, and then the
   one that leaves most lines exactly as issued. Of two equal lines, the second is the added one.
 - A line is only looked for near where a word diff puts it. So a speech of thousands of lines, with
   hundreds of words changed, may get a star on a line that stands.

@@ -87,7 +87,7 @@ fn start_at(starts: [Start], at: Int) -> Start {
 }
 
 // Returns how many of the issued items a diff has passed when it reaches each of the draft's.
-fn rough_places(edits: [diff.ItemChange]) -> List<Int> {
+pub fn rough_places(edits: [diff.ItemChange]) -> List<Int> {
   var places = List<Int>(), passed = 0
   for step in edits {
     if step is not :removed(_) { places.push(passed) }

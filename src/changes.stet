@@ -1,12 +1,13 @@
 // Compares two versions of a scene, and finds the lines that earn a star.
 //
-// Paragraphs are compared first. In those that differ, the draft's unchanged lines are found,
-// however they're wrapped, and then the words between them are compared.
+// Paragraphs are compared first, and the speeches that differ are paired. In each pair, the draft's
+// unchanged lines are found, however they're wrapped, and then the words between them are compared.
 import diff
 import ./alignment { Start }
+import ./pairing
 import ./passages {
   Word, begins_passage, ends_passage, first_line_size, has_cue, is_mid_speech, line_count,
-  shared_count, starts_line,
+  shared_count, starts_line, words_in,
 }
 import ./script { Line, Scene, Script }
 import ./words
@@ -41,24 +42,55 @@ pub fn compare(issued: [Line], draft: [Line]) -> Changes {
   }
 
   for hunk in hunks(edits) {
-    removed = was[hunk.was_start..hunk.was_end].flat_map(paragraph => paragraph)
-    added = now[hunk.now_start..hunk.now_end].flat_map(paragraph => paragraph)
-    if passages.action_in(removed) != passages.action_in(added) { changes.is_action_changed = true }
-    changes.compare_speech(passages.speech_in(removed), passages.speech_in(added))
+    changes.compare_run(was[hunk.was_start..hunk.was_end], now[hunk.now_start..hunk.now_end])
   }
 
   changes
 }
 
 fn align_paragraphs(was: [List<Word>], now: [List<Word>]) -> List<diff.ItemChange> {
-  before = was.map(paragraph => paragraph.map(word => word.text))
-  after = now.map(paragraph => paragraph.map(word => word.text))
-  alignment.by_lines(
+  before = was.map(paragraph => passages.texts(paragraph))
+  after = now.map(paragraph => passages.texts(paragraph))
+  edits = alignment.by_lines(
     List.filled(was.size, Start.passage),
     List.filled(now.size, Start.passage),
     diff.items(before, after),
     (i, j) => before[i] == after[j],
   )
+
+  // If a speech is now said more or less often, it's left to the pairing to say which copy is
+  // which, by the reworded speeches around them.
+  var surplus = Map<List<Text>, Int>()
+  for step in edits {
+    if step is :removed(at) { surplus.get_or_insert(before[at], 0) -= 1 }
+    if step is :added(at) { surplus.get_or_insert(after[at], 0) += 1 }
+  }
+
+  surplus.retain((_, count) => count != 0)
+  var settled = List<diff.ItemChange>()
+  for step in edits {
+    if step is :same(i, j)
+        and surplus.has(before[i])
+        and has_cue(was[i])
+        and was[i][0].key() == now[j][0].key() {
+      settled.extend([:removed(i), :added(j)])
+    } else {
+      settled.push(step)
+    }
+  }
+
+  settled
+}
+
+fn Changes.compare_run(edit self, removed: [List<Word>], added: [List<Word>]) {
+  if passages.action_in(removed) != passages.action_in(added) { @is_action_changed = true }
+  (was, now) = (passages.speeches_in(removed), passages.speeches_in(added))
+  for group in pairing.groups(was, now) {
+    @compare_speech(
+      words_in(was[group.was_start..group.was_end]),
+      words_in(now[group.now_start..group.now_end]),
+    )
+  }
 }
 
 // `was` and `now` say where the lists that were compared begin.
@@ -89,15 +121,8 @@ fn Changes.compare_delivery(edit self, was: Word, now: Word) {
 }
 
 fn Changes.compare_speech(edit self, was: [Word], now: [Word]) {
-  edits = alignment.by_lines(
-    passages.starts(was),
-    passages.starts(now),
-    passages.diff_words(was, now),
-    (i, j) => { passages.is_unchanged(was[i], now[j]) },
-  )
-
   var changed = List<Hunk>()
-  for gap in hunks(edits) {
+  for gap in hunks(passages.align_lines(was, now)) {
     found = gap.word_hunks(was, now)
     @star_shortened(gap, was, now)
     for hunk in found { @star_shortened(hunk, was, now) }

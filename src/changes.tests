@@ -278,3 +278,33 @@ test "a new speech's name is starred, and not a reworded one's" {
   expect changes_in("MARA\nYes.\n\nJO\nNo.", "MARA\nMaybe.\n\nJO\nNever.\n\n{plea}")
     == Changes { starred: Set.of([2, 5, 7, 8, 10, 11]) }
 }
+
+test "of two equal speeches, the new one is told by the reworded speeches around it" {
+  expect changes_in(
+    "MARA\nAre you coming?\n\nJO\nNo.",
+    "MARA\nPlease.\n\nJO\nNo.\n\nMARA\nAre you staying?\n\nJO\nNo.",
+  ) == Changes { starred: Set.of([1, 2, 4, 5, 8]) }
+}
+
+test "a new speech is starred whole, even with a line that an old one used to have" {
+  expect changes_in("JO\n(softly)\nI told you once.", "JO\nI told you before.\n\nJO\n(softly)\nGo.")
+    == Changes { starred: Set.of([2, 4, 5, 6]) }
+}
+
+test "the rest of a speech that's interrupted isn't a new one, or a cut one" {
+  whole = "JO\nI sold it.\nWe needed the money for the rent."
+  parted = "JO\nI sold it.\n\nMARA\nWhy?\n\nJO\nWe needed the money for the gas."
+  expect changes_in(whole, parted) == Changes { starred: Set.of([4, 5, 7, 8]) }
+  expect changes_in(whole, parted.replace("sold", "pawned")).starred == Set.of([2, 4, 5, 7, 8])
+  expect changes_in(parted, whole) == Changes { starred: Set.of([3]), cut_speeches: ["MARA"] }
+}
+
+test "no name is starred when a speech is reworded to be like its neighbor" {
+  expect changes_in("JO\nI want the sea\n\nJO\nla", "JO\nOh\n\nJO\nI want the sea now")
+    == Changes { starred: Set.of([2, 5]) }
+}
+
+test "new speeches that have an old one's first words aren't pieces of it" {
+  expect changes_in("JO\nOh\nI want the sea", "JO\nOh\n\nJO\nI see\n\nJO\nOh\nWe want the sea")
+    == Changes { starred: Set.of([1, 2, 4, 5, 9]) }
+}

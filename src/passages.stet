@@ -16,11 +16,19 @@ pub data Word {
   follows_tilde: Bool,
 }
 
-pub fn action_in(passage: [Word]) -> List<Text> {
-  passage.filter(word => word.kind == :action).map(word => word.text)
+pub fn texts(passage: [Word]) -> List<Text> { passage.map(word => word.text) }
+
+pub fn words_in(run: [List<Word>]) -> List<Word> { run.flat_map(paragraph => paragraph) }
+
+pub fn action_in(run: [List<Word>]) -> List<Text> {
+  run.flat_map(paragraph => texts(paragraph.filter(word => word.kind == :action)))
 }
 
-pub fn speech_in(passage: [Word]) -> List<Word> { passage.filter(word => word.kind != :action) }
+pub fn speeches_in(run: [List<Word>]) -> List<List<Word>> {
+  run
+    .map(paragraph => paragraph.filter(word => word.kind != :action))
+    .filter(speech => not speech.is_empty())
+}
 
 // A song is one paragraph, even with blank lines between its verses.
 pub fn paragraphs(lines: [Line]) -> List<List<Word>> {
@@ -90,7 +98,7 @@ pub fn is_delivery_changed(was: Word, now: Word) -> Bool {
 // The same word from another mouth is a change.
 pub fn Word.key(self) -> (Text, Text, Bool) { (@text, @speaker, @kind == :cue) }
 
-pub fn is_unchanged(was: Word, now: Word) -> Bool {
+fn is_unchanged(was: Word, now: Word) -> Bool {
   was.text == now.text
     and is_same_speaker(was, now)
     and was.kind == now.kind
@@ -108,7 +116,13 @@ pub fn diff_words(was: [Word], now: [Word]) -> List<diff.ItemChange> {
   diff.items(was.map(word => word.key()), now.map(word => word.key()))
 }
 
-pub fn starts(speech: [Word]) -> List<Start> {
+pub fn align_lines(was: [Word], now: [Word]) -> List<diff.ItemChange> {
+  alignment.by_lines(starts(was), starts(now), diff_words(was, now), (i, j) => {
+    is_unchanged(was[i], now[j])
+  })
+}
+
+fn starts(speech: [Word]) -> List<Start> {
   List.filled_by(speech.size, at => {
     if begins_passage(speech, at) {
       Start.passage
