@@ -308,3 +308,12 @@ test "new speeches that have an old one's first words aren't pieces of it" {
   expect changes_in("JO\nOh\nI want the sea", "JO\nOh\n\nJO\nI see\n\nJO\nOh\nWe want the sea")
     == Changes { starred: Set.of([1, 2, 4, 5, 9]) }
 }
+
+const danced = "JO\n{first_verse}\nShe spins.\n\n{second_verse}"
+
+test "putting action in a song, taking it out or moving it stars no lyric" {
+  moved = unbroken.replace("~The kettle", "\nShe spins.\n\n~The kettle")
+  (issued, draft) = each((unbroken, danced), (danced, unbroken), (danced, moved), (danced, broken))
+  expect changes_in(issued, draft) == Changes { is_action_changed: true }
+  expect starred(issued, draft.replace("humming", "singing")) == ["~The kettle is singing"]
+}
