@@ -46,9 +46,18 @@ fn Edit.draft(self) -> List<Text> {
   }
 }
 
-// `breaks` says whether there's a blank line above each lyric, in the issued copy and the draft.
+table Gap  | typed: Str {
+  closed   | ""
+  blank    | "\n"
+  spin     | "\nShe spins.\n\n"
+  close_up | "\nShe bows.\n"
+  routine  | "\nBANG\n\nThey dance\nand dance.\n\n"
+}
+
 type Speaker = jo | mara
-data Speech { speaker: Speaker, is_sung: Bool, edits: List<Edit>, breaks: List<(Bool, Bool)> }
+
+// `breaks` says what's above each lyric, in the issued copy and the draft.
+data Speech { speaker: Speaker, is_sung: Bool, edits: List<Edit>, breaks: List<(Gap, Gap)> }
 
 fn Speech.issued(self) -> Text {
   @typed(@edits.flat_map(step => step.issued()), @breaks.map(pair => pair.0))
@@ -58,15 +67,13 @@ fn Speech.draft(self) -> Text {
   @typed(@edits.flat_map(step => step.draft()), @breaks.map(pair => pair.1))
 }
 
-fn Speech.typed(self, lines: [Text], breaks: [Bool]) -> Text {
+fn Speech.typed(self, lines: [Text], breaks: [Gap]) -> Text {
   "@{@speaker.name}\n{if @is_sung { song(lines, breaks) } else { lines.join("\n") }}\n\n"
 }
 
-fn song(lines: [Text], breaks: [Bool] = []) -> Text {
+fn song(lines: [Text], breaks: [Gap] = []) -> Text {
   List
-    .filled_by(lines.size, at => {
-      if at > 0 and breaks.get(at - 1) == true { "\n~{lines[at]}" } else { "~{lines[at]}" }
-    })
+    .filled_by(lines.size, at => { (breaks.get(at - 1) else Gap.closed).typed + "~{lines[at]}" })
     .join("\n")
 }
 
@@ -84,7 +91,12 @@ test "just the added and reworded lines are starred, and nothing is called cut" 
   issued = speeches.map(each => each.issued()).join("")
   draft = speeches.map(each => each.draft()).join("")
   fresh = script.split_lines(draft).filter(((_, line)) => line.contains("anew"))
-  expect changes_in(issued, draft) == Changes { starred: Set.of(fresh.map(line => line.0)) }
+  found = changes_in(issued, draft)
+  has_action = (issued + draft).contains(".")  // No phrase has a period.
+  expect found == Changes {
+    starred: Set.of(fresh.map(line => line.0)),
+    is_action_changed: has_action and found.is_action_changed,
+  }
 }
 
 // Each line says whether it's sung, and whether it's new. Which of two equal lines is the new one
@@ -119,7 +131,8 @@ test "a verse that's cut whole is reported and stars nothing, wherever the break
   var verses = ([first, second] + more).map(verse => verse.map(phrase => "{phrase.text}"))
   issued = "JO\n" + verses.map(verse => song(verse)).join("\n\n")
   _ = verses.remove(choice % verses.size)
-  draft = "JO\n" + song(verses.flat_map(verse => verse), breaks)
+  gaps = breaks.map(is_blank => if is_blank { Gap.blank } else { Gap.closed })
+  draft = "JO\n" + song(verses.flat_map(verse => verse), gaps)
   expect changes_in(issued, draft) == Changes { cut_speeches: [""] }
 }
 
@@ -185,4 +198,24 @@ test "a new speech is starred whole, and a reworded one only where it changed" (
   }
 
   expect changes_in(issued.join("\n"), draft.join("\n")) == Changes { starred }
+}
+
+// Each gap is above the lyric, in the issued copy and in the draft.
+data Lyric { phrase: Phrase, is_reworded: Bool, overflows: Bool, was: Gap, now: Gap }
+
+test "action in a song stars nothing, and is reported just when it changed" (lyrics: List<Lyric>) {
+  var issued = "JO\n~Listen\n", draft = copy issued, expected = Changes {}
+  for number, lyric in lyrics {
+    line = "~a{number} b{number} c{number} {lyric.phrase.text}\n"
+    issued += lyric.was.typed + line
+    draft += lyric.now.typed + if lyric.is_reworded { line.replace("b", "anew") } else { line }
+    if lyric.is_reworded { expected.starred.add(draft.count("\n")) }
+    if lyric.was.typed.trim() != lyric.now.typed.trim() { expected.is_action_changed = true }
+    if lyric.overflows {
+      issued += "and on\n"
+      draft += "and on\n"
+    }
+  }
+
+  expect changes_in(issued, draft) == expected
 }
