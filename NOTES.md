@@ -24,6 +24,7 @@
 6. The writer's words stay exactly as typed.
 7. The issued copy is never changed, and the draft is never left half marked.
 8. A line of dialogue or lyrics that's shortened by a cut is starred, whatever happens to its neighbors.
+9. Rewrapping a song, or changing only the action within it, never stars a lyric.
 
 ## Other rules
 Matching
@@ -75,8 +76,12 @@ Stars
 - A cut within a speech stars the line where the words were, or the nearest one that's left. A speech
   that's cut whole has no line to star, so the summary reports it. It reports a verse that's cut whole
   too, unless a new verse or as many new lyrics stand in its place.
-- A singer's name covers every verse of the song, so changing it stars them all. A verse that only
-  loses its name, as when action is put above it, isn't starred.
+- A song runs on through blank lines and action, until there's another name. Action ends a verse, as a
+  blank line does. The singer's name covers every verse, so changing it stars them all. A verse that
+  only loses its name, as when somebody speaks above it, isn't starred.
+- A line with no tilde that's left below a blank line is action, even a parenthetical. So it's been cut
+  from its song.
+- Action that moves past a lyric has changed, unless that lyric was mostly rewritten.
 
 The summary
 - It covers one revision, and replaces the one before. Its number is the issued copy's plus one.

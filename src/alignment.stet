@@ -13,7 +13,7 @@ const min_reach = 100
 const max_tries = 10_000_000
 
 // Costs are compared field by field, so the later fields only break ties.
-data Cost {
+pub data Cost {
   // One for each changed line, and for each cut between two that are kept.
   stars: Int = 0,
   // What may turn out to need another star: an issued line or passage that's lost with no star of
@@ -24,6 +24,8 @@ data Cost {
   // Two for a break between passages that has moved, and one for stars that begin partway through a
   // passage. This keeps stars in the verse that changed, when the next one has the same lines.
   seams: Int = 0,
+  // The lines that are kept on the other side of some action.
+  strays: Int = 0,
 }
 
 Cost is Ordered
@@ -43,12 +45,14 @@ data Kept { line: Span, was: Size, next: Size? }
 type Search { was: [Start], now: [Start], allows_rewrapping: Bool = true, kept: List<Kept> = [] }
 
 // Returns a diff in which each of the draft's lines is either all the same or all added.
-// `rough` is a plain diff of the two lists, and `is_same` takes an index into each.
+// `rough` is a plain diff of the two lists, and `is_same` takes an index into each. So does
+// `keeping`, which returns any further cost of keeping a line that starts there.
 pub fn by_lines(
   was: [Start],
   now: [Start],
   rough: [diff.ItemChange],
   is_same: fn(Int, Int) -> Bool,
+  keeping: fn(Int, Int) -> Cost,
 ) -> List<diff.ItemChange> {
   lines = lines_of(now)
   var search = Search { was, now }
@@ -65,7 +69,7 @@ pub fn by_lines(
   for line in reverse lines + [Span { start: now.size, end: now.size }] {
     low = if line.start == 0 { 0 } else { max(places[line.start] - reach, 0) }
     high = min(places[line.end] + reach, was.size)
-    row = search.row_above(row, line, low, high, is_same)
+    row = search.row_above(row, line, low, high, is_same, keeping)
   }
 
   search.edits(row.at(0) else panic("starring every line is always a reading"))
@@ -129,6 +133,7 @@ fn Search.row_above(
   low: Int,
   high: Int,
   is_same: fn(Int, Int) -> Bool,
+  keeping: fn(Int, Int) -> Cost,
 ) -> Row {
   var readings = List<Reading?>()
   var kept_later: Reading? = none      // the line is kept further on, after a cut
@@ -145,7 +150,8 @@ fn Search.row_above(
     replacing = cheaper(ends_here, if start == :nothing { replacing } else { skipping })
     skipping = cheaper(ends_here, plus(skipping, skip))
 
-    kept = if @has_words_at(line, at, is_same) { @keep(line, at, below) } else { none }
+    var kept = if @has_words_at(line, at, is_same) { @keep(line, at, below) } else { none }
+    if kept is not none and line.size() > 0 { kept = plus(kept, keeping(at, line.start)) }
     var best = cheaper(kept, plus(kept_later, Cost { stars: 1 }))
     if start == :passage {
       best = cheaper(best, plus(after_passages, skip))
@@ -198,6 +204,7 @@ fn plus(reading: Reading?, extra: Cost) -> Reading? {
       doubts: cost.doubts + extra.doubts,
       altered: cost.altered + extra.altered,
       seams: cost.seams + extra.seams,
+      strays: cost.strays + extra.strays,
     },
     first_kept,
   }

@@ -3,7 +3,7 @@
 // Paragraphs are compared first, and the speeches that differ are paired. In each pair, the draft's
 // unchanged lines are found, however they're wrapped, and then the words between them are compared.
 import diff
-import ./alignment { Start }
+import ./alignment { Cost, Start }
 import ./pairing
 import ./passages {
   Word, begins_passage, ends_passage, first_line_size, has_cue, is_mid_speech, line_count,
@@ -31,14 +31,13 @@ pub fn compare_scenes(issued: Script, was: Scene, draft: Script, now: Scene) -> 
 }
 
 pub fn compare(issued: [Line], draft: [Line]) -> Changes {
-  was = passages.paragraphs(issued)
-  now = passages.paragraphs(draft)
+  (was, now) = passages.read_both(issued, draft)
   edits = align_paragraphs(was, now)
 
-  var changes = Changes {}
+  var changes = Changes { is_action_changed: passages.action_in(was) != passages.action_in(now) }
   for step in edits {
     :same(before, after) = step else continue
-    for at, word in now[after] { changes.compare_delivery(was[before][at], word) }
+    changes.compare_standing(was[before], now[after])
   }
 
   for hunk in hunks(edits) {
@@ -48,14 +47,28 @@ pub fn compare(issued: [Line], draft: [Line]) -> Changes {
   changes
 }
 
+// A song is the same paragraph whatever action is within it.
+fn outline(paragraph: [Word]) -> List<Text> {
+  paragraph.filter_map(word => if word.interrupts_song() { none } else { some(word.text) })
+}
+
+fn interruptions(paragraph: [Word]) -> Int {
+  paragraph.filter(word => word.interrupts_song()).chunks_by(word => word.verse).size
+}
+
 fn align_paragraphs(was: [List<Word>], now: [List<Word>]) -> List<diff.ItemChange> {
-  before = was.map(paragraph => passages.texts(paragraph))
-  after = now.map(paragraph => passages.texts(paragraph))
+  before = was.map(paragraph => outline(paragraph))
+  after = now.map(paragraph => outline(paragraph))
+
+  // If a song and a speech change places, each interruption and the verse below it count toward the
+  // song's staying put. Only the draft's count, so that keeping every paragraph is always cheapest.
+  weights = now.map(paragraph => 2 * interruptions(paragraph))
   edits = alignment.by_lines(
     List.filled(was.size, Start.passage),
     List.filled(now.size, Start.passage),
     diff.items(before, after),
     (i, j) => before[i] == after[j],
+    (_, j) => Cost { stars: -weights[j] },
   )
 
   // If a speech is now said more or less often, it's left to the pairing to say which copy is
@@ -82,8 +95,19 @@ fn align_paragraphs(was: [List<Word>], now: [List<Word>]) -> List<diff.ItemChang
   settled
 }
 
+// Compares two paragraphs that have the same outline.
+fn Changes.compare_standing(edit self, was: [Word], now: [Word]) {
+  var at = 0
+  for word in now {
+    if word.interrupts_song() { continue }
+    while was[at].interrupts_song() { at += 1 }
+    @compare_delivery(was[at], word)
+    @compare_place(was[at], word)
+    at += 1
+  }
+}
+
 fn Changes.compare_run(edit self, removed: [List<Word>], added: [List<Word>]) {
-  if passages.action_in(removed) != passages.action_in(added) { @is_action_changed = true }
   (was, now) = (passages.speeches_in(removed), passages.speeches_in(added))
   for group in pairing.groups(was, now) {
     @compare_speech(
@@ -120,9 +144,38 @@ fn Changes.compare_delivery(edit self, was: Word, now: Word) {
   if passages.is_delivery_changed(was, now) { @starred.add(now.position) }
 }
 
+fn Changes.compare_place(edit self, was: Word, now: Word) {
+  if now.kind != :action and was.action_above != now.action_above { @is_action_changed = true }
+}
+
+// Has action moved past a reworded line? It takes half a line's words to show that, since two lines
+// may share a few by chance.
+fn is_action_moved(removed: [Word], added: [Word]) -> Bool {
+  if removed.is_empty()
+      or (removed + added).all(word => word.action_above == removed[0].action_above) {
+    return false
+  }
+
+  shortest = added.chunks_by(word => word.position).map(line => line.size).min() else return false
+  in_place = diff.items(
+    removed.map(word => (word.key(), word.action_above)),
+    added.map(word => (word.key(), word.action_above)),
+  )
+  2 * (shared_count(removed, added) - in_place.count(step => step is :same(_, _))) >= shortest
+}
+
 fn Changes.compare_speech(edit self, was: [Word], now: [Word]) {
+  edits = passages.align_lines(was, now)
+  for step in edits {
+    if step is :same(before, after) { @compare_place(was[before], now[after]) }
+  }
+
   var changed = List<Hunk>()
-  for gap in hunks(passages.align_lines(was, now)) {
+  for gap in hunks(edits) {
+    if is_action_moved(was[gap.was_start..gap.was_end], now[gap.now_start..gap.now_end]) {
+      @is_action_changed = true
+    }
+
     found = gap.word_hunks(was, now)
     @star_shortened(gap, was, now)
     for hunk in found { @star_shortened(hunk, was, now) }

@@ -317,3 +317,36 @@ test "putting action in a song, taking it out or moving it stars no lyric" {
   expect changes_in(issued, draft) == Changes { is_action_changed: true }
   expect starred(issued, draft.replace("humming", "singing")) == ["~The kettle is singing"]
 }
+
+test "action that stays put in a song hasn't changed" {
+  expect changes_in(danced, danced.replace("~Morning", "~Oh\n~Morning"))
+    == Changes { starred: Set.of([3]) }
+  expect changes_in(danced, danced.replace(second_verse, "")) == Changes { cut_speeches: [""] }
+  expect changes_in("JO\n~a\n\nBeat.\n\n~b", "JO\n~a\n\n~b\n\nBeat.\n\n~b")
+    == Changes { starred: Set.of([4]) }
+  expect changes_in("JO\n~a\n\nBeat.\n\n~b\n\nBeat.", "JO\n~a\n\nBeat.\n\nBeat.")
+    == Changes { cut_speeches: [""] }
+}
+
+test "a name that's typed below the action in a song is starred" {
+  expect starred(each(unbroken, danced), danced.replace("~Down", "JO (CONT'D)\n~Down"))
+    == ["JO (CONT'D)"]
+  expect starred(danced, danced.replace("~Down", "MARA\n~Down"))
+    == ["MARA", "~Down in the kitchen", "~The kettle is humming"]
+}
+
+test "rewrapping the action in a song is no change, even if it then looks like dialogue" {
+  flat = danced.replace("She spins.", "IT FALLS. They run.")
+  wrapped_anew = flat.replace(" They", "\nThey")
+  expect changes_in(flat, wrapped_anew) == Changes {}
+    and changes_in(wrapped_anew, flat) == Changes {}
+}
+
+test "a speech that moves past a song with action in it takes the stars" {
+  expect changes_in("{danced}\nMARA\nNo.", "MARA\nNo.\n\n{danced}").starred == Set.of([1, 2])
+}
+
+test "action that goes from a song to its reprise stars neither" {
+  expect changes_in("{danced}\n{unbroken}", "{unbroken}\n{danced}")
+    == Changes { is_action_changed: true }
+}

@@ -1,6 +1,6 @@
 // Reads a scene's lines as paragraphs of words, each of which knows its speaker, verse and line.
 import diff
-import ./alignment { Start }
+import ./alignment { Cost, Start }
 import ./script { Kind, Line }
 import ./words
 
@@ -14,6 +14,7 @@ pub data Word {
   starts_line: Bool,
   has_tilde: Bool,
   follows_tilde: Bool,
+  action_above: Int = 0,  // how many words of the scene's action come before it
 }
 
 pub fn texts(passage: [Word]) -> List<Text> { passage.map(word => word.text) }
@@ -30,28 +31,65 @@ pub fn speeches_in(run: [List<Word>]) -> List<List<Word>> {
     .filter(speech => not speech.is_empty())
 }
 
-// A song is one paragraph, even with blank lines between its verses.
-pub fn paragraphs(lines: [Line]) -> List<List<Word>> {
+// Returns the paragraphs of both copies of a scene.
+pub fn read_both(issued: [Line], draft: [Line]) -> (List<List<Word>>, List<List<Word>>) {
+  var was = paragraphs(issued), now = paragraphs(draft)
+  (was_action, now_action) = (action_blocks(was), action_blocks(now))
+  place_action(edit was, now_action.difference(was_action))
+  place_action(edit now, was_action.difference(now_action))
+  (was, now)
+}
+
+fn action_blocks(scene: [List<Word>]) -> Set<List<Text>> {
+  var blocks = Set<List<Text>>()
+  for paragraph in scene {
+    action = paragraph.filter(word => word.kind == :action)
+    for block in action.chunks_by(word => word.verse) { blocks.add(texts(block)) }
+  }
+
+  blocks
+}
+
+// Rewrapping can leave capitals on a line of their own, like a name. Such a paragraph is still
+// action if the other copy has it as action.
+fn place_action(edit scene: List<List<Word>>, other_action: Set<List<Text>>) {
+  var above = 0
+  for edit paragraph in scene {
+    is_action =
+      not other_action.is_empty() and other_action.has(texts(paragraph)) and has_cue(paragraph)
+    for edit word in paragraph {
+      if is_action { word.kind = :action }
+      word.action_above = above
+      if word.kind == :action { above += 1 }
+    }
+  }
+}
+
+// Is it action that stands between two lyrics?
+pub fn Word.interrupts_song(self) -> Bool { @kind == :action and @verse > 1 }
+
+// A song is one paragraph, even with blank lines or action between its lyrics.
+fn paragraphs(lines: [Line]) -> List<List<Word>> {
   var done = List<List<Word>>(), current = List<Word>(), speaker = "", verse = 0
-  var follows_tilde = false, follows_lyric = false, follows_blank = false
-  for line in lines {
+  var follows_tilde = false, is_song = false, follows_action = false, follows_blank = false
+  for at, line in lines {
     if line.kind is :unprinted | :title_page { continue }
     if line.kind is :blank | :heading | :notice {
       follows_blank = true
-      if line.kind != :blank { follows_lyric = false }
+      if line.kind != :blank { is_song = false }
       continue
     }
 
-    is_lyric = line.printed.starts_with(words.lyric_mark)
-    if follows_blank and follows_lyric and is_lyric {
+    if follows_blank and is_song and (follows_action or resumes_song(lines[at..])) {
       if verse == 0 { mark_first_verse(edit current) }
       verse = max(verse, 1) + 1
     } else if follows_blank {
       if not current.is_empty() { done.push(replace(edit current, [])) }
-      (speaker, verse, follows_tilde) = ("", 0, false)
+      (speaker, verse, follows_tilde, is_song) = ("", 0, false, false)
     }
 
-    (follows_lyric, follows_blank) = (is_lyric, false)
+    (follows_action, follows_blank) = (line.kind == :action, false)
+    if line.printed.starts_with(words.lyric_mark) { is_song = true }
     if line.kind == :cue { speaker = line.speaker() }
 
     var starts_line = true, has_tilde = false
@@ -80,6 +118,11 @@ pub fn paragraphs(lines: [Line]) -> List<List<Word>> {
 
   if not current.is_empty() { done.push(current) }
   done
+}
+
+// Does a lyric come next, after nothing but action? Only a lyric is speech without a name above it.
+fn resumes_song(lines: [Line]) -> Bool {
+  lines.first_where(line => line.kind is not (:action | :blank | :unprinted))?.kind == :speech
 }
 
 fn mark_first_verse(edit song: List<Word>) {
@@ -117,9 +160,13 @@ pub fn diff_words(was: [Word], now: [Word]) -> List<diff.ItemChange> {
 }
 
 pub fn align_lines(was: [Word], now: [Word]) -> List<diff.ItemChange> {
-  alignment.by_lines(starts(was), starts(now), diff_words(was, now), (i, j) => {
-    is_unchanged(was[i], now[j])
-  })
+  alignment.by_lines(
+    starts(was),
+    starts(now),
+    diff_words(was, now),
+    (i, j) => is_unchanged(was[i], now[j]),
+    (i, j) => Cost { strays: if was[i].action_above == now[j].action_above { 0 } else { 1 } },
+  )
 }
 
 fn starts(speech: [Word]) -> List<Start> {
