@@ -350,3 +350,12 @@ test "action that goes from a song to its reprise stars neither" {
   expect changes_in("{danced}\n{unbroken}", "{unbroken}\n{danced}")
     == Changes { is_action_changed: true }
 }
+
+const sold = "JO\nI sold the piano.\n\n"
+const due = "MARA\nThe rent is due.\n\n"
+
+test "a verse or a speech that only moved is starred, and isn't called cut" {
+  expect changes_in(broken, "JO\n{second_verse}\n{first_verse}")
+    == Changes { starred: Set.of([5, 6]) }
+  expect changes_in(sold + due, due + sold) == Changes { starred: Set.of([4, 5]) }
+}
