@@ -219,3 +219,35 @@ test "action in a song stars nothing, and is reported just when it changed" (lyr
 
   expect changes_in(issued, draft) == expected
 }
+
+// Passages with the same number are equal, and the others may still share a refrain. The draft is
+// in order of `place`.
+data Passage { speaker: Speaker, number: Few, refrain: Phrase, place: Few }
+
+fn Passage.lines(self) -> List<Text> { ["This is number {@number}", @refrain.text] }
+
+fn scene_of(passages: [Passage], is_song: Bool) -> Text {
+  if is_song {
+    return "JO\n" + passages.map(each => song(each.lines())).join("\n\n")
+  }
+
+  passages.map(each => "@{each.speaker.name}\n{each.lines().join("\n")}").join("\n\n")
+}
+
+test "nothing is called cut when a scene is only put in another order" (
+  scene: List<Passage>,
+  is_song: Bool,
+) {
+  draft = scene.sorted_by(each => each.place)
+  expect changes_in(scene_of(scene, is_song), scene_of(draft, is_song)).cut_speeches.is_empty()
+}
+
+test "a speech that's cut is reported, however the rest are moved" (
+  above: List<Passage>,
+  cut: Passage,
+  below: List<Passage>,
+) {
+  issued = scene_of(above + [cut] + below, is_song: false)
+  draft = scene_of((above + below).sorted_by(each => each.place), is_song: false)
+  expect changes_in(issued, draft).cut_speeches == [cut.speaker.name.upper_ascii()]
+}
