@@ -25,6 +25,7 @@
 7. The issued copy is never changed, and the draft is never left half marked.
 8. A line of dialogue or lyrics that's shortened by a cut is starred, whatever happens to its neighbors.
 9. Rewrapping a song, or changing only the action within it, never stars a lyric.
+10. The summary calls nothing cut that only moved within its scene.
 
 ## Other rules
 Matching
@@ -84,6 +85,9 @@ Stars
 - Action that moves past a lyric has changed, unless that lyric was mostly rewritten.
 
 The summary
+- A verse or speech isn't cut if its scene gains it elsewhere, word for word and from the same speaker,
+  even joined to another speech, but not on a line that has new words. Each gained copy accounts for one
+  that's lost. If it took the place of another, that one is reported as cut.
 - It covers one revision, and replaces the one before. Its number is the issued copy's plus one.
 - A draft is refused if its summary has been typed in, or is from any revision but this one or the
   issued one. A draft with no summary is accepted.

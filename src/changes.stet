@@ -4,6 +4,7 @@
 // unchanged lines are found, however they're wrapped, and then the words between them are compared.
 import diff
 import ./alignment { Cost, Start }
+import ./moves { Cut, Ledger }
 import ./pairing
 import ./passages {
   Word, begins_passage, ends_passage, first_line_size, has_cue, is_mid_speech, line_count,
@@ -32,19 +33,43 @@ pub fn compare_scenes(issued: Script, was: Scene, draft: Script, now: Scene) -> 
 
 pub fn compare(issued: [Line], draft: [Line]) -> Changes {
   (was, now) = passages.read_both(issued, draft)
-  edits = align_paragraphs(was, now)
+  found = Comparison(was, now)
+  Changes {
+    starred: found.starred,
+    cut_speeches: true_cuts(was, now, found.ledger).map(cut => cut.name()),
+    is_action_changed: found.is_action_changed,
+  }
+}
 
-  var changes = Changes { is_action_changed: passages.action_in(was) != passages.action_in(now) }
+// Returns the cuts that are still there once the moves are taken out. If a passage moved into the
+// place of another, that one is cut in its stead, but a move never adds to the cuts.
+fn true_cuts(was: [List<Word>], now: [List<Word>], first: Ledger) -> List<Cut> {
+  if first.cuts.is_empty() { return [] }
+  var was_left = copy was, now_left = copy now, ledger = copy first
+  while not ledger.cuts.is_empty() and moves.take_out(edit was_left, edit now_left, ledger) {
+    ledger = Comparison(was_left, now_left).ledger
+  }
+
+  apparent = Set.of(first.cuts)
+  cuts = moves.confirm(ledger.cuts.sorted_by(cut => not apparent.has(cut)), was, now)
+  cuts.first_items(first.cuts.size)
+}
+
+// What's found by reading both copies in order, which takes a move for a cut and an addition.
+type Comparison { starred: Set<Int> = Set(), is_action_changed: Bool, ledger: Ledger = Ledger {} }
+
+fn Comparison.new(was: [List<Word>], now: [List<Word>]) -> Comparison {
+  edits = align_paragraphs(was, now)
+  var found = Comparison { is_action_changed: passages.action_in(was) != passages.action_in(now) }
   for step in edits {
-    :same(before, after) = step else continue
-    changes.compare_standing(was[before], now[after])
+    if step is :same(before, after) { found.compare_standing(was[before], now[after]) }
   }
 
   for hunk in hunks(edits) {
-    changes.compare_run(was[hunk.was_start..hunk.was_end], now[hunk.now_start..hunk.now_end])
+    found.compare_run(was[hunk.was_start..hunk.was_end], now[hunk.now_start..hunk.now_end])
   }
 
-  changes
+  found
 }
 
 // A song is the same paragraph whatever action is within it.
@@ -96,7 +121,7 @@ fn align_paragraphs(was: [List<Word>], now: [List<Word>]) -> List<diff.ItemChang
 }
 
 // Compares two paragraphs that have the same outline.
-fn Changes.compare_standing(edit self, was: [Word], now: [Word]) {
+fn Comparison.compare_standing(edit self, was: [Word], now: [Word]) {
   var at = 0
   for word in now {
     if word.interrupts_song() { continue }
@@ -107,7 +132,7 @@ fn Changes.compare_standing(edit self, was: [Word], now: [Word]) {
   }
 }
 
-fn Changes.compare_run(edit self, removed: [List<Word>], added: [List<Word>]) {
+fn Comparison.compare_run(edit self, removed: [List<Word>], added: [List<Word>]) {
   (was, now) = (passages.speeches_in(removed), passages.speeches_in(added))
   for group in pairing.groups(was, now) {
     @compare_speech(
@@ -140,11 +165,11 @@ fn Hunk.empty_at(was: Int, now: Int) -> Hunk {
 fn Hunk.removes(self) -> Bool { @was_start < @was_end }
 fn Hunk.adds(self) -> Bool { @now_start < @now_end }
 
-fn Changes.compare_delivery(edit self, was: Word, now: Word) {
+fn Comparison.compare_delivery(edit self, was: Word, now: Word) {
   if passages.is_delivery_changed(was, now) { @starred.add(now.position) }
 }
 
-fn Changes.compare_place(edit self, was: Word, now: Word) {
+fn Comparison.compare_place(edit self, was: Word, now: Word) {
   if now.kind != :action and was.action_above != now.action_above { @is_action_changed = true }
 }
 
@@ -164,7 +189,7 @@ fn is_action_moved(removed: [Word], added: [Word]) -> Bool {
   2 * (shared_count(removed, added) - in_place.count(step => step is :same(_, _))) >= shortest
 }
 
-fn Changes.compare_speech(edit self, was: [Word], now: [Word]) {
+fn Comparison.compare_speech(edit self, was: [Word], now: [Word]) {
   edits = passages.align_lines(was, now)
   for step in edits {
     if step is :same(before, after) { @compare_place(was[before], now[after]) }
@@ -178,7 +203,12 @@ fn Changes.compare_speech(edit self, was: [Word], now: [Word]) {
 
     found = gap.word_hunks(was, now)
     @star_shortened(gap, was, now)
-    for hunk in found { @star_shortened(hunk, was, now) }
+    for hunk in found {
+      @star_shortened(hunk, was, now)
+      for word in was[hunk.was_start..hunk.was_end] { @ledger.lost.add(word.index) }
+      for word in now[hunk.now_start..hunk.now_end] { @ledger.gained.add(word.index) }
+    }
+
     changed.append(gap.join_rewordings(found, was, now))
   }
 
@@ -245,7 +275,7 @@ fn Hunk.aligned(self, was: [Word], now: [Word], room: Int) -> Hunk {
 
 // Stars the line on either side of a hunk, if it's what is left of an issued line that reached into
 // the hunk, and the rest hasn't wrapped.
-fn Changes.star_shortened(edit self, hunk: Hunk, was: [Word], now: [Word]) {
+fn Comparison.star_shortened(edit self, hunk: Hunk, was: [Word], now: [Word]) {
   if not hunk.removes() { return }
   (removed, added) = (was[hunk.was_start..hunk.was_end], now[hunk.now_start..hunk.now_end])
 
@@ -281,7 +311,7 @@ fn has_wrapped(removed: [Word], added: [Word]) -> Bool {
 
 // Stars the line that words were cut from, unless new words in their place already show the change.
 // Only the issued copy's verses count for this, since moving a break earns no star.
-fn Changes.note_cut(edit self, hunk: Hunk, was: [Word], now: [Word]) {
+fn Comparison.note_cut(edit self, hunk: Hunk, was: [Word], now: [Word]) {
   var stars_before = not begins_passage(was, hunk.was_start)
     and not (hunk.adds() and is_mid_speech(now, hunk.now_start))
   var stars_after =
@@ -297,12 +327,12 @@ fn Changes.note_cut(edit self, hunk: Hunk, was: [Word], now: [Word]) {
   if stars_after { @starred.add(now[hunk.now_end].position) }
   if is_reworded_song(removed, now[hunk.now_start..hunk.now_end]) { return }
 
-  var replacements = whole_speeches(now, hunk.now_start, hunk.now_end)
-  for speaker in whole_speeches(was, hunk.was_start, hunk.was_end) {
-    if replacements.find(speaker) is some(at) {
+  var replacements = whole_speeches(now, hunk.now_start, hunk.now_end).map(each => each.name())
+  for cut in whole_speeches(was, hunk.was_start, hunk.was_end) {
+    if replacements.find(cut.name()) is some(at) {
       _ = replacements.remove(at)
     } else {
-      @cut_speeches.push(speaker)
+      @ledger.cuts.push(cut)
     }
   }
 }
@@ -316,18 +346,20 @@ fn is_reworded_song(removed: [Word], added: [Word]) -> Bool {
     and lyrics >= removed.count(word => word.has_tilde)
 }
 
-// Returns who speaks each speech or verse that lies wholly in this range. For one with no cue in
-// it, that's "".
-fn whole_speeches(speech: [Word], start: Int, end: Int) -> List<Text> {
-  var speakers = List<Text>(), open: Text? = none
+// Returns each speech or verse that lies wholly in this range. One with no cue in it is a verse.
+fn whole_speeches(speech: [Word], start: Int, end: Int) -> List<Cut> {
+  var found = List<Cut>(), open: Int? = none
   for at in start..end {
-    word = speech[at]
-    if open is none and begins_passage(speech, at) {
-      open = if word.kind == :cue { word.speaker } else { "" }
+    if open is none and begins_passage(speech, at) { open = at }
+    if ends_passage(speech, at + 1) and open.take() is some(first) {
+      last = speech[at]
+      found.push(Cut {
+        speaker: last.speaker,
+        has_cue: speech[first].kind == :cue,
+        last_word: last.index,
+      })
     }
-
-    if ends_passage(speech, at + 1) and open.take() is some(speaker) { speakers.push(speaker) }
   }
 
-  speakers
+  found
 }

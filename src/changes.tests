@@ -359,3 +359,33 @@ test "a verse or a speech that only moved is starred, and isn't called cut" {
     == Changes { starred: Set.of([5, 6]) }
   expect changes_in(sold + due, due + sold) == Changes { starred: Set.of([4, 5]) }
 }
+
+fn cuts(issued: Str, draft: Str) -> List<Text> { changes_in(issued, draft).cut_speeches }
+
+test "a move is found however it's wrapped" {
+  expect cuts(broken, "JO\n{second_verse}~Over the\n~chimneys Morning is coming").is_empty()
+  expect cuts("{sold}{due}JO\nI know.", "{due}JO\nI sold the piano. I know.").is_empty()
+  expect cuts("{broken}\n{due}", due + each(broken, unbroken, danced)).is_empty()
+  expect cuts("{broken}\n{due}", "JO\n{first_verse}\n{due}JO (CONT'D)\n{second_verse}").is_empty()
+}
+
+test "what isn't gained word for word, from the same speaker, is still cut" {
+  (from, to) = each(("JO", "MARA"), ("piano", "harp"), ("I sold", "Yes, I sold"))
+  expect cuts(sold + due, due + sold.replace(from, to)) == ["JO"]
+  expect cuts("{broken}\n{due}", "{due}JO\n{each(first_verse, second_verse)}") == [""]
+}
+
+test "each copy that's gained accounts for one that's lost" {
+  expect cuts(sold + due + sold, due + sold) == ["JO"]
+  expect cuts(sold + sold + due + due, due + due + sold) == ["JO"]
+  expect cuts("JO\nNo.\n\nJO\nNo.\nNever.\n\n{due}{due}", "{due}{due}JO\nNo.\nNever.") == ["JO"]
+}
+
+test "a speech is cut if one that moved has taken its place" {
+  expect cuts("JO\nGo home.\n\n{due}{due}{sold}", sold + due + due) == ["JO"]
+}
+
+test "a cut speech isn't found within another issued one" {
+  longer = "JO\nNo.\nNever.\n\n"
+  expect cuts("JO\nNo.\n\n{due}{longer}", due + longer + longer) == ["JO"]
+}

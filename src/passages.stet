@@ -8,6 +8,7 @@ pub data Word {
   text: Text,
   kind: Kind,
   speaker: Text,
+  index: Int,     // among its scene's words
   position: Int,  // its line's
   paragraph: Int,
   verse: Int,  // from 1 in a song that has breaks, and 0 for what leads into it or is outside one
@@ -70,7 +71,7 @@ pub fn Word.interrupts_song(self) -> Bool { @kind == :action and @verse > 1 }
 
 // A song is one paragraph, even with blank lines or action between its lyrics.
 fn paragraphs(lines: [Line]) -> List<List<Word>> {
-  var done = List<List<Word>>(), current = List<Word>(), speaker = "", verse = 0
+  var done = List<List<Word>>(), current = List<Word>(), speaker = "", verse = 0, index = 0
   var follows_tilde = false, is_song = false, follows_action = false, follows_blank = false
   for at, line in lines {
     if line.kind is :unprinted | :title_page { continue }
@@ -103,6 +104,7 @@ fn paragraphs(lines: [Line]) -> List<List<Word>> {
         text,
         kind: line.kind,
         speaker,
+        index,
         position: line.position,
         paragraph: done.size,
         verse,
@@ -111,6 +113,7 @@ fn paragraphs(lines: [Line]) -> List<List<Word>> {
         follows_tilde,
       })
 
+      index += 1
       if has_tilde { follows_tilde = true }
       (starts_line, has_tilde) = (false, false)
     }
@@ -148,8 +151,8 @@ fn is_unchanged(was: Word, now: Word) -> Bool {
     and not is_delivery_changed(was, now)
 }
 
-// A later verse that's parted from its cue, as by a line of action, hasn't changed singer.
-fn is_same_speaker(was: Word, now: Word) -> Bool {
+// A later verse that's parted from its cue, as by another speech, hasn't changed singer.
+pub fn is_same_speaker(was: Word, now: Word) -> Bool {
   was.speaker == now.speaker
     or (was.verse > 1 and now.speaker.is_empty())
     or (now.verse > 1 and was.speaker.is_empty())
@@ -197,7 +200,7 @@ pub fn begins_passage(speech: [Word], at: Int) -> Bool {
 
 // Does one end before it? A cue runs on into the first verse.
 pub fn ends_passage(speech: [Word], at: Int) -> Bool {
-  not is_mid_speech(speech, at) or (begins_passage(speech, at) and speech[at].verse > 1)
+  not is_mid_speech(speech, at) or (begins_passage(speech, at) and speech[at - 1].verse > 0)
 }
 
 pub fn first_line_size(passage: [Word]) -> Int {

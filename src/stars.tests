@@ -251,3 +251,27 @@ test "a speech that's cut is reported, however the rest are moved" (
   draft = scene_of((above + below).sorted_by(each => each.place), is_song: false)
   expect changes_in(issued, draft).cut_speeches == [cut.speaker.name.upper_ascii()]
 }
+
+// Each item has a passage's number, its place in the draft and its refrain.
+fn passages_of(items: Str) -> List<Passage> {
+  items.words().map(item => Passage {
+    speaker: :jo,
+    number: item[0] - '0',
+    place: item[1] - '0',
+    refrain: Phrase.from_name(item[2..]) else panic("it's a phrase"),
+  })
+}
+
+test "passages that share all their lines with others aren't cut by moving" {
+  verses = passages_of("01sea 20sea 00sea 01ending 01ending 20twice 00sea 02twice 21opening")
+  expect changes_in(
+    scene_of(verses, true),
+    scene_of(verses.sorted_by(each => each.place), true),
+  ).cut_speeches.is_empty()
+
+  speeches = passages_of(
+    "00twice 12opening 02opening 02ending 02ending 00sea 00sea 01sky 12opening 01sky 01ending 10sea 00ending"
+  )
+  left = speeches[1..].sorted_by(each => each.place)
+  expect changes_in(scene_of(speeches, false), scene_of(left, false)).cut_speeches == ["JO"]
+}
