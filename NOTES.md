@@ -66,7 +66,7 @@ Stars
   same characters still speak in the same order, each speech is taken as reworded in its place, unless
   that needs more stars.
 - When a speech is split, the second name is starred, but not the words that stand, provided that the
-  piece has most of a line of them.
+  piece has most of a line of them, or they're half of the piece.
 - Where a speech's edit can be read in several ways, the reading with the fewest stars is taken, and then the
   one that leaves most lines exactly as issued. Of two equal lines, the second is the added one.
 - A line is only looked for near where a word diff puts it. So a speech of thousands of lines, with

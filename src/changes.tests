@@ -299,6 +299,14 @@ test "the rest of a speech that's interrupted isn't a new one, or a cut one" {
   expect changes_in(parted, whole) == Changes { starred: Set.of([3]), cut_speeches: ["MARA"] }
 }
 
+test "a short piece of a speech is still one when it's reworded" {
+  (whole, parted) = ("JO\nI sold it.\nGo home.", "JO\nI sold it.\n\nJO\nGo away.")
+  expect starred(whole, parted) == ["JO", "Go away."]
+  expect changes_in("JO\nGo home.\nI sold it.", "JO\nGo away.\n\nJO\nI sold it.").starred
+    == Set.of([2, 4])
+  expect changes_in(parted, whole) == Changes { starred: Set.of([3]) }
+}
+
 test "no name is starred when a speech is reworded to be like its neighbor" {
   expect changes_in("JO\nI want the sea\n\nJO\nla", "JO\nOh\n\nJO\nI want the sea now")
     == Changes { starred: Set.of([2, 5]) }

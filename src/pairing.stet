@@ -147,6 +147,19 @@ fn Part.new(speaker: Str, speeches: [List<Word>], first: Int?, last: Int?) -> Pa
 
 fn Part.is_one_speech(self) -> Bool { @owners.first() == @owners.last() }
 
+fn Part.size_of_speech(self, speech: Int) -> Int {
+  @owners.partition_point(owner => owner <= speech)
+    - @owners.partition_point(owner => owner < speech)
+}
+
+// Counts the words on the lines that have any of these, which are indexes into `said`.
+fn Part.size_of_lines(self, found: [Size]) -> Int {
+  Set.of(found.map(at => @said[at].position)).keys().sum(line => {
+    @said.partition_point(word => word.position <= line)
+      - @said.partition_point(word => word.position < line)
+  })
+}
+
 // Finds where a speech was split in two, or two were joined, from one pair up to the next.
 // Returns more pairs, which link the pieces.
 fn splits(was: [List<Word>], now: [List<Word>], above: Pair?, below: Pair?) -> List<Pair> {
@@ -165,11 +178,15 @@ fn splits(was: [List<Word>], now: [List<Word>], above: Pair?, below: Pair?) -> L
     (paired, unpaired) = account_for(pairs, was, now)
     for run in matches.chunks_by(((i, j)) => (issued.owners[i], draft.owners[j])) {
       (i, j) = (issued.owners[run[0].0], draft.owners[run[0].1])
-      (from, to) = (run.map(each => issued.said[each.0]), run.map(each => draft.said[each.1]))
-      gain = min(from.count(word => unpaired.has(word.text)), matches.size - paired)
-      if 2 * gain > min(size_of_lines(from, was[i]), size_of_lines(to, now[j])) {
-        links.push((i, j))
-      }
+      (from, to) = (run.map(each => each.0), run.map(each => each.1))
+      gain = min(from.count(at => unpaired.has(issued.said[at].text)), matches.size - paired)
+      has_line = 2 * gain > min(issued.size_of_lines(from), draft.size_of_lines(to))
+
+      // Half of a whole piece will do. To take the name from the speech below it, that has to be
+      // half of the issued lines too.
+      has_half = 2 * gain >= min(issued.size_of_speech(i), draft.size_of_speech(j))
+        and (below?.0 != i or 2 * gain >= issued.size_of_lines(from))
+      if has_line or has_half { links.push((i, j)) }
     }
   }
 
@@ -194,12 +211,6 @@ fn account_for(pairs: [Pair], was: [List<Word>], now: [List<Word>]) -> (Int, Set
 }
 
 fn without_cue(speech: [Word]) -> List<Word> { speech.filter(word => word.kind != :cue) }
-
-// Counts the words on the lines of a speech that have any of these.
-fn size_of_lines(found: [Word], speech: [Word]) -> Int {
-  lines = Set.of(found.map(word => word.position))
-  speech.count(word => lines.has(word.position))
-}
 
 // Makes a group of each pair, and joins those that share a speech or cross.
 fn linked(pairs: [Pair]) -> List<Group> {
