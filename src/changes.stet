@@ -353,9 +353,12 @@ fn whole_speeches(speech: [Word], start: Int, end: Int) -> List<Cut> {
     if open is none and begins_passage(speech, at) { open = at }
     if ends_passage(speech, at + 1) and open.take() is some(first) {
       last = speech[at]
+
+      // A later verse doesn't become the whole speech when the first is taken out as a move.
+      is_unbroken = last.index - speech[first].index == at - first
       found.push(Cut {
         speaker: last.speaker,
-        has_cue: speech[first].kind == :cue,
+        has_cue: speech[first].kind == :cue and is_unbroken,
         last_word: last.index,
       })
     }

@@ -391,6 +391,7 @@ test "each copy that's gained accounts for one that's lost" {
 
 test "a speech is cut if one that moved has taken its place" {
   expect cuts("JO\nGo home.\n\n{due}{due}{sold}", sold + due + due) == ["JO"]
+  expect cuts("{broken}\n{due}{due}{sold}", "{sold}{due}{due}JO\n{first_verse}") == [""]
 }
 
 test "a cut speech isn't found within another issued one" {
