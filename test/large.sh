@@ -46,3 +46,20 @@ write_song 1 > draft
 
 [ "$(grep -c '^~Come along.*\*$' draft)" = 20 ]
 [ "$(grep -c '\*' draft)" = 20 ]
+
+# One scene of 5,000 speeches, put in reverse order. Just the first is cut.
+write_speeches() {
+  awk -v is_draft="$1" 'BEGIN {
+    print "INT. HALL #1#"
+    for (at = is_draft; at < 5000; at++) {
+      speech = is_draft ? 5000 - at : at
+      printf "\nSINGER %d\nI have said it %d times,\nand I will say it again.\n", speech % 3, speech
+    }
+  }'
+}
+
+write_speeches 0 > white
+write_speeches 1 > draft
+"$PROGRAM" white draft > summary
+
+grep -q 'starred; 1 speech of SINGER 0 cut)$' summary
