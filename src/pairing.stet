@@ -71,9 +71,14 @@ fn Profile.new(speech: [Word]) -> Profile {
 fn score(was: Profile, now: Profile) -> Int? {
   if was.speaker.is_empty() or was.speaker != now.speaker { return none }
   if was.texts == now.texts { return same_words_score }
-  shared = now.wording.count(item => was.wording.has(item))
+  shared = overlap(was.wording, now.wording)
   if shared == 0 { return same_speaker_score }
   same_speaker_score + (200 * shared / (was.wording.size + now.wording.size)).pow(2)
+}
+
+// Goes through the smaller set, since one long speech may be tried against many short ones.
+fn overlap(one: Set<Text>, other: Set<Text>) -> Int {
+  if one.size > other.size { overlap(other, one) } else { one.count(item => other.has(item)) }
 }
 
 // Pairs that are in order. `last` and `previous` are indexes into a list of steps.
