@@ -73,7 +73,8 @@ Stars
   hundreds of words changed, may get a star on a line that stands.
 - A line that's left of an issued one is starred if the word next to it, at either end, went and didn't
   wrap. That's in addition to any star that the next rule gives. A word hasn't wrapped if the neighbor
-  had it anyway, or if it turns up beyond new words without most of the words that went with it.
+  had it anyway, or if it turns up beyond new words without the word that followed it and most of the
+  rest. A lone word beyond new ones has to be half of its line.
 - A cut within a speech stars the line where the words were, or the nearest one that's left. A speech
   that's cut whole has no line to star, so the summary reports it. It reports a verse that's cut whole
   too, unless a new verse or as many new lyrics stand in its place.

@@ -195,21 +195,21 @@ fn Comparison.compare_speech(edit self, was: [Word], now: [Word]) {
     if step is :same(before, after) { @compare_place(was[before], now[after]) }
   }
 
-  var changed = List<Hunk>()
+  var by_word = List<Hunk>(), changed = List<Hunk>()
   for gap in hunks(edits) {
     if is_action_moved(was[gap.was_start..gap.was_end], now[gap.now_start..gap.now_end]) {
       @is_action_changed = true
     }
 
     found = gap.word_hunks(was, now)
-    @star_shortened(gap, was, now)
-    for hunk in found {
-      @star_shortened(hunk, was, now)
-      for word in was[hunk.was_start..hunk.was_end] { @ledger.lost.add(word.index) }
-      for word in now[hunk.now_start..hunk.now_end] { @ledger.gained.add(word.index) }
-    }
-
     changed.append(gap.join_rewordings(found, was, now))
+    by_word.append(found)
+  }
+
+  for lines in whole_lines(by_word, now) { @star_shortened(lines, was, now) }
+  for hunk in by_word {
+    for word in was[hunk.was_start..hunk.was_end] { @ledger.lost.add(word.index) }
+    for word in now[hunk.now_start..hunk.now_end] { @ledger.gained.add(word.index) }
   }
 
   var was_at = 0, now_at = 0
@@ -273,21 +273,38 @@ fn Hunk.aligned(self, was: [Word], now: [Word], room: Int) -> Hunk {
   self
 }
 
-// Stars the line on either side of a hunk, if it's what is left of an issued line that reached into
-// the hunk, and the rest hasn't wrapped.
+// Widens hunks to cover whole lines of the draft, and joins those that then meet.
+fn whole_lines(found: [Hunk], now: [Word]) -> List<Hunk> {
+  var widened = List<Hunk>()
+  bounds = List.filled_by(now.size + 1, at => at).filter(at => starts_line(now, at))
+  for hunk in found {
+    now_start = bounds[bounds.partition_point(at => at <= hunk.now_start) - 1]
+    now_end = bounds[bounds.partition_point(at => at < hunk.now_end)]
+    was_start = hunk.was_start - (hunk.now_start - now_start)
+    was_end = hunk.was_end + (now_end - hunk.now_end)
+    if edit widened.last() is some(last) and last.now_end >= now_start {
+      last = Hunk { ..last, was_end, now_end }
+    } else {
+      widened.push(Hunk { was_start, was_end, now_start, now_end })
+    }
+  }
+
+  widened
+}
+
+// Stars the line on either side of a hunk of whole lines, if it's what is left of an issued line
+// that reached into the hunk, and the rest hasn't wrapped.
 fn Comparison.star_shortened(edit self, hunk: Hunk, was: [Word], now: [Word]) {
   if not hunk.removes() { return }
   (removed, added) = (was[hunk.was_start..hunk.was_end], now[hunk.now_start..hunk.now_end])
 
-  if starts_line(now, hunk.now_start)
-      and now[..hunk.now_start].find_last_where(word => word.starts_line) is some(above)
+  if now[..hunk.now_start].find_last_where(word => word.starts_line) is some(above)
       and was.get(hunk.was_start - (hunk.now_start - above))?.position == removed[0].position
       and not has_wrapped(removed, added) {
     @starred.add(now[above].position)
   }
 
   if now.get(hunk.now_end) is some(below)
-      and below.starts_line
       and was.get(hunk.was_end + first_line_size(now[hunk.now_end..]) - 1)?.position
         == was[hunk.was_end - 1].position
       and not has_wrapped(removed.reversed(), added.reversed()) {
@@ -304,9 +321,20 @@ fn has_wrapped(removed: [Word], added: [Word]) -> Bool {
   if shared_count(others, added) >= shared { return false }
   if added[0].key() == nearest { return true }
 
-  // Beyond new words it could be there by chance, unless most of what followed it is there too.
+  // Beyond new words it could be there by chance. On its own, it has to be half of its line.
+  if removed.size == 1 {
+    return added
+      .chunks_by(word => word.position)
+      .any(line => line.size <= 2 and line.any(word => word.key() == nearest))
+  }
+
+  // Otherwise the next word has to follow it, and most of those that went with it have to be there.
   run = min(taken_off + 1, removed.size)
-  2 * (shared - shared_count(removed[run..], added)) > run
+  is_parted = every at in 1..added.size {
+    added[at - 1].key() != nearest or added[at].key() != removed[1].key()
+  }
+
+  not is_parted and 2 * (shared - shared_count(removed[run..], added)) > run
 }
 
 // Stars the line that words were cut from, unless new words in their place already show the change.

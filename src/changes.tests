@@ -252,6 +252,9 @@ test "a word whose replacement wrapped looks like a cut, so both lines are starr
 
 test "a cut word hasn't wrapped just because the next line has one like it" {
   expect starred("JO\na b\nb\nEnd", "JO\na\nx b\nEnd") == ["a", "x b"]
+  expect starred("JO\n~Come home tonight", "JO\n~Come home\n~We dance tonight").size == 2
+  expect starred("JO\na so\nI b", "JO\na\nx so y I z") == ["a", "x so y I z"]
+  expect starred("JO\na b\nc\nd go\ngo e", "JO\na\nd\ngo x") == ["a", "d", "go x"]
   below = each("I needed the rent.", "You said I could.")
   expect starred("JO\nIt's sold. I know.\nI needed the money.", "JO\nIt's sold.\n{below}").size == 2
   expect starred("JO\nIt's sold. I know.\nGo.", "JO\nIt's sold.\nYou said I could.").size == 2
