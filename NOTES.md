@@ -81,8 +81,8 @@ Stars
 - A song runs on through blank lines and action, until there's another name. Action ends a verse, as a
   blank line does. The singer's name covers every verse, so changing it stars them all. A verse that
   only loses its name, as when somebody speaks above it, isn't starred.
-- A line with no tilde that's left below a blank line is action, even a parenthetical. So it's been cut
-  from its song.
+- In a song, a line with no tilde below a blank line is action, unless it's a parenthetical straight
+  above a lyric.
 - Action that moves past a lyric has changed, unless that lyric was mostly rewritten.
 
 The summary

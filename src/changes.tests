@@ -329,6 +329,13 @@ test "putting action in a song, taking it out or moving it stars no lyric" {
   expect starred(issued, draft.replace("humming", "singing")) == ["~The kettle is singing"]
 }
 
+test "a gap above a parenthetical in a song stars no lyric" {
+  song = "JO\n{first_verse}(softly)\n{second_verse}"
+  expect changes_in(song, song.replace("(", "\n(")) == Changes {}
+  expect changes_in(song, song.replace("(", "\nShe spins.\n\n("))
+    == Changes { is_action_changed: true }
+}
+
 test "action that stays put in a song hasn't changed" {
   expect changes_in(danced, danced.replace("~Morning", "~Oh\n~Morning"))
     == Changes { starred: Set.of([3]) }

@@ -89,7 +89,8 @@ fn paragraphs(lines: [Line]) -> List<List<Word>> {
       (speaker, verse, follows_tilde, is_song) = ("", 0, false, false)
     }
 
-    (follows_action, follows_blank) = (line.kind == :action, false)
+    kind = if is_song and is_lyrics_parenthetical(lines[at..]) { Kind.speech } else { line.kind }
+    (follows_action, follows_blank) = (kind == :action, false)
     if line.printed.starts_with(words.lyric_mark) { is_song = true }
     if line.kind == :cue { speaker = line.speaker() }
 
@@ -102,7 +103,7 @@ fn paragraphs(lines: [Line]) -> List<List<Word>> {
 
       current.push(Word {
         text,
-        kind: line.kind,
+        kind,
         speaker,
         index,
         position: line.position,
@@ -126,6 +127,12 @@ fn paragraphs(lines: [Line]) -> List<List<Word>> {
 // Does a lyric come next, after nothing but action? Only a lyric is speech without a name above it.
 fn resumes_song(lines: [Line]) -> Bool {
   lines.first_where(line => line.kind is not (:action | :blank | :unprinted))?.kind == :speech
+}
+
+// A parenthetical straight above a lyric stays in the song, though a gap above it makes it action.
+fn is_lyrics_parenthetical(lines: [Line]) -> Bool {
+  [first, next, ..] = lines else return false
+  first.printed.starts_with("(") and first.printed.ends_with(")") and next.kind == :speech
 }
 
 fn mark_first_verse(edit song: List<Word>) {
