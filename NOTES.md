@@ -11,6 +11,8 @@
   copy no longer has its text, so nothing shows that it's the same scene. It gets a new number.
 - **Is a line "shortened" if it also took in words that wrapped?** It isn't an issued line with words
   taken off, so it's treated as any other cut: new words beside the cut can take its star.
+- **What moved, when two verses swap around a line of action?** One verse is taken to have stayed. So
+  the other is starred, and the summary says that the action changed.
 
 ## Rules that must always hold
 1. A scene keeps the number that it was issued with.
@@ -64,11 +66,11 @@ Stars
 - A new speech is starred whole, with its name. A reworded one has no star on its name. Of a
   character's speeches, the one most like the issued one is the reworded one, or else the first. If the
   same characters still speak in the same order, each speech is taken as reworded in its place, unless
-  that needs more stars.
+  that needs more stars. One that's reworded and also moves past an unchanged paragraph is new.
 - When a speech is split, the second name is starred, but not the words that stand, provided that the
   piece has most of a line of them, or they're half of the piece.
-- Where a speech's edit can be read in several ways, the reading with the fewest stars is taken, and then the
-  one that leaves most lines exactly as issued. Of two equal lines, the second is the added one.
+- Where a speech's edit can be read in several ways, the reading with the fewest stars is taken, and
+  then the one that leaves most lines exactly as issued. Of two equal lines, the second is the added one.
 - A line is only looked for near where a word diff puts it. So a speech of thousands of lines, with
   hundreds of words changed, may get a star on a line that stands.
 - A line that's left of an issued one is starred if the word next to it, at either end, went and didn't
@@ -86,9 +88,9 @@ Stars
 - Action that moves past a lyric has changed, unless that lyric was mostly rewritten.
 
 The summary
+- It covers one revision, and replaces the one before. Its number is the issued copy's plus one.
 - A verse or speech isn't cut if its scene gains it elsewhere, word for word and from the same speaker,
   even joined to another speech, but not on a line that has new words. Each gained copy accounts for one
   that's lost. If it took the place of another, that one is reported as cut.
-- It covers one revision, and replaces the one before. Its number is the issued copy's plus one.
 - A draft is refused if its summary has been typed in, or is from any revision but this one or the
   issued one. A draft with no summary is accepted.
