@@ -32,11 +32,42 @@ type Matcher {
   decisions: List<Decision?>,
   is_taken: List<Bool>,
 }
+  claim @answers.size == @draft.size and @decisions.size == @draft.size
+  claim is_one_to_one(@decisions, @is_taken.size) and @is_taken.size == @issued.size
+  claim every decision in @decisions {
+    if decision is some(:same_as(was)) { @is_taken[was] }
+  }
+  claim every now, answer in @answers { answer is none or @decisions[now] == answer }
+
+// Each match is to one of the issued scenes, and no two are to the same one.
+pub spec fn is_one_to_one(decisions: [Decision?], issued_count: Int) -> Bool {
+  every now, decision in decisions {
+    if decision is some(:same_as(was)) {
+      was < issued_count and every other in 0..now { decisions[other] != decision }
+    }
+  }
+}
 
 // Returns a decision for each of the draft's scenes. `answers` has those that a person has made.
 pub fn decide(issued: Script, draft: Script, answers: [Decision?]) -> List<Decision> {
   require answers.size == draft.scenes.size
+  proved require is_one_to_one(answers, issued.scenes.size)
   claim if succeeds { last Matcher.questions returned open and open.is_empty() }
+  claim if succeeds { result.size == draft.scenes.size }
+
+  // Two of the draft's scenes are never taken for the same issued one.
+  claim if succeeds {
+    every now, decision in result {
+      if decision is :same_as(was) {
+        was < issued.scenes.size and every other in 0..now { result[other] != decision }
+      }
+    }
+  }
+
+  // An answer is never overruled.
+  claim if succeeds {
+    every now, answer in answers { answer is none or answer == result[now] }
+  }
 
   // A scene under a different heading gets an issued number only if the writer left that number on
   // it, or somebody confirmed the match.
@@ -105,6 +136,13 @@ fn Matcher.clear_match(self, now: Size) -> Size? {
 fn Matcher.match_by_position(edit self) {
   var run = List<Size>(), start = 0
   for now in 0..=@draft.size {
+    invariant every at, each in run {
+      each < now
+        and each < @draft.size
+        and @decisions[each] is none
+        and every earlier in 0..at { run[earlier] < each }
+    }
+
     // The two scripts' ends count as a matched pair.
     match if now < @draft.size { @decisions[now] } else { :same_as(@issued.size) } {
       none => run.push(now)
@@ -112,6 +150,9 @@ fn Matcher.match_by_position(edit self) {
       some(:same_as(end)) => {
         if end - start == run.size and not @is_taken[start..end].has(true) {
           for offset, each in run {
+            invariant every later in run[offset..] { @decisions[later] is none }
+            invariant every was in start + offset..end { not @is_taken[was] }
+
             if @is_sure(each, start + offset, lead: 0) { @pair(each, start + offset) }
           }
         }
@@ -161,6 +202,9 @@ fn Matcher.has_other_number(self, now: Size, was: Size) -> Bool {
 }
 
 fn Matcher.pair(edit self, now: Size, was: Size) {
+  proved require now < @decisions.size and @decisions[now] is none
+  proved require was < @is_taken.size and not @is_taken[was]
+
   @decisions[now] = :same_as(was)
   @is_taken[was] = true
 }

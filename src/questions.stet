@@ -19,6 +19,8 @@ pub fn parse_answer(text: Str) -> Answer? {
 
 // Returns what the answers say about each of the draft's scenes.
 pub fn resolve(answers: [Answer], issued: Script, draft: Script) -> List<Decision?> {
+  claim if succeeds { matching.is_one_to_one(result, issued.scenes.size) }
+
   undecided: Decision? = none
   var decisions = List.filled(draft.scenes.size, undecided)
   for answer in answers {

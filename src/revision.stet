@@ -90,6 +90,9 @@ fn confirmations(settled: [Decision?], entries: [Entry], draft: Script) -> List<
 // A recorded answer stands while one scene has that number and heading, unless a new answer
 // differs.
 fn recall_answers(edit settled: List<Decision?>, earlier: [Text], issued: Script, draft: Script) {
+  proved require matching.is_one_to_one(settled, issued.scenes.size)
+  claim matching.is_one_to_one(settled, issued.scenes.size)
+
   for now, scene in draft.scenes {
     number = scene.number else continue
     if settled[now] is not none or not earlier.has(item(confirmed, number, scene)) { continue }
