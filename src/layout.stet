@@ -17,6 +17,25 @@ pub type Role =
 pub data Entry { role: Role, line: Size, number: Text }
 data Slot { role: Role, line: Size, number: Text? }
 
+// Is it the role of the draft's scene `now`, given what was decided about it?
+spec fn is_role_of(role: Role, now: Int, decision: Decision) -> Bool {
+  match role {
+    :kept(was, scene) | :moved(was, scene) => scene == now and decision == :same_as(was)
+    :added(scene) => scene == now and decision == :new
+    :notice | :missing_notice => false
+  }
+}
+
+// A matched scene has the number that it was issued with, and a new one has none that was issued.
+spec fn may_have(role: Role, number: Text?, issued: Script, issued_numbers: [Text]) -> Bool {
+  match role {
+    :kept(was, _) | :moved(was, _) => was < issued.scenes.size
+      and (issued.scenes[was].number is none or number == issued.scenes[was].number)
+    :added(_) => not (number is some(given) and issued_numbers.has(given))
+    :notice | :missing_notice => true
+  }
+}
+
 // `lettered` has the numbers that an earlier run gave to this draft's new scenes. Somebody may have
 // seen them, so they stay on those scenes and go to no others.
 pub fn arrange(
@@ -25,6 +44,26 @@ pub fn arrange(
   decisions: [Decision],
   lettered: [Text] = [],
 ) -> List<Entry> {
+  // Each of the draft's scenes has an entry on its heading's line, as the scene it was matched to.
+  claim if succeeds {
+    every now, scene in draft.scenes {
+      any entry in result {
+        entry.line == scene.start and is_role_of(entry.role, now, decisions[now])
+      }
+    }
+  }
+
+  claim if succeeds {
+    every entry in result { may_have(entry.role, entry.number, issued, issued.numbers()) }
+  }
+
+  // No issued number is dropped.
+  claim if succeeds {
+    every number in issued.numbers() {
+      any entry in result { entry.number == number }
+    }
+  }
+
   present = draft_slots(issued, draft, decisions, lettered)
   check_notices(present, draft)
   slots = with_missing_notices(present, issued, draft)
@@ -42,6 +81,15 @@ fn draft_slots(
   decisions: [Decision],
   lettered: [Text],
 ) -> List<Slot> {
+  claim draft.scenes.size <= decisions.size
+  claim every now, scene in draft.scenes {
+    any slot in result {
+      slot.line == scene.start and is_role_of(slot.role, now, decisions[now])
+    }
+  }
+
+  claim every slot in result { may_have(slot.role, slot.number, issued, issued.numbers()) }
+
   in_place = scenes_in_place(decisions)
   var slots = List<Slot>(), unclaimed = Set.of(lettered).difference(Set.of(issued.numbers()))
   for now, scene in draft.scenes {
@@ -108,6 +156,20 @@ fn check_notices(slots: [Slot], draft: Script) {
 // A missing notice goes straight after whatever it followed in the issued copy, leaving aside
 // scenes that have moved away. So a new scene in its place comes after it, and is lettered from it.
 fn with_missing_notices(slots: [Slot], issued: Script, draft: Script) -> List<Slot> {
+  claim if succeeds {
+    every slot in slots { result.has(slot) }
+  }
+
+  claim if succeeds {
+    every slot in result { slot.role == :missing_notice or slots.has(slot) }
+  }
+
+  claim if succeeds {
+    every number in issued.numbers() {
+      any slot in result { slot.number == number }
+    }
+  }
+
   var missing = List.filled(slots.size + 1, List<Text>()), gap = 0
   for number in issued.numbers() {
     match slots.find_where(slot => slot.number == number) {
@@ -116,8 +178,18 @@ fn with_missing_notices(slots: [Slot], issued: Script, draft: Script) -> List<Sl
     }
   }
 
+  prove every number in issued.numbers() {
+    (any slot in slots { slot.number == number }) or any cut in missing { cut.has(number) }
+  }
+
   var all = List<Slot>()
   for at, cut in missing {
+    invariant every earlier in missing[..at] {
+      every number in earlier {
+        any slot in all { slot.number == number }
+      }
+    }
+
     line = above_outline(draft.lines, slots.get(at)?.line else draft.lines.size)
     if not cut.is_empty() and draft.lines.get(line) is some(next) and next.starts_in_comment {
       fail Refusal {
