@@ -1,26 +1,39 @@
 // The last check before a draft is saved. It reads the marked text back as the next revision will,
-// and uses nothing that matched, numbered or marked it.
+// and uses nothing that numbered or marked it. From the matcher, it takes only the decisions.
 import ./document
+import ./matching { Decision }
 import ./script { Line, Script }
 
-pub fn passes(issued_text: Str, draft_text: Str, marked_text: Str) -> Bool {
+pub fn passes(issued_text: Str, draft_text: Str, decisions: [Decision], marked_text: Str) -> Bool {
   issued = document.read_issued(issued_text) catch _ { return false }
   draft = document.read(draft_text, "the draft") catch _ { return false }
 
   // This fails if any number is missing or repeated.
   marked = document.read_issued(marked_text) catch _ { return false }
-  keeps_numbers(issued.script, marked.script)
+  numbers_scenes(issued.script, decisions, marked.script)
+    and omits_the_rest(issued.script, draft.script, marked.script)
     and keeps_words(draft.script.lines, marked.script.lines)
 }
 
-// Every issued number is still there, and one that was omitted still is.
-fn keeps_numbers(issued: Script, marked: Script) -> Bool {
-  kinds = Map.of(marked.lines, line => (line.number, line.kind))
-  issued.lines.all(line => match line.kind {
-    :heading => kinds.has(line.number)
-    :notice => kinds.get(line.number) == :notice
-    else => true
-  })
+// A matched scene has the number that it was issued with, and a new one has none that was issued.
+fn numbers_scenes(issued: Script, decisions: [Decision], marked: Script) -> Bool {
+  issued_numbers = Set.of(issued.numbers())
+  marked.scenes.size == decisions.size and every now, scene in marked.scenes {
+    match decisions[now] {
+      :same_as(was) => issued.scenes.get(was) is some(original) and scene.number == original.number
+      :new => scene.number is some(number) and not issued_numbers.has(number)
+    }
+  }
+}
+
+// The notices are the draft's own, and one for each issued number that no scene has.
+fn omits_the_rest(issued: Script, draft: Script, marked: Script) -> Bool {
+  shot = Set.of(marked.scenes.filter_map(scene => scene.number))
+  omitted(marked) == Set.of(issued.numbers()).difference(shot).union(omitted(draft))
+}
+
+fn omitted(whole: Script) -> Set<Text> {
+  Set.of(whole.lines.filter(line => line.kind == :notice).filter_map(line => line.number))
 }
 
 // Every line of the writer's is there, in order, with nothing between but notices and blank lines.

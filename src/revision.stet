@@ -27,7 +27,10 @@ pub fn mark(
   answers: [Answer] = [],
   label: Str? = none,
 ) -> Revision {
-  claim if succeeds { audit.passes(issued_text, draft_text, result.text) }
+  claim if succeeds {
+    last matching.decide returned matched
+      and audit.passes(issued_text, draft_text, matched, result.text)
+  }
 
   issued = document.read_issued(issued_text)
   draft = document.read(draft_text, "the draft")
@@ -43,7 +46,7 @@ pub fn mark(
 
   title = "REVISION {number} SUMMARY" + (label.map(name => ": {name}") else "")
   text = marking.render(draft, entries, report.starred, summary.block(number, title, report.items))
-  if not audit.passes(issued_text, draft_text, text) {
+  if not audit.passes(issued_text, draft_text, decisions, text) {
     panic("marking this draft would damage its words or its numbers, so nothing was written")
   }
 
