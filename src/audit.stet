@@ -3,6 +3,7 @@
 import ./document
 import ./matching { Decision }
 import ./script { Line, Script }
+import ./verbatim
 
 pub fn passes(issued_text: Str, draft_text: Str, decisions: [Decision], marked_text: Str) -> Bool {
   issued = document.read_issued(issued_text) catch _ { return false }
@@ -12,7 +13,8 @@ pub fn passes(issued_text: Str, draft_text: Str, decisions: [Decision], marked_t
   marked = document.read_issued(marked_text) catch _ { return false }
   numbers_scenes(issued.script, decisions, marked.script)
     and omits_the_rest(issued.script, draft.script, marked.script)
-    and keeps_words(draft.script.lines, marked.script.lines)
+    and reads_back(draft.script.lines, marked.script.lines)
+    and verbatim.keeps_words(draft_text, marked_text)
 }
 
 // A matched scene has the number that it was issued with, and a new one has none that was issued.
@@ -36,8 +38,8 @@ fn omitted(whole: Script) -> Set<Text> {
   Set.of(whole.lines.filter(line => line.kind == :notice).filter_map(line => line.number))
 }
 
-// Every line of the writer's is there, in order, with nothing between but notices and blank lines.
-fn keeps_words(draft: [Line], marked: [Line]) -> Bool {
+// The parser finds every line of the writer's again, with nothing between but notices and blanks.
+fn reads_back(draft: [Line], marked: [Line]) -> Bool {
   var found = 0
   for line in marked {
     if draft.get(found) is some(typed) and is_as_typed(typed, line) {

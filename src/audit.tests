@@ -43,6 +43,7 @@ test "any change to what the writer typed fails" {
     ("MARA\n", ""),
     ("MARA\n", "MARA \n"),
     ("MARA\n", "MARA\nOh.\n"),
+    ("twice\n", "twice\n\n"),
   )
   expect not passes(issued, draft, matches, good.replace(typed, written))
 }
