@@ -50,6 +50,8 @@ Matching
 Numbers
 - After 24 come 24A to 24Z, with I and O, and then 24AA. That holds at the script's end too. A1 comes
   before 1, and A24A between 24 and 24A. Letters are written in capitals.
+- What's between two `#` at a heading's end is its number, unless it's joined to a word and has no
+  digit, as in C#-F#.
 - A new scene in a cut scene's place comes after its notice, and is lettered from it.
 - The notices are the record of cut numbers, so one that's deleted from the draft is put back.
 - A notice in the draft is refused if it's repeated, has no number or names a scene that's still

@@ -45,6 +45,12 @@ test "a byte-order mark, line endings and trailing spaces are kept" {
       + with_star("Mind your step, sir.\t\r\n\r\n.OMITTED #3#\r\n\r\n", "Mind your step, sir.")
 }
 
+test "sharps at the end of a heading aren't taken for its number" {
+  medley = Sample { ..theatre, heading: ".MEDLEY IN C#-F#" }
+  expect marked(kitchen.at("1"), unnumbered([kitchen, medley])) == kitchen.at("1") + medley.at("1A")
+  expect marked(kitchen.at("1"), kitchen.at("1").replace(" #", "#")) == kitchen.at("1")
+}
+
 fn refusal_of(issued: Str, draft: Str) -> Text {
   _ = marked(issued, draft) catch Refusal(e) { return e.message }
   "accepted"

@@ -138,7 +138,10 @@ fn cut_number(printed: Str) -> (Str, Text?) {
   (title, some(number)) = inner.cut_last('#') else return (printed, none)
   is_number =
     not number.is_empty() and number.bytes.all(b => b.is_digit() or b.is_letter() or b is '.' | '-')
-  if is_number { (title, number.upper_ascii()) } else { (printed, none) }
+
+  // In ".MEDLEY IN C#-F#", they're sharps.
+  is_sharp = (title.bytes.last() else ' ').is_letter() and not number.bytes.any(b => b.is_digit())
+  if is_number and not is_sharp { (title, number.upper_ascii()) } else { (printed, none) }
 }
 
 fn starts_title_page(line: Str) -> Bool {

@@ -88,7 +88,7 @@ fn is_numbered(typed: Str, written: Str) -> Bool {
     if is_title(title)
         and is_number(number)
         and (after.is_blank() or starts_comment(after.trim_start()))
-        and (replaced.is_empty() or is_old_number(replaced)) {
+        and (replaced.is_empty() or is_old_number(replaced, title)) {
       return true
     }
   }
@@ -96,8 +96,11 @@ fn is_numbered(typed: Str, written: Str) -> Bool {
   false
 }
 
-fn is_old_number(tag: Str) -> Bool {
-  tag.trim_prefix(" ").strip_prefix("#")?.strip_suffix("#") is some(number) and is_number(number)
+// One that's joined to a word needs a digit, or it could be the sharps in C#-F#.
+fn is_old_number(tag: Str, title: Str) -> Bool {
+  number = tag.trim_prefix(" ").strip_prefix("#")?.strip_suffix("#") else return false
+  is_joined = tag.starts_with("#") and letters.has(title.bytes.last() else ' ')
+  is_number(number) and (not is_joined or number.bytes.any(b => b.is_digit()))
 }
 
 fn is_number(text: Str) -> Bool {

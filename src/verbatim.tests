@@ -16,6 +16,7 @@ test keeps_words {
   "INT. ROOM #4\n", "INT. ROOM #2#\n"                    => false
   "INT. ROOM #4# - DAY\n", "INT. ROOM #2# - DAY\n"       => false
   ".SONG #in F#\n", ".SONG #2#\n"                        => false
+  ".SONG IN C#-F#\n", ".SONG IN C #2#\n"                 => false
   "INT. HALL #1#\n", "INT. HALL\n"                       => false
 
   // Stars come and go.
