@@ -24,6 +24,14 @@ test "the last issue's stars are cleared, even after rewrapping" {
     == kitchen.at("1").replace("\nand ", " and\n")
 }
 
+test "a star isn't hidden in a comment that runs on to the next line" {
+  comment = each(" [[Is this\nright?]]", "/* Mind the gap.\n\n*/")
+  draft = station.at("1").replace("madam.", "sir.{comment}")
+  blue = mark(station.at("1"), draft).text
+  expect blue.starts_with(with_star(draft, "Mind your step, sir."))
+  expect marked(blue, blue) == draft
+}
+
 test "a song before the first scene is starred, and the title page isn't" {
   issued = "TITLE: GEESE\nDATE: MAY\n\n~Hello\n\n" + kitchen.at("1")
   draft = issued.replace("MAY", "JUNE").replace("Hello", "Welcome")

@@ -114,7 +114,9 @@ fn classify(line: Str, printed: Str, previous: Kind, follows_gap: Bool) -> Kind 
 
 fn make_line(kind: Kind, line: Str, visible: Str, position: Int) -> Line {
   if kind is not (:heading | :notice) {
-    text = line.trim_end()
+    // A star has to go before a comment that runs on to the next line, or it wouldn't print.
+    opens_comment = line.ends_with("\n") and not visible.ends_with("\n") and not visible.is_blank()
+    text = if opens_comment { line[..visible.trim_end().size] } else { line.trim_end() }
     return Line {
       kind,
       text,
