@@ -166,7 +166,9 @@ fn Hunk.removes(self) -> Bool { @was_start < @was_end }
 fn Hunk.adds(self) -> Bool { @now_start < @now_end }
 
 fn Comparison.compare_delivery(edit self, was: Word, now: Word) {
-  if passages.is_delivery_changed(was, now) { @starred.add(now.position) }
+  if not passages.is_delivery_changed(was, now) { return }
+  is_action = was.kind == :action and now.kind == :action
+  if is_action { @is_action_changed = true } else { @starred.add(now.position) }
 }
 
 fn Comparison.compare_place(edit self, was: Word, now: Word) {

@@ -58,6 +58,7 @@ test "a speech that's cut whole is reported, and its neighbors aren't starred" {
 
 test "changed action is reported, and isn't starred" {
   expect changes_in("She sits.", "She stands.") == Changes { is_action_changed: true }
+  expect changes_in("It's ~5 miles.", "It's 5 miles.") == Changes { is_action_changed: true }
   expect starred("MARA\nGo.\nNow.", "MARA\nGo.\n\nHe waits.\n\nMARA (CONT'D)\nNow.")
     == ["MARA (CONT'D)"]
 }
