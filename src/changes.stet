@@ -12,6 +12,7 @@ import ./passages {
 }
 import ./script { Line, Scene, Script }
 import ./words
+import ./wrapping
 
 pub data Changes {
   starred: Set<Int> = Set(),      // the positions of the draft's changed dialogue and lyrics
@@ -26,9 +27,16 @@ pub fn Changes.is_empty(self) -> Bool { self == Changes {} }
 data Hunk { was_start: Int, was_end: Int, now_start: Int, now_end: Int }
 
 pub fn compare_scenes(issued: Script, was: Scene, draft: Script, now: Scene) -> Changes {
-  var changes = compare(issued.body(was), draft.body(now))
+  var changes = between(issued.body(was), draft.body(now))
   if words.split(was.heading) != words.split(now.heading) { changes.former_heading = was.heading }
   changes
+}
+
+// A line break can make action read as a name or a parenthetical, which `compare` may then star.
+pub fn between(issued: [Line], draft: [Line]) -> Changes {
+  claim if wrapping.is_only_change(issued, draft) { result.is_empty() }
+
+  if wrapping.is_only_change(issued, draft) { Changes {} } else { compare(issued, draft) }
 }
 
 pub fn compare(issued: [Line], draft: [Line]) -> Changes {

@@ -9,6 +9,7 @@ import ./questions { Answer }
 import ./refusal { Refusal }
 import ./script { Scene, Script }
 import ./summary
+import ./wrapping
 
 // A later run reads back the summary's items that begin with these.
 const added = "Added"
@@ -112,7 +113,7 @@ type Report { starred: Set<Int> = Set(), items: List<Text> = [] }
 
 fn Report.new(issued: Script, draft: Script, entries: [Entry]) -> Report {
   var report = Report {}
-  opening = changes.compare(issued.opening(), draft.opening())
+  opening = changes.between(issued.opening(), draft.opening())
   if not opening.is_empty() { report.add("Changed before the first scene", opening) }
   for entry in entries { report.add_entry(entry, issued, draft) }
   if report.items.is_empty() { report.items.push("No changes.") }
@@ -120,6 +121,12 @@ fn Report.new(issued: Script, draft: Script, entries: [Entry]) -> Report {
 }
 
 fn Report.add_entry(edit self, entry: Entry, issued: Script, draft: Script) {
+  // A scene that was only rewrapped earns no star, even if it moved or its heading changed.
+  claim if entry.role is :kept(was, now) | :moved(was, now)
+      and wrapping.is_only_change(issued.body(issued.scenes[was]), draft.body(draft.scenes[now])) {
+    @starred == old @starred
+  }
+
   match entry.role {
     :added(now) => {
       scene = draft.scenes[now]

@@ -32,6 +32,17 @@ test "a star isn't hidden in a comment that runs on to the next line" {
   expect marked(blue, blue) == draft
 }
 
+test "rewrapping earns no star, even where it changes how a line reads" {
+  (was, now) = each(
+    ("JO\n~One\n\nShe turns (slowly)\n~Two", "JO\n~One\n\nShe turns\n(slowly)\n~Two"),
+    ("JO\n~One\n\nBANG! She turns.\n~Two", "JO\n~One\n\nBANG!\nShe turns.\n~Two"),
+    ("JO\n~Only ~5 miles", "JO\n~Only\n~~5 miles"),
+  )
+  issued = "{was}\n\n" + Sample { ..roof, body: was }.at("1")
+  draft = "{now}\n\n" + Sample { ..roof, body: now }.at("1")
+  expect marked(issued, draft) == draft and mark(issued, draft).items == ["No changes."]
+}
+
 test "a song before the first scene is starred, and the title page isn't" {
   issued = "TITLE: GEESE\nDATE: MAY\n\n~Hello\n\n" + kitchen.at("1")
   draft = issued.replace("MAY", "JUNE").replace("Hello", "Welcome")
