@@ -3,6 +3,7 @@
 import ./document
 import ./matching { Decision }
 import ./script { Line, Script }
+import ./star_audit
 import ./verbatim
 
 pub fn passes(issued_text: Str, draft_text: Str, decisions: [Decision], marked_text: Str) -> Bool {
@@ -15,6 +16,7 @@ pub fn passes(issued_text: Str, draft_text: Str, decisions: [Decision], marked_t
     and omits_the_rest(issued.script, draft.script, marked.script)
     and reads_back(draft.script.lines, marked.script.lines)
     and verbatim.keeps_words(draft_text, marked_text)
+    and stars_scenes(issued.script, decisions, marked.script, verbatim.starred_lines(marked_text))
 }
 
 // A matched scene has the number that it was issued with, and a new one has none that was issued.
@@ -36,6 +38,17 @@ fn omits_the_rest(issued: Script, draft: Script, marked: Script) -> Bool {
 
 fn omitted(whole: Script) -> Set<Text> {
   Set.of(whole.lines.filter(line => line.kind == :notice).filter_map(line => line.number))
+}
+
+fn stars_scenes(issued: Script, decisions: [Decision], marked: Script, starred: Set<Int>) -> Bool {
+  for now, scene in marked.scenes {
+    original = if decisions[now] is :same_as(was) { issued.body(issued.scenes[was]) } else { [] }
+    if starred.has(scene.position) or not star_audit.passes(original, marked.body(scene), starred) {
+      return false
+    }
+  }
+
+  star_audit.passes(issued.opening(), marked.opening(), starred)
 }
 
 // The parser finds every line of the writer's again, with nothing between but notices and blanks.

@@ -1,9 +1,10 @@
-import ./samples { barn, kitchen, roof, unnumbered }
+import ./samples { barn, kitchen, roof, unnumbered, with_star }
 
 const issued = kitchen.at("1") + ".OMITTED #2#\n\n" + roof.at("3")
 const draft = unnumbered([kitchen, barn])
 const matches: List<Decision> = [:same_as(0), :new]
-const good = kitchen.at("1") + ".OMITTED #2#\n\n.OMITTED #3#\n\n" + barn.at("3A")
+const lettered = with_star(with_star(barn.at("3A"), "FARMER"), "Who let these geese out?")
+const good = kitchen.at("1") + ".OMITTED #2#\n\n.OMITTED #3#\n\n" + lettered
 
 expect passes(issued, draft, matches, good)
 
@@ -22,7 +23,7 @@ test "two scenes that have swapped numbers fail" {
 }
 
 test "a new scene fails under the number of one that's cut in this revision" {
-  expect not passes(issued, draft, matches, kitchen.at("1") + ".OMITTED #2#\n\n" + barn.at("3"))
+  expect not passes(issued, draft, matches, good.replace(".OMITTED #3#", "").replace("3A", "3"))
 }
 
 test "a scene that stands fails if it's omitted and lettered afresh" {
@@ -46,4 +47,43 @@ test "any change to what the writer typed fails" {
     ("twice\n", "twice\n\n"),
   )
   expect not passes(issued, draft, matches, good.replace(typed, written))
+}
+
+// Does one scene pass, with a star on each of these lines?
+fn passes_with(was: Str, now: Str, starred: [Text]) -> Bool {
+  var marked: Text = now
+  for line in starred { marked = with_star(marked, line) }
+  passes(was, now, [:same_as(0)], marked)
+}
+
+test "a scene that was only rewrapped fails if it has a star" {
+  (was, now, line) = each(
+    (kitchen.at("1"), kitchen.at("1").replace(" twice\n", "\ntwice "), "The kettle has boiled"),
+    (roof.at("1"), roof.at("1").replace(", under", ",\n\n~under"), "~under the moon"),
+    ("~Hello\n\n" + roof.at("1"), "~Hello\n\n" + roof.at("1"), "~Hello"),
+  )
+  expect passes_with(was, now, []) and not passes_with(was, now, [line])
+}
+
+test "a line with a new word fails without a star" {
+  (was, now, line) = each(
+    ("twice", "twice,", "The kettle has boiled twice,"),
+    ("MARA", "MARA (V.O.)", "MARA (V.O.)"),
+    ("INT.", "~Hello\n\nINT.", "~Hello"),
+  )
+  edited = kitchen.at("1").replace(was, now)
+  expect passes_with(kitchen.at("1"), edited, [line])
+  expect not passes_with(kitchen.at("1"), edited, [])
+  expect not passes(issued, draft, matches, good.replace(lettered, barn.at("3A")))
+}
+
+test "a lyric that's now spoken may have a star" {
+  spoken = "Morning is coming a little too soon"
+  expect passes_with(roof.at("1"), roof.at("1").replace("~Morning", "Morning"), [spoken])
+}
+
+test "a star on a heading or a notice fails" {
+  expect not passes(issued, draft, matches, with_star(good, each("DAY #1#", "DAWN #3A#")))
+  notice = ".OMITTED #9#"
+  expect not passes(issued, draft + notice, matches, good + with_star(notice, notice) + "\n")
 }

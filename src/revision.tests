@@ -1,11 +1,8 @@
-import ./margin
 import ./refusal { Refusal }
-import ./samples { Sample, barn, kitchen, numbered, roof, station, theatre, unnumbered }
+import ./samples { Sample, barn, kitchen, numbered, roof, station, theatre, unnumbered, with_star }
 
 // Returns the marked draft as far as its summary.
 fn marked(issued: Str, draft: Str) -> Text { mark(issued, draft).text.cut_text("[[revmark").0 }
-
-fn with_star(text: Str, line: Str) -> Text { text.replace(line, line + margin.star_after(line)) }
 
 test "a draft gets its numbers, notices and stars" {
   issued = numbered([kitchen, roof, station])

@@ -1,4 +1,6 @@
 // Scenes for the other tests to build scripts from. No two are alike, apart from the reprise.
+import ./margin
+
 pub data Sample { heading: Text, body: Text }
 
 pub const kitchen = Sample {
@@ -23,4 +25,8 @@ pub fn unnumbered(scenes: [Sample]) -> Text { scenes.map(scene => scene.plain())
 
 pub fn numbered(scenes: [Sample]) -> Text {
   List.filled_by(scenes.size, index => scenes[index].at("{index + 1}")).join("")
+}
+
+pub fn with_star(text: Str, line: Str) -> Text {
+  text.replace(line, line + margin.star_after(line))
 }

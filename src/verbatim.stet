@@ -24,6 +24,16 @@ pub fn keeps_words(draft: Str, marked: Str) -> Bool {
   found == typed.size
 }
 
+// Returns the numbers of the lines that have a star, counting from 1.
+pub fn starred_lines(marked: Str) -> Set<Int> {
+  var starred = Set<Int>()
+  for index, line in marked.lines() {
+    if without_stars(line) != line { starred.add(index + 1) }
+  }
+
+  starred
+}
+
 // Returns the lines, each without its LF, once the summary and the stars are taken out.
 fn writers_lines(text: Str) -> List<Text> {
   // The file's last line may gain a line ending.
