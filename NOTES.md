@@ -33,6 +33,8 @@
 Matching
 - Likeness is 25% location, 15% speakers and 60% wording. A match is sure at 65%, if it leads every
   rival by 15 points. An unchanged scene needs only to lead, and twins can be told by their neighbors.
+- A twin's place doesn't tell which it is if scenes were cut or added on both sides of it, with no
+  matched scene between.
 - A number on a draft's heading adds 15 points, unless some scene is plainly under a wrong number.
   One or two such scenes are raised. Three mean that the draft was renumbered, and its numbers are
   ignored.

@@ -149,11 +149,14 @@ fn Matcher.match_by_position(edit self) {
       some(:new) => {}
       some(:same_as(end)) => {
         if end - start == run.size and not @is_taken[start..end].has(true) {
+          (first_odd, last_odd) = @odd_ones_out(run, start)
           for offset, each in run {
             invariant every later in run[offset..] { @decisions[later] is none }
             invariant every was in start + offset..end { not @is_taken[was] }
 
-            if @is_sure(each, start + offset, lead: 0) { @pair(each, start + offset) }
+            // Between two scenes that differ, a cut and an addition may have shifted everything.
+            lead = if first_odd < offset < last_odd { 1 } else { 0 }
+            if @is_sure(each, start + offset, lead) { @pair(each, start + offset) }
           }
         }
 
@@ -162,6 +165,13 @@ fn Matcher.match_by_position(edit self) {
       }
     }
   }
+}
+
+// Returns the offsets of the first and last scenes in a run that aren't the issued ones in their
+// places, which begin at `start`. Both are 0 if there are none.
+fn Matcher.odd_ones_out(self, run: [Size], start: Int) -> (Int, Int) {
+  fits = List.filled_by(run.size, offset => @is_sure(run[offset], start + offset, lead: 0))
+  (fits.find(false) else 0, fits.find_last_where(does_fit => not does_fit) else 0)
 }
 
 fn Matcher.is_sure(self, now: Size, was: Size, lead: Int) -> Bool {

@@ -87,7 +87,40 @@ test "twins are told apart by their numbers or their neighbors, or else raised" 
   expect outcome(issued, unnumbered([kitchen, theatre, roof])) == "2 3 4"
   expect outcome(issued, unnumbered([kitchen, roof]) + theatre.at("3")) == "2 4 3"
   expect outcome(issued, unnumbered([kitchen, roof, theatre])) == "1/3?"
+  expect outcome([roof, theatre, theatre], unnumbered([barn, theatre, theatre])) == "new 2 3"
+  expect outcome([theatre, theatre, roof], unnumbered([theatre, theatre, barn])) == "1 2 new"
+  expect outcome([roof, theatre, theatre], unnumbered([theatre, theatre, barn])) == "2/3? 2/3?"
   expect outcome([theatre, theatre, theatre], unnumbered([theatre, theatre])) == "1/2/3? 1/2/3?"
+}
+
+// What stands between two twins, or at either end, in the issued copy and in the draft.
+table Filler | was: Bool | now: Bool {
+  nothing    | false     | false
+  cut        | true      | false
+  added      | false     | true
+  replaced   | true      | true
+}
+
+test "twins don't trade numbers when scenes are cut and added around them" {
+  fillers = [each(Filler.all), each(Filler.all), each(Filler.all)]
+  var issued = List<Sample>(), draft = List<Sample>(), expected = List<Text>()
+  for at, filler in fillers {
+    if at > 0 {
+      issued.push(theatre)
+      draft.push(theatre)
+      expected.push("{issued.size}")
+    }
+
+    if filler.was { issued.push(kitchen) }
+    if filler.now {
+      draft.push(barn)
+      expected.push("new")
+    }
+  }
+
+  found = outcome(issued, unnumbered(draft))
+  expect found == expected.join(" ")
+    or (found.ends_with("?") and fillers.any(each => each != :nothing))
 }
 
 test "a scene that's split evenly, or copied whole, is raised" {
