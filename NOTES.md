@@ -76,12 +76,16 @@ Stars
   piece has most of a line of them, or they're half of the piece.
 - Where a speech's edit can be read in several ways, the reading with the fewest stars is taken, and
   then the one that leaves most lines exactly as issued. Of two equal lines, the second is the added one.
+- If a speech has two equal lines and loses one amid other changes, the one that stands may be starred.
+- If a character gains a speech from another, and loses one or much of one, the gained one may be read as
+  theirs reworded or split. Its changed lines are starred, but its name may not be.
 - A line is only looked for near where a word diff puts it. So a speech of thousands of lines, with
   hundreds of words changed, may get a star on a line that stands.
 - A line that's left of an issued one is starred if the word next to it, at either end, went and didn't
   wrap. That's in addition to any star that the next rule gives. A word hasn't wrapped if the neighbor
   had it anyway, or if it turns up beyond new words without the word that followed it and most of the
   rest. A lone word beyond new ones has to be half of its line.
+- A line counts as left of an issued one if it could be, though it could also have wrapped from two.
 - A cut within a speech stars the line where the words were, or the nearest one that's left. A speech
   that's cut whole has no line to star, so the summary reports it. It reports a verse that's cut whole
   too, unless a new verse or as many new lyrics stand in its place.

@@ -309,17 +309,27 @@ fn Comparison.star_shortened(edit self, hunk: Hunk, was: [Word], now: [Word]) {
   (removed, added) = (was[hunk.was_start..hunk.was_end], now[hunk.now_start..hunk.now_end])
 
   if now[..hunk.now_start].find_last_where(word => word.starts_line) is some(above)
-      and was.get(hunk.was_start - (hunk.now_start - above))?.position == removed[0].position
+      and (was.get(hunk.was_start - (hunk.now_start - above))?.position == removed[0].position
+        or could_be_left_of(was, hunk.was_start, now[above..hunk.now_start]))
       and not has_wrapped(removed, added) {
     @starred.add(now[above].position)
   }
 
-  if now.get(hunk.now_end) is some(below)
-      and was.get(hunk.was_end + first_line_size(now[hunk.now_end..]) - 1)?.position
-        == was[hunk.was_end - 1].position
+  line = now[hunk.now_end..].first_items(first_line_size(now[hunk.now_end..]))
+  if line.first() is some(below)
+      and (was.get(hunk.was_end + line.size - 1)?.position == was[hunk.was_end - 1].position
+        or could_be_left_of(was, hunk.was_end, line))
       and not has_wrapped(removed.reversed(), added.reversed()) {
     @starred.add(below.position)
   }
+}
+
+// A line that lost its middle may seem to have wrapped, if a neighbor has the same words at its
+// edge. This asks whether the issued line that runs across this index has all of the line's words.
+fn could_be_left_of(was: [Word], at: Int, line: [Word]) -> Bool {
+  if starts_line(was, at) { return false }
+  start = was.partition_point(word => word.position < was[at].position)
+  shared_count(was[start..start + first_line_size(was[start..])], line) == line.size
 }
 
 // Is the first of the removed words among the added ones? Both lists run outward from the line that

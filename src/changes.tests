@@ -263,6 +263,12 @@ test "a cut word hasn't wrapped just because the next line has one like it" {
     == 2
 }
 
+test "a line that lost its middle is starred, though what's left runs on into its neighbor" {
+  expect starred("JO\nNo, I won't. No,\nNo, not now.", "JO\n(coldly)\nNo, No,\nNo, never.").size
+    == 3
+  expect starred("JO\nStay here. Go\nGo to bed. Go", "JO\nSit here. Go\nGo Go\n(beat)").size == 3
+}
+
 test "if either of two lines could have lost a word, both are starred" {
   expect starred("JO\na la\nla b", "JO\na\nla x\nb") == ["a", "la x", "b"]
 }
