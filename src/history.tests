@@ -2,7 +2,6 @@
 import ./margin
 import ./matching { Uncertain }
 import ./questions { Answer }
-import ./refusal { Refusal }
 import ./revision
 
 type Edit =
@@ -271,51 +270,4 @@ test "numbers and stars follow each scene through any history" (
   edits: List<Edit>,
 ) {
   check_history(sorts, edits)
-}
-
-table Fragment   | text: Str {
-  heading        | "INT. HALL"
-  forced         | ".DREAM"
-  number         | " #1#"
-  notice         | "\n.OMITTED #2#\n"
-  cue            | "\n\nMARA\n"
-  word           | "déjà"
-  lyric          | "~"
-  section        | "# "
-  spaces         | "  "
-  newline        | "\n"
-  windows        | "\r\n"
-  paragraph      | "\n\n"
-  star           | " \u{a0}*"
-  open_note      | "[["
-  close_note     | "]]"
-  open_boneyard  | "/*"
-  close_boneyard | "*/"
-}
-
-fn check_odd_draft(ending: Str) {
-  issued = "INT. HALL #1#\n\nMARA\ndéjà vu\n\n.OMITTED #2#\n\nEXT. YARD #3#\n"
-  marked = revision.mark(issued, "INT. HALL #1#\n\nMARA\ndéjà {ending}", [
-    Answer { line: 1, number: "1" },
-  ]) catch failure {
-    if failure is Refusal(e) {
-      expect e.message.contains("omits scene 2") or e.message.starts_with("a comment ends")
-    }
-
-    return
-  }
-
-  expect marked.text.starts_with("INT. HALL #1#\n") and marked.text.contains("#3#")
-}
-
-test "however odd a draft's markup is, its marks pass the audit" (fragments: List<Fragment>) {
-  check_odd_draft(fragments.map(fragment => fragment.text).join(""))
-}
-
-test "a notice isn't hidden in a boneyard that ends on the next heading's line" {
-  check_odd_draft(each("\n\n/*\nold\n\n*/ INT. BARN\n", "*/*/\r\n*/INT. HALL"))
-}
-
-test "a notice's blank line doesn't turn the end of a speech into a heading" {
-  check_odd_draft("\r\nINT. HALL\r\nINT. HALL")
 }

@@ -1,0 +1,97 @@
+// Marks scripts that are made of odd fragments. A run that the audit stops would panic.
+import ./margin
+import ./matching { Uncertain }
+import ./questions { Answer }
+import ./refusal { Refusal }
+import ./revision { Revision }
+
+table Fragment   | text: Str {
+  heading        | "INT. HALL"
+  forced         | ".DREAM"
+  number         | " #1#"
+  notice         | "\n.OMITTED #2#\n"
+  cue            | "\n\nMARA\n"
+  word           | "déjà"
+  lyric          | "~"
+  section        | "# "
+  spaces         | "  "
+  newline        | "\n"
+  windows        | "\r\n"
+  paragraph      | "\n\n"
+  star           | " \u{a0}*"
+  open_note      | "[["
+  close_note     | "]]"
+  open_boneyard  | "/*"
+  close_boneyard | "*/"
+  shouted        | "NO! "
+  aside          | "(beat)"
+  sharps         | " C#-F#"
+  lettered       | "#2a#"
+  omitted        | "\nomitted #2a#"
+  asterisk       | " *"
+  no_break       | "\u{a0}"
+  tab            | "\t"
+}
+
+fn check_odd_draft(ending: Str) {
+  issued = "INT. HALL #1#\n\nMARA\ndéjà vu\n\n.OMITTED #2#\n\nEXT. YARD #3#\n"
+  marked = revision.mark(issued, "INT. HALL #1#\n\nMARA\ndéjà {ending}", [
+    Answer { line: 1, number: "1" },
+  ]) catch failure {
+    if failure is Refusal(e) {
+      expect e.message.contains("omits scene 2") or e.message.starts_with("a comment ends")
+    }
+
+    return
+  }
+
+  expect marked.text.starts_with("INT. HALL #1#\n") and marked.text.contains("#3#")
+}
+
+test "however odd a draft's markup is, its marks pass the audit" (fragments: List<Fragment>) {
+  check_odd_draft(fragments.map(fragment => fragment.text).join(""))
+}
+
+test "a notice isn't hidden in a boneyard that ends on the next heading's line" {
+  check_odd_draft(each("\n\n/*\nold\n\n*/ INT. BARN\n", "*/*/\r\n*/INT. HALL"))
+}
+
+test "a notice's blank line doesn't turn the end of a speech into a heading" {
+  check_odd_draft("\r\nINT. HALL\r\nINT. HALL")
+}
+
+// Takes each scene that's raised for a new one. Returns none if the draft is refused.
+fn mark_anyway(issued: Str, draft: Str, answers: [Answer]) -> Revision? {
+  revision.mark(issued, draft, answers) catch failure {
+    match failure {
+      Uncertain(e) => mark_anyway(
+        issued,
+        draft,
+        answers + e.questions.map(each => Answer { line: each.scene.position, number: none }),
+      )
+      Refusal(e) => {
+        expect e.message.contains("omit") or e.message.starts_with("a comment ends")
+        none
+      }
+    }
+  }
+}
+
+// Each fragment may be in the first revision, the second or both.
+test "odd markup passes the audit in both copies, and isn't a change once it's issued" (
+  fragments: List<(Fragment, Bool, Bool)>,
+) {
+  var issued = "INT. HALL #1#\n\nEXT. YARD #3#\n", first = "INT. HALL\n\n", second = copy first
+  for (fragment, is_gone, is_late) in fragments {
+    if is_gone or not is_late { first += fragment.text }
+    if not is_gone { second += fragment.text }
+  }
+
+  for draft in [first, second] {
+    marked = mark_anyway(issued, draft, [Answer { line: 1, number: "1" }]) else return
+    issued = marked.text
+    next = revision.mark(issued, issued)
+    expect next.items == ["No changes."]
+    expect next.text.lines().all(line => margin.without_stars(line) == line)
+  }
+}
