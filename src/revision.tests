@@ -138,10 +138,26 @@ test "an answer can be changed before the issue, and isn't carried into the next
   }
 }
 
+test "a recorded answer doesn't stand for two scenes that have its number" {
+  same = mark(white, kitchen.at("1") + barn.at("2"), [Answer { line: 7, number: "2" }]).text
+  expect mark(white, barn.at("2") + same) fails matching.Uncertain { .. }
+}
+
+test "a recorded answer gives way when another scene is said to have its number" {
+  same = mark(white, kitchen.at("1") + barn.at("2"), [Answer { line: 7, number: "2" }]).text
+  again = mark(white, theatre.plain() + same, [Answer { line: 1, number: "2" }])
+  expect again.text.starts_with(theatre.at("2")) and added_numbers(again.items) == ["1A"]
+}
+
 // Returns the questions as they're put to the user.
 fn asked(issued: Str, draft: Str) -> Text {
   _ = mark(issued, draft) catch matching.Uncertain(e) { return questions.describe(e.questions) }
   "nothing"
+}
+
+test "a question says how many more scenes it could be" {
+  expect asked(numbered(List.filled(7, theatre)), theatre.plain())
+    .contains("(100% alike)\n  --match 1=...  if it's another scene (2 more could be)\n")
 }
 
 const pier = Sample { heading: "EXT. PIER - DAY", body: "Establishing." }
