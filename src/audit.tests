@@ -26,6 +26,17 @@ test "a new scene fails under the number of one that's cut in this revision" {
   expect not passes(issued, draft, matches, good.replace(".OMITTED #3#", "").replace("3A", "3"))
 }
 
+test "a scene that the matcher didn't decide on fails, and so does a decision with no scene" {
+  expect not passes(issued, draft, matches[..1], good)
+  expect not passes(issued, draft, matches + [Decision.new], good)
+}
+
+test "a number in the boneyard is the writer's text" {
+  boneyard = "/*\nINT. SHED #7#\n*/\n"
+  expect passes(issued, draft + boneyard, matches, good + boneyard)
+  expect not passes(issued, draft + boneyard, matches, good + boneyard.replace("7", "8"))
+}
+
 test "a scene that stands fails if it's omitted and lettered afresh" {
   expect not passes(issued, draft, matches, ".OMITTED #1#\n\n" + good.replace("#1#", "#1A#"))
 }

@@ -153,6 +153,16 @@ test "a small edit stars its own line and no other" (speeches: List<Speech>, is_
   check_speeches(speeches, if is_windows { "\r\n" } else { "\n" })
 }
 
+// Among other edits, it wouldn't show if one were taken for rewrapping.
+test "a mark of punctuation earns a star when it's the scene's only change" {
+  touch = Touch.punctuate(each(0, 3, 6), each(Punctuation.all))
+  first = Line { touch, aside: :absent }
+  check_speeches(
+    [Speech { speaker: :jo, cue: :kept, is_sung: each(false, true), first, more: [] }],
+    "\n",
+  )
+}
+
 test "a speech that only changes speaker is starred, and no other is" (
   casting: List<(Speaker, Speaker)>,
   is_sung: Bool,

@@ -135,9 +135,10 @@ fn is_notice(line: Str) -> Bool {
 
 // An empty line may be added only beside a notice or at the end. Elsewhere it could split a speech.
 fn is_gap(lines: [Text], at: Size) -> Bool {
-  above = lines[..at].last_where(line => not is_empty(line))
-  below = lines[at..].first_where(line => not is_empty(line))
-  is_empty(lines[at]) and (below is none or is_notice(below else "") or is_notice(above else ""))
+  if not is_empty(lines[at]) { return false }
+  below = lines[at..].first_where(line => not is_empty(line)) else return true
+  is_notice(below)
+    or (lines[..at].last_where(line => not is_empty(line)) is some(above) and is_notice(above))
 }
 
 fn is_empty(line: Str) -> Bool { line is "" | "\r" }
