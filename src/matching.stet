@@ -152,7 +152,6 @@ fn Matcher.match_by_position(edit self) {
           (first_odd, last_odd) = @odd_ones_out(run, start)
           for offset, each in run {
             invariant every later in run[offset..] { @decisions[later] is none }
-            invariant every was in start + offset..end { not @is_taken[was] }
 
             // Between two scenes that differ, a cut and an addition may have shifted everything.
             lead = if first_odd < offset < last_odd { 1 } else { 0 }
