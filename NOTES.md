@@ -11,11 +11,14 @@
   copy no longer has its text, so nothing shows that it's the same scene. It gets a new number.
 - **Is a line "shortened" if it also took in words that wrapped?** It isn't an issued line with words
   taken off, so it's treated as any other cut: new words beside the cut can take its star.
+- **Is rewrapping still "alone" if the scene has another change?** A line break can make action that's
+  straight above a lyric read as a name or a parenthetical. That earns no star in a scene with no other
+  change. In one that has another, it may.
 - **What moved, when two verses swap around a line of action?** One verse is taken to have stayed. So
   the other is starred, and the summary says that the action changed.
 
 ## Rules that must always hold
-1. A scene keeps the number that it was issued with.
+1. A scene keeps the number that it was issued with, and no two scenes get the same one.
 2. An issued number is never given to another scene, even after a cut. A scene under a different
    heading gets one only if the writer left that number on it, or somebody confirmed the match.
 3. Every issued number is still in the script, once: on its scene or on an omitted notice.
