@@ -188,3 +188,9 @@ test "a scene's heading can change without a question only under its own number"
     == ["Changed 2: EXT. STATION - DAY (was EXT. PIER - DAY)"]
   expect asked(issued, issued.replace("ROOF - NIGHT #3#", "ROOF - DAWN")).contains("--match 11=3 ")
 }
+
+test "an issued number isn't passed over because its heading lacks a period" {
+  montage = "MONTAGE - THE TRAIN #1A#\n\nWheels.\n\n"
+  expect refusal_of(kitchen.at("1") + montage, kitchen.at("1") + barn.plain() + montage)
+    .starts_with("line 7 of the issued copy has a scene number, but isn't a heading")
+}
