@@ -95,3 +95,38 @@ test "odd markup passes the audit in both copies, and isn't a change once it's i
     expect next.text.lines().all(line => margin.without_stars(line) == line)
   }
 }
+
+table Title | text: Str {
+  interior  | "INT. HALL"
+  montage   | "MONTAGE - THE TRAIN"
+  quiet     | "Later that night"
+  song      | "\"ALL ABOARD\""
+  notice    | "OMITTED"
+  wordy     | "SCENE OMITTED"
+}
+
+table Dress  | before: Str | after: Str {
+  plain      | ""          | ""
+  forced     | "."         | ""
+  bold       | "**"        | "**"
+  underlined | "_"         | "_"
+  centered   | "> "        | " <"
+  starred    | ""          | "   *"
+  pasted     | "\u{a0}"    | "\u{a0}"
+  noted      | "[[a]]\n"   | " [[b]]"
+}
+
+// This looks for the number in the text, and doesn't ask the parser where the headings are.
+test "however a numbered line is typed, cutting it leaves its notice, or the copy is refused" {
+  (title, dress) = (each(Title.all), each(Dress.all))
+  line = "{dress.before}{title.text} #1A#{dress.after}"
+  issued = "INT. BARN #1#\n\n{line}{each("\n", "\n\n")}Wheels.\n"
+  draft = "INT. BARN #1#\n\nEXT. YARD\n\nJO\nGo.\n"
+  marked = revision.mark(issued, draft, [Answer { line: 1, number: "1" }]) catch Refusal(e) {
+    expect e.message.contains("of the issued copy")
+    expect not (title is :interior | :notice and dress is :plain | :forced | :noted)
+    return
+  }
+
+  expect marked.text.lines().filter(each => each.contains("#1A#")) == [".OMITTED #1A#"]
+}
