@@ -57,6 +57,8 @@ Numbers
   before 1, and A24A between 24 and 24A. Letters are written in capitals.
 - What's between two `#` at a heading's end is its number, unless it's joined to a word and has no
   digit, as in C#-F#.
+- Either copy is refused if a paragraph's first line ends in a number with a digit, such as #24A#, and
+  isn't a heading or a notice. A `!` in front says that it's action.
 - A new scene in a cut scene's place comes after its notice, and is lettered from it.
 - The notices are the record of cut numbers, so one that's deleted from the draft is put back.
 - A notice in the draft is refused if it's repeated, has no number or names a scene that's still

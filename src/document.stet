@@ -25,6 +25,14 @@ pub fn read(source: Str, name: Str) -> Document {
     fail Refusal { message: "{name} has no scene headings; is it a Fountain script?" }
   }
 
+  // The crew would take it for a scene's number, and nothing would keep it from being used again.
+  if parsed.stray_number() is some(line) {
+    fail Refusal {
+      message: "line {line.position} of {name} has a scene number, but isn't a heading; "
+        + "write it as in .MONTAGE #24# or .OMITTED #24#, or begin it with ! if it's action",
+    }
+  }
+
   Document {
     script: parsed,
     summary: found,

@@ -33,13 +33,18 @@ table Fragment   | text: Str {
   tab            | "\t"
 }
 
+fn is_about_markup(refused: Refusal) -> Bool {
+  refused.message.starts_with("a comment ends")
+    or refused.message.contains("of the draft has a scene number, but")
+}
+
 fn check_odd_draft(ending: Str) {
   issued = "INT. HALL #1#\n\nMARA\ndéjà vu\n\n.OMITTED #2#\n\nEXT. YARD #3#\n"
   marked = revision.mark(issued, "INT. HALL #1#\n\nMARA\ndéjà {ending}", [
     Answer { line: 1, number: "1" },
   ]) catch failure {
     if failure is Refusal(e) {
-      expect e.message.contains("omits scene 2") or e.message.starts_with("a comment ends")
+      expect e.message.contains("omits scene 2") or is_about_markup(e)
     }
 
     return
@@ -70,7 +75,7 @@ fn mark_anyway(issued: Str, draft: Str, answers: [Answer]) -> Revision? {
         answers + e.questions.map(each => Answer { line: each.scene.position, number: none }),
       )
       Refusal(e) => {
-        expect e.message.contains("omit") or e.message.starts_with("a comment ends")
+        expect e.message.contains("omit") or is_about_markup(e)
         none
       }
     }

@@ -73,6 +73,29 @@ pub fn Script.numbers(self) -> List<Text> { @lines.filter_map(line => line.numbe
 
 pub fn Line.takes_number(self) -> Bool { @kind is :heading | :notice }
 
+// Returns the first line that opens a paragraph and ends in a scene number, but isn't a heading.
+pub fn Script.stray_number(self) -> read Line? {
+  var is_mid_paragraph = false
+  for line in @lines {
+    if line.kind == :unprinted { continue }
+    if line.kind is :action | :cue and not is_mid_paragraph and looks_numbered(line.printed) {
+      return line
+    }
+
+    is_mid_paragraph = line.kind == :action
+  }
+
+  none
+}
+
+// Emphasis or a star typed by hand may follow the number. In Fountain, ! insists on action.
+fn looks_numbered(printed: Str) -> Bool {
+  bare = unicode.trim(unicode.trim_where(printed, c => c is ' ' | '*' | '_' | '<'))
+  not printed.starts_with("!")
+    and cut_number(bare).1 is some(number)
+    and number.bytes.any(b => b.is_digit())
+}
+
 // Returns where a scene is set, without INT. or EXT. or the time of day.
 pub fn Scene.place(self) -> Str {
   place = after_heading_prefix(@heading) else @heading[..]

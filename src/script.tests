@@ -39,3 +39,8 @@ test "any text with no marks in it is kept whole" (pieces: List<Text>) {
   source = pieces.join("\n").replace("#", "").replace("\u{a0}", "")
   expect read(source).lines.map(line => line.text + line.rest).join("") == source
 }
+
+test "a number isn't stray in dialogue, in a comment, within action or after a !" {
+  text = each("JO\nDial #1#", "/*\n\nMONTAGE #1#\n*/", "She dials\n#1#", "!DIAL #1#", "In C#-F#")
+  expect read(text).stray_number() is none
+}
