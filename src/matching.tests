@@ -185,3 +185,8 @@ test "a scene under a different heading gets no number but its own unasked" (
     expect edited[now].0.setting == originals[number - 1].0.setting or edited[now].2 == number
   }
 }
+
+test "three twins that move with their numbers don't look like a renumbering" {
+  moved = theatre.at("3") + kitchen.at("2") + theatre.at("5") + roof.at("4") + theatre.at("1")
+  expect outcome([theatre, kitchen, theatre, roof, theatre], moved) == "3 2 5 4 1"
+}
