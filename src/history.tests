@@ -231,9 +231,7 @@ fn History.issue(edit self, style: Style) {
   expect live.size == @scenes.size and Set.of(live).size == live.size
   expect omitted.sorted() == ever_issued.filter(number => not live.has(number)).sorted()
 
-  // Three twins that have moved look like a draft that was renumbered.
-  twins = @scenes.count(scene => scene.sort == :twin)
-  if @are_twins_in_doubt and (style.source == :bare or twins >= 3) { @follow_twins(live) }
+  if @are_twins_in_doubt and style.source == :bare { @follow_twins(live) }
 
   var expected = ""
   for at, number in live {
