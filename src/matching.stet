@@ -100,26 +100,33 @@ pub fn decide(issued: Script, draft: Script, answers: [Decision?]) -> List<Decis
   matcher.decisions.map(decision => decision else :new)
 }
 
-// Matches the scenes by their content alone, and sees whether their numbers agree.
+// Matches the scenes without their numbers, and sees whether the numbers agree. A twin's place can
+// cast doubt on its number but can't overrule it, since the twin may have moved.
 fn judge_numbers(take trial: Matcher) -> Trust {
+  trial.match_sure_scenes(uses_position: false)
+  if trial.misnumbered_count() >= renumbered_count { return :ignored }
   trial.match_sure_scenes()
+  if trial.misnumbered_count() == 0 { :believed } else { :doubted }
+}
+
+fn Matcher.misnumbered_count(self) -> Int {
   var wrong = 0
-  for now, decision in trial.decisions {
-    if decision is some(:same_as(was)) and trial.has_other_number(now, was) { wrong += 1 }
+  for now, decision in @decisions {
+    if decision is some(:same_as(was)) and @has_other_number(now, was) { wrong += 1 }
   }
 
-  if wrong == 0 { :believed } else if wrong < renumbered_count { :doubted } else { :ignored }
+  wrong
 }
 
 // Each match removes a rival from the others, so this goes on until nothing more is settled.
-fn Matcher.match_sure_scenes(edit self) {
+fn Matcher.match_sure_scenes(edit self, uses_position: Bool = true) {
   loop {
     taken = @is_taken.count(is_taken => is_taken)
     for now in 0..@draft.size {
       if @clear_match(now) is some(was) { @pair(now, was) }
     }
 
-    @match_by_position()
+    if uses_position { @match_by_position() }
     if @is_taken.count(is_taken => is_taken) == taken { return }
   }
 }
