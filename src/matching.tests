@@ -201,3 +201,9 @@ test "scenes that only move, under their own numbers, keep them unless twins are
   expect found == order.map(at => "{at + 1}").join(" ")
     or (found.ends_with("?") and has_twins and not order.is_sorted())
 }
+
+test "an establishing shot that grows into a scene isn't omitted unasked" {
+  shot = Sample { ..roof, body: "Establishing." }
+  grown = Sample { ..roof, body: [shot.body, roof.body, kitchen.body, barn.body].join("\n\n") }
+  expect outcome([station, shot, theatre], unnumbered([station, grown, theatre])) == "2?"
+}
