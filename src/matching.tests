@@ -207,3 +207,12 @@ test "an establishing shot that grows into a scene isn't omitted unasked" {
   grown = Sample { ..roof, body: [shot.body, roof.body, kitchen.body, barn.body].join("\n\n") }
   expect outcome([station, shot, theatre], unnumbered([station, grown, theatre])) == "2?"
 }
+
+test "however a scene is rewritten, it isn't called new unasked under a missing scene's heading" {
+  (was, now) = (each(Body.all), each(Body.all))
+  for heading in Heading.all.filter(each => each.setting == Heading.pier.setting) {
+    issued = Sample { heading: Heading.pier.text, body: was.text }
+    draft = Sample { heading: heading.text, body: now.text }
+    expect outcome([issued], draft.plain()) == if was == now { "1" } else { "1?" }
+  }
+}
