@@ -45,8 +45,8 @@ Matching
   and its numbers aren't ignored. Other scenes are judged as if that match stood, so answering it can
   raise another question.
 - Headings are compared whole, so (FLASHBACK) makes one differ, and so does I/E for INT./EXT.
-- An unmatched scene is raised if a missing one is 30% like it, shares half of either's wording or
-  had its number. Otherwise it's new, and any number that the writer gave it is replaced.
+- An unmatched scene is raised if a missing one is 30% like it, shares half of either's wording, or
+  had its heading or its number. Otherwise it's new, and any number that the writer gave it is replaced.
 - A scene in the `/* boneyard */` is cut. Comments, sections, synopses and the title page aren't
   compared.
 - A line in capitals that begins with INT. or EXT. is a heading even with no blank line above it,

@@ -8,6 +8,7 @@ pub data Likeness {
   score: Percent,
   // Much of the shorter scene's wording is in the longer, as after a split or a merge.
   shares_passage: Bool,
+  shares_setting: Bool,
 }
 
 // These add up to 100.
@@ -40,6 +41,7 @@ pub fn measure(issued: Script, draft: Script) -> List<List<Likeness>> {
           + wording[at].share_of(wording_weight)
       ),
       shares_passage: wording[at].covers_half_of_either(),
+      shares_setting: heading[at].common > 0,
     })
   })
 }
@@ -57,7 +59,7 @@ fn features(whole: Script, scene: Scene) -> Features {
   }
 
   Features {
-    heading: Set.of([loose_words(scene.heading).join(" ")]),
+    heading: Set.of([scene.setting()]),
     place: Set.of(loose_words(scene.place())),
     speakers,
     wording,

@@ -272,5 +272,8 @@ fn Matcher.needs_confirming(self, now: Size, was: Size) -> Bool {
 
 fn Matcher.is_possible(self, now: Size, was: Size) -> Bool {
   alike = @likeness[now][was]
-  alike.score >= possible_score or alike.shares_passage or @keeps_number(now, was)
+  alike.score >= possible_score
+    or alike.shares_passage
+    or alike.shares_setting
+    or @keeps_number(now, was)
 }
