@@ -415,3 +415,7 @@ test "a cut speech isn't found within another issued one" {
   longer = "JO\nNo.\nNever.\n\n"
   expect cuts("JO\nNo.\n\n{due}{longer}", due + longer + longer) == ["JO"]
 }
+
+test "a note between a word and its period earns no star" {
+  expect changes_in("JO\nI sold it.", "JO\nI sold it[[check this]].") == Changes {}
+}
