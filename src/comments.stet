@@ -1,8 +1,22 @@
 // Finds the parts of a Fountain script that aren't printed: [[notes]] and /* boneyard */.
 
+// This byte is in no UTF-8 text.
+const hidden: u8 = 0xff
+
 // Returns the lines with a space for each byte of a comment, so that positions stay as they were.
-// A comment that's never closed is ordinary text.
 pub fn blank_out(lines: [Text]) -> List<Text> {
+  masked(lines).map(line => as_text(line.map(byte => if byte == hidden { ' ' } else { byte })))
+}
+
+// Returns what each line prints. One that ends inside a comment loses its line ending.
+pub fn cut_out(lines: [Text]) -> List<Text> {
+  masked(lines).map(line => as_text(line.filter(byte => byte != hidden)))
+}
+
+fn as_text(take bytes: List<u8>) -> Text { bytes.into_text() else panic("comments end at ASCII") }
+
+// Hides each byte of a comment. One that's never closed is ordinary text.
+fn masked(lines: [Text]) -> List<List<u8>> {
   var bytes = lines.join("").into_bytes(), at = 0
   while at < bytes.size {
     size = comment_size(bytes[at..]) else {
@@ -10,17 +24,17 @@ pub fn blank_out(lines: [Text]) -> List<Text> {
       continue
     }
 
-    for edit byte in bytes[at..at + size] { byte = ' ' }
+    for edit byte in bytes[at..at + size] { byte = hidden }
     at += size
   }
 
-  var visible = List<Text>(), start = 0
+  var split = List<List<u8>>(), start = 0
   for line in lines {
-    visible.push(bytes[start..start + line.size].utf8() else panic("comments end at ASCII"))
+    split.push(bytes[start..start + line.size])
     start += line.size
   }
 
-  visible
+  split
 }
 
 fn comment_size(rest: [u8]) -> Int? {
@@ -35,3 +49,4 @@ fn comment_size(rest: [u8]) -> Int? {
 expect blank_out(["a [[é]] b"]) == ["a        b"]
 expect blank_out(["a/*\n", "\n", "*/b\n"]) == ["a   ", " ", "  b\n"]
 expect blank_out(["a [[\n", "\n", "]] /*/"]) == ["a [[\n", "\n", "]] /*/"]
+expect cut_out(["a[[é]]. /*\n", "\n", "*/b\n"]) == ["a. ", "", "b\n"]

@@ -30,8 +30,10 @@ test "wherever comments come and go, a speech has a star just when what it print
   now: List<(u8, Comment)>,
   is_reworded: Bool,
 ) {
-  speech = "I sold it.\nWe owe 5 pounds.\n~All aboard"
-  edited = if is_reworded { speech.replace("5", "9") } else { speech }
+  speech = "I sold it.\nWe owe pounds.\n~All aboard"
+
+  // A word is added, since one that's replaced just after a line break stars both lines.
+  edited = if is_reworded { speech.replace("owe", "owe 9") } else { speech }
   marked = revision.mark(with_comments(speech, was), with_comments(edited, now), [
     Answer { line: 1, number: "1" },
   ])

@@ -43,7 +43,8 @@ pub fn split_lines(source: Str) -> List<(Int, Text)> {
 
 pub fn parse(source: [(Int, Text)]) -> Script {
   typed = source.filter_map(((position, line)) => some((position, try margin.without_stars(line))))
-  visible = comments.blank_out(typed.map(((_, line)) => line))
+  texts = typed.map(((_, line)) => line)
+  visible = comments.blank_out(texts)
 
   var lines = List<Line>(), previous = Kind.blank
   for index, (position, line) in typed {
@@ -60,6 +61,7 @@ pub fn parse(source: [(Int, Text)]) -> Script {
   }
 
   demote_silent_cues(edit lines)
+  close_up_comments(edit lines, comments.cut_out(texts))
   Script { scenes: find_scenes(lines), lines }
 }
 
@@ -224,6 +226,28 @@ fn demote_silent_cues(edit lines: List<Line>) {
     edit line = lines[index]
     if line.kind == :cue and next != :speech { line.kind = :action }
     if line.kind != :unprinted { next = line.kind }
+  }
+}
+
+// A comment doesn't part a word. If it runs over lines, the word belongs to the first of them.
+fn close_up_comments(edit lines: List<Line>, printed: [Text]) {
+  var unfinished: Size? = none
+  for index, text in printed {
+    if text.is_empty() { continue }
+    above = unfinished.take()
+    if lines[index].kind is not (:cue | :speech | :action) { continue }
+
+    var rest = text[..]
+    if above is some(at) and lines[at].kind == lines[index].kind {
+      tail = unicode.split_prefix_where(text, c => not c.is_space()).0
+      lines[at].printed += tail
+      rest = text[tail.size..]
+    }
+
+    lines[index].printed = rest.trim()
+    if text.trim_end() == text {
+      unfinished = if rest.is_empty() { copy above } else { index }
+    }
   }
 }
 
