@@ -419,3 +419,8 @@ test "a cut speech isn't found within another issued one" {
 test "a note between a word and its period earns no star" {
   expect changes_in("JO\nI sold it.", "JO\nI sold it[[check this]].") == Changes {}
 }
+
+test "a blank line inside a comment doesn't end the speech around it" {
+  speech = "JO\nI sold it. /* So there.\n\nSorry. */ We needed the money."
+  expect starred(speech, speech.replace("money", "rent")) == ["Sorry. */ We needed the rent."]
+}
