@@ -8,6 +8,8 @@ table Comment   | text: Str {
   wrapped_note  | "[[or\nnot?]]"
   boneyard      | "/* é */"
   long_boneyard | "/*\nMARA\nWhy?\n*/"
+  parted_note   | "[[or\n \nnot?]]"
+  cut_reply     | "/*\n\nMARA\nWhy?\n\nJO\n*/"
 }
 
 // Each comment goes just before one of the speech's bytes, but never next to a line break.
