@@ -70,6 +70,8 @@ Stars
 - A star stands in column 64, after a no-break space. Only such stars are cleared for the next
   revision. An asterisk typed by hand stays, and isn't compared if it stands alone.
 - On a line that ends inside a comment, the star goes before the comment.
+- A comment doesn't part a word. A blank line in one ends a speech only if the comment has its lines to
+  itself, or a heading comes next.
 - Case, punctuation, parentheticals, the speaker, and spoken against sung all count as changes.
   Spacing and (CONT'D) don't.
 - All of a new scene's speeches are starred. A scene that only moved gets no stars.

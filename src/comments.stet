@@ -13,6 +13,20 @@ pub fn cut_out(lines: [Text]) -> List<Text> {
   masked(lines).map(line => as_text(line.filter(byte => byte != hidden)))
 }
 
+// Takes what `cut_out` returns, and says of each line whether it's wholly inside a comment that
+// shares a line with printed words.
+pub fn swallowed(printed: [Text]) -> List<Bool> {
+  var found = List<Bool>()
+  for at, text in printed {
+    if not text.ends_with("\n") and at + 1 < printed.size { continue }
+    joined = printed[found.size..at + 1]
+    has_words = joined.any(each => not each.is_blank())
+    for each in joined { found.push(has_words and each.is_empty()) }
+  }
+
+  found
+}
+
 fn as_text(take bytes: List<u8>) -> Text { bytes.into_text() else panic("comments end at ASCII") }
 
 // Hides each byte of a comment. One that's never closed is ordinary text.

@@ -210,6 +210,7 @@ fn above_outline(lines: [Line], index: Size) -> Size {
   var top = index
   for at in reverse 0..index {
     if lines[at].kind == :blank { continue }
+    if lines[at].starts_in_comment { break }
     if lines[at].kind != :unprinted or lines[at].printed != lines[at].text { break }
     top = at
   }

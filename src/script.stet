@@ -44,24 +44,31 @@ pub fn split_lines(source: Str) -> List<(Int, Text)> {
 pub fn parse(source: [(Int, Text)]) -> Script {
   typed = source.filter_map(((position, line)) => some((position, try margin.without_stars(line))))
   texts = typed.map(((_, line)) => line)
-  visible = comments.blank_out(texts)
+  (visible, printed) = (comments.blank_out(texts), comments.cut_out(texts))
+  is_swallowed = comments.swallowed(printed)
 
-  var lines = List<Line>(), previous = Kind.blank
+  var lines = List<Line>(), previous = Kind.blank, hides_gap = false
   for index, (position, line) in typed {
+    shown = visible[index].trim()
     kind = if index == 0 and starts_title_page(visible[0]) {
       Kind.title_page
+    } else if is_swallowed[index] and line.is_blank() and previous is :cue | :speech {
+      // It doesn't end the speech, but a heading below it still counts.
+      hides_gap = true
+      Kind.unprinted
+    } else if hides_gap and classify(line, shown, :blank, follows_gap: true) == :heading {
+      Kind.heading
     } else {
-      follows_gap = index > 0 and typed[index - 1].1.is_blank()
-      classify(line, visible[index].trim(), previous, follows_gap)
+      classify(line, shown, previous, follows_gap: index > 0 and texts[index - 1].is_blank())
     }
 
     starts_in_comment = index > 0 and not visible[index - 1].ends_with("\n")
     lines.push(Line { ..make_line(kind, line, visible[index], position), starts_in_comment })
-    if kind != :unprinted { previous = kind }
+    if kind != :unprinted { (previous, hides_gap) = (kind, false) }
   }
 
   demote_silent_cues(edit lines)
-  close_up_comments(edit lines, comments.cut_out(texts))
+  close_up_comments(edit lines, printed)
   Script { scenes: find_scenes(lines), lines }
 }
 

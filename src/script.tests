@@ -44,3 +44,10 @@ test "a number isn't stray in dialogue, in a comment, within action or after a !
   text = each("JO\nDial #1#", "/*\n\nMONTAGE #1#\n*/", "She dials\n#1#", "!DIAL #1#", "In C#-F#")
   expect read(text).stray_number() is none
 }
+
+test "a comment's blank line sets a heading apart, and ends a speech if the comment stands alone" {
+  expect kinds("JO\nGo. /*\n\n*/\n.DREAM") == "cue speech unprinted unprinted heading"
+  expect kinds("JO\nGo. /*\n\n*/\nNow.") == "cue speech unprinted unprinted speech"
+  expect kinds("JO\nGo.\n/*\n\n*/ Now.") == "cue speech unprinted unprinted speech"
+  expect kinds("JO\nGo.\n/*\n\n*/\nShe goes.") == "cue speech unprinted blank unprinted action"
+}
