@@ -424,3 +424,13 @@ test "a blank line inside a comment doesn't end the speech around it" {
   speech = "JO\nI sold it. /* So there.\n\nSorry. */ We needed the money."
   expect starred(speech, speech.replace("money", "rent")) == ["Sorry. */ We needed the rent."]
 }
+
+test "rewrapping what's above a lyric earns no star when another speech changes" {
+  (was, now) = each(
+    ("BANG! She turns.", "BANG!\nShe turns."),
+    ("She turns (slowly)", "She turns\n(slowly)"),
+    ("(very softly now)", "(very softly\nnow)"),
+  )
+  expect starred("JO\n~One\n\n{was}\n~Two\n\nMARA\nNo.", "JO\n~One\n\n{now}\n~Two\n\nMARA\nYes.")
+    == ["Yes."]
+}
