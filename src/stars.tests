@@ -275,3 +275,44 @@ test "passages that share all their lines with others aren't cut by moving" {
   left = speeches[1..].sorted_by(each => each.place)
   expect changes_in(scene_of(speeches, false), scene_of(left, false)).cut_speeches == ["JO"]
 }
+
+table Direction | text: Str {
+  plain         | "She turns to the door."
+  shouted       | "BANG! CRASH! She turns."
+  trailing      | "She turns (very slowly)"
+  aside         | "(very softly now)"
+  asides        | "(to Mara) (very softly)"
+}
+
+// A line ends after each word whose flag is set.
+fn wrapped(text: Str, breaks: [Bool], line_start: Str = "") -> Text {
+  var out: Text = line_start
+  for at, word in text.words().list() {
+    if at > 0 {
+      out += if breaks[at - 1] { "\n{line_start}" } else { " " }
+    }
+
+    out += word
+  }
+
+  out + "\n"
+}
+
+data Led { direction: Direction, was: [Bool; 4], now: [Bool; 4], gains_line: Bool }
+
+test "however verses and what leads into them are wrapped, just the new lyrics are starred" (
+  verses: List<Led>,
+) {
+  var issued = "JO\n~Listen\n", draft = copy issued, starred = Set<Int>()
+  for number, verse in verses {
+    (direction, lyric) = (verse.direction.text, "Only ~{number} miles")
+    issued += "\n" + wrapped(direction, verse.was) + wrapped(lyric, verse.was, "~")
+    draft += "\n" + wrapped(direction, verse.now) + wrapped(lyric, verse.now, "~")
+    if verse.gains_line {
+      draft += "~anew\n"
+      starred.add(draft.count("\n"))
+    }
+  }
+
+  expect changes_in(issued, draft) == Changes { starred }
+}
