@@ -11,9 +11,10 @@
   copy no longer has its text, so nothing shows that it's the same scene. It gets a new number.
 - **Is a line "shortened" if it also took in words that wrapped?** It isn't an issued line with words
   taken off, so it's treated as any other cut: new words beside the cut can take its star.
-- **Is rewrapping still "alone" if the scene has another change?** A line break can make action that's
-  straight above a lyric read as a name or a parenthetical. That earns no star in a scene with no other
-  change. In one that has another, it may.
+- **Is it still rewrapping if Fountain then reads the line differently?** A break within a speaker's
+  name, or before a tilde in action, may earn stars if that paragraph has another change. So may one in
+  reworded action straight above a lyric. Action that's left with INT. BARN - DAY on a line of its own
+  gains a scene.
 - **What moved, when two verses swap around a line of action?** One verse is taken to have stayed. So
   the other is starred, and the summary says that the action changed.
 
@@ -100,7 +101,7 @@ Stars
   blank line does. The singer's name covers every verse, so changing it stars them all. A verse that
   only loses its name, as when somebody speaks above it, isn't starred.
 - In a song, a line with no tilde below a blank line is action, unless it's a parenthetical straight
-  above a lyric.
+  above a lyric. If rewrapping changes how the words above a lyric read, they're action in both copies.
 - Action that moves past a lyric has changed, unless that lyric was mostly rewritten.
 
 The summary

@@ -32,7 +32,7 @@ pub fn compare_scenes(issued: Script, was: Scene, draft: Script, now: Scene) -> 
   changes
 }
 
-// A line break can make action read as a name or a parenthetical, which `compare` may then star.
+// A line break can change how a line reads, so this looks for rewrapping before it compares.
 pub fn between(issued: [Line], draft: [Line]) -> Changes {
   claim if wrapping.is_only_change(issued, draft) { result.is_empty() }
 

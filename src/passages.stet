@@ -1,6 +1,7 @@
 // Reads a scene's lines as paragraphs of words, each of which knows its speaker, verse and line.
 import diff
 import ./alignment { Cost, Start }
+import ./lead_ins { Reading }
 import ./script { Kind, Line }
 import ./words
 
@@ -34,7 +35,8 @@ pub fn speeches_in(run: [List<Word>]) -> List<List<Word>> {
 
 // Returns the paragraphs of both copies of a scene.
 pub fn read_both(issued: [Line], draft: [Line]) -> (List<List<Word>>, List<List<Word>>) {
-  var was = paragraphs(issued), now = paragraphs(draft)
+  (before, after) = lead_ins.read_both(issued, draft)
+  var was = paragraphs(before), now = paragraphs(after)
   (was_action, now_action) = (action_blocks(was), action_blocks(now))
   place_action(edit was, now_action.difference(was_action))
   place_action(edit now, was_action.difference(now_action))
@@ -70,7 +72,8 @@ fn place_action(edit scene: List<List<Word>>, other_action: Set<List<Text>>) {
 pub fn Word.interrupts_song(self) -> Bool { @kind == :action and @verse > 1 }
 
 // A song is one paragraph, even with blank lines or action between its lyrics.
-fn paragraphs(lines: [Line]) -> List<List<Word>> {
+fn paragraphs(scene: Reading) -> List<List<Word>> {
+  lines = scene.lines
   var done = List<List<Word>>(), current = List<Word>(), speaker = "", verse = 0, index = 0
   var follows_tilde = false, is_song = false, follows_action = false, follows_blank = false
   for at, line in lines {
@@ -89,7 +92,8 @@ fn paragraphs(lines: [Line]) -> List<List<Word>> {
       (speaker, verse, follows_tilde, is_song) = ("", 0, false, false)
     }
 
-    kind = if is_song and is_lyrics_parenthetical(lines[at..]) { Kind.speech } else { line.kind }
+    // A parenthetical straight above a lyric stays in the song, even with a gap above it.
+    kind = if is_song and scene.asides.has(line.position) { Kind.speech } else { line.kind }
     (follows_action, follows_blank) = (kind == :action, false)
     if line.printed.starts_with(words.lyric_mark) { is_song = true }
     if line.kind == :cue { speaker = line.speaker() }
@@ -127,12 +131,6 @@ fn paragraphs(lines: [Line]) -> List<List<Word>> {
 // Does a lyric come next, after nothing but action? Only a lyric is speech without a name above it.
 fn resumes_song(lines: [Line]) -> Bool {
   lines.first_where(line => line.kind is not (:action | :blank | :unprinted))?.kind == :speech
-}
-
-// A parenthetical straight above a lyric stays in the song, though a gap above it makes it action.
-fn is_lyrics_parenthetical(lines: [Line]) -> Bool {
-  [first, next, ..] = lines else return false
-  first.printed.starts_with("(") and first.printed.ends_with(")") and next.kind == :speech
 }
 
 fn mark_first_verse(edit song: List<Word>) {

@@ -9,7 +9,7 @@ pub fn split(line: Str) -> List<Text> {
   composed = unicode.nfc(line)
   for typed in unicode.words(composed) {
     if typed.starts_with(lyric_mark) { words.push(lyric_mark) }
-    spaced = typed.trim_prefix(lyric_mark)
+    spaced = unicode.split_prefix_where(typed, c => c == '~').1
     if is_bookkeeping(spaced) { continue }
     var word = ""
     for c in spaced.chars {
