@@ -434,3 +434,8 @@ test "rewrapping what's above a lyric earns no star when another speech changes"
   expect starred("JO\n~One\n\n{was}\n~Two\n\nMARA\nNo.", "JO\n~One\n\n{now}\n~Two\n\nMARA\nYes.")
     == ["Yes."]
 }
+
+test "breaking a line where it has no space earns no star" {
+  (start, end) = each(("Wait...", "no."), ("Him and/", "or her."), ("ฉันรัก", "เธอมาก"))
+  expect changes_in("JO\n{start}{end}", "JO\n{start}\n{end}") == Changes {}
+}
