@@ -439,3 +439,37 @@ test "breaking a line where it has no space earns no star" {
   (start, end) = each(("Wait...", "no."), ("Him and/", "or her."), ("ฉันรัก", "เธอมาก"))
   expect changes_in("JO\n{start}{end}", "JO\n{start}\n{end}") == Changes {}
 }
+
+// Each ends where Unicode's rules, or a dictionary, would let a line break.
+table Piece | text: Str {
+  spaced    | "la "
+  hyphen    | "well-"
+  typeset   | "well\u{2010}"
+  soft      | "mar\u{ad}"
+  dash      | "so—"
+  slash     | "and/"
+  dots      | "wait..."
+  more_dots | "wait...."
+  ellipsis  | "wait…"
+  unseen    | "la\u{200b}"
+  japanese  | "歌"
+  thai      | "รัก"
+  lao       | "ຮັກ"
+  khmer     | "ទឹក"
+  burmese   | "ရေ"
+}
+
+test "a speech may break wherever a line can, and is starred only if it loses a piece" (
+  pieces: List<(Piece, Bool, Bool)>,
+  loses_first: Bool,
+) {
+  var issued = "JO\nOh ", draft = copy issued
+  for at, (piece, was_broken, is_broken) in pieces {
+    issued += piece.text + if was_broken { "\n" } else { "" }
+    if at > 0 or not loses_first {
+      draft += piece.text + if is_broken { "\n" } else { "" }
+    }
+  }
+
+  expect starred(issued, draft).is_empty() == (pieces.is_empty() or not loses_first)
+}
