@@ -75,6 +75,8 @@ Stars
   itself, or a heading comes next.
 - Case, punctuation, parentheticals, the speaker, and spoken against sung all count as changes.
   Spacing and (CONT'D) don't.
+- A line may be rewrapped at a space, a dash or a slash, after an ellipsis, or anywhere in a language
+  that's written without spaces. A break or a space within any other word changes it.
 - All of a new scene's speeches are starred. A scene that only moved gets no stars.
 - A new speech is starred whole, with its name. A reworded one has no star on its name. Of a
   character's speeches, the one most like the issued one is the reworded one, or else the first. If the

@@ -52,7 +52,7 @@ fn features(whole: Script, scene: Scene) -> Features {
   for line in whole.body(scene) {
     if line.kind == :cue { speakers.add(line.speaker()) }
     if line.kind is not (:speech | :action) { continue }
-    for word in loose_words(line.printed) {
+    for word in words.split_loosely(line.printed) {
       wording.add("{previous} {word}")
       previous = word
     }
@@ -60,14 +60,10 @@ fn features(whole: Script, scene: Scene) -> Features {
 
   Features {
     heading: Set.of([scene.setting()]),
-    place: Set.of(loose_words(scene.place())),
+    place: Set.of(words.split_loosely(scene.place())),
     speakers,
     wording,
   }
-}
-
-fn loose_words(text: Str) -> List<Text> {
-  words.split(text).map(word => words.loose(word)).filter(word => not word.is_empty())
 }
 
 // Says which issued scenes have each item, so that one scene is compared with all of them at once.

@@ -4,7 +4,15 @@ import unicode
 // This comes out as a word of its own.
 pub const lyric_mark = "~"
 
-pub fn split(line: Str) -> List<Text> {
+pub fn split(line: Str) -> List<Text> { split_around(line, c => is_joint(c) or is_unspaced(c)) }
+
+// Returns the words without case or punctuation. An unspaced phrase stays whole, since any two
+// scenes have most of their letters in common.
+pub fn split_loosely(line: Str) -> List<Text> {
+  split_around(line, c => is_joint(c)).map(word => loose(word)).filter(word => not word.is_empty())
+}
+
+fn split_around(line: Str, stands_alone: fn(Char) -> Bool) -> List<Text> {
   var words = List<Text>()
   composed = unicode.nfc(line)
   for typed in unicode.words(composed) {
@@ -17,6 +25,7 @@ pub fn split(line: Str) -> List<Text> {
         if not word.is_empty() { words.push(replace(edit word, "")) }
         words.push("{c}")
       } else {
+        if c != '.' and word.ends_with("...") { words.push(replace(edit word, "")) }
         word.push_char(c)
       }
     }
@@ -27,8 +36,16 @@ pub fn split(line: Str) -> List<Text> {
   words
 }
 
-// A line may break at a dash or a Chinese or Japanese character, where there's no space.
-fn stands_alone(c: Char) -> Bool { c is '-' | '–' | '—' or unicode.char_width(c) == 2 }
+// A line may break at one of these marks or a Chinese or Japanese character, with no space there.
+fn is_joint(c: Char) -> Bool {
+  c is '-' | '\u{2010}' | '–' | '—' | '/' | '…' | '\u{ad}' | '\u{200b}'
+    or unicode.char_width(c) == 2
+}
+
+// These alphabets put no spaces between words, so a line may break at any letter.
+fn is_unspaced(c: Char) -> Bool {
+  Int(c) > 127 and unicode.script(c) is :thai | :lao | :khmer | :myanmar
+}
 
 // Nobody says these, and they come and go as a script is edited.
 fn is_bookkeeping(word: Str) -> Bool {
@@ -53,3 +70,4 @@ expect split("cafe\u{301}") == split("café")
 expect split("MARA (CONT'D)   *") == ["MARA"]
 expect split("~La ~*") == ["~", "La", "~"]
 expect loose("“Don't!”") == "dont"
+expect split_loosely("Oh - ฉันรักเธอ!") == ["oh", loose("ฉันรักเธอ")]
