@@ -473,3 +473,7 @@ test "a speech may break wherever a line can, and is starred only if it loses a 
 
   expect starred(issued, draft).is_empty() == (pieces.is_empty() or not loses_first)
 }
+
+test "a CONT'D that's joined to an extension earns no star" {
+  expect changes_in("JO (V.O.)\nGo.", "JO (V.O.)(CONT'D)\nGo.") == Changes {}
+}
