@@ -477,3 +477,10 @@ test "a speech may break wherever a line can, and is starred only if it loses a 
 test "a CONT'D that's joined to an extension earns no star" {
   expect changes_in("JO (V.O.)\nGo.", "JO (V.O.)(CONT'D)\nGo.") == Changes {}
 }
+
+test "however CONT'D is typed, a name is starred just when its extension changes" {
+  continued = each("", " ") + each("(CONT'D)", "(cont'd)", "(CONT’D)")
+  (was, now) = (each("", " (V.O.)", " ^"), each("", " (V.O.)", " ^"))
+  cue = each("JO{continued}{now}", "JO{now}{continued}")
+  expect starred("JO{was}\nGo.", "{cue}\nGo.").join("\n") == if was == now { "" } else { cue }
+}
