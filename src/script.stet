@@ -279,5 +279,7 @@ fn find_scenes(lines: [Line]) -> List<Scene> {
 pub fn Line.speaker(self) -> Text {
   require @kind == :cue
 
-  unicode.upper(@printed.trim_prefix("@").cut('(').0.trim_suffix("^").words().list().join(" "))
+  unicode.upper(
+    @printed.trim_prefix("@").cut('(').0.trim().trim_suffix("^").words().list().join(" ")
+  )
 }

@@ -17,8 +17,8 @@ fn split_around(line: Str, stands_alone: fn(Char) -> Bool) -> List<Text> {
   composed = unicode.nfc(line)
   for typed in unicode.words(composed) {
     if typed.starts_with(lyric_mark) { words.push(lyric_mark) }
-    spaced = unicode.split_prefix_where(typed, c => c == '~').1
-    if is_bookkeeping(spaced) { continue }
+    spaced = without_continued(unicode.split_prefix_where(typed, c => c == '~').1)
+    if spaced == "*" { continue }  // a star that was typed by hand
     var word = ""
     for c in spaced.chars {
       if stands_alone(c) {
@@ -47,9 +47,15 @@ fn is_unspaced(c: Char) -> Bool {
   Int(c) > 127 and unicode.script(c) is :thai | :lao | :khmer | :myanmar
 }
 
-// Nobody says these, and they come and go as a script is edited.
-fn is_bookkeeping(word: Str) -> Bool {
-  word == "*" or word.equals_no_case_ascii("(cont'd)") or word.equals_no_case_ascii("(cont’d)")
+// Nobody says (CONT'D), and it comes and goes as a script is edited.
+fn without_continued(word: Str) -> Text {
+  if not word.has('(') { return word }
+  for mark in ["(cont'd)", "(cont’d)"] {
+    at = word.lower_ascii().find_bytes(mark) else continue
+    return word[..at] + word[at + mark.size..]
+  }
+
+  word
 }
 
 // Returns a word without its case or punctuation, for judging whether two scenes are alike.
