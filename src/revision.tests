@@ -194,3 +194,9 @@ test "an issued number isn't passed over because its heading lacks a period" {
   expect refusal_of(kitchen.at("1") + montage, kitchen.at("1") + barn.plain() + montage)
     .starts_with("line 7 of the issued copy has a scene number, but isn't a heading")
 }
+
+test "a new scene keeps its letter after the summary is rewrapped" {
+  rewrapped = blue().replace("\nAdded", " Added")
+  draft = rewrapped.replace("{barn.heading} #", "{theatre.plain()}{barn.heading} #")
+  expect marked(white, draft).contains("{barn.heading} #2A#")
+}
