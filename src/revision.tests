@@ -200,3 +200,18 @@ test "a new scene keeps its letter after the summary is rewrapped" {
   draft = rewrapped.replace("{barn.heading} #", "{theatre.plain()}{barn.heading} #")
   expect marked(white, draft).contains("{barn.heading} #2A#")
 }
+
+test "a draft is marked the same however its summary is wrapped" (breaks: [Bool; 32]) {
+  first = mark(white, barn.at("1") + station.at("2"), [
+    Answer { line: 1, number: "1" },
+    Answer { line: 6, number: none },
+  ])
+  draft = first.text.replace("{station.heading} #", "{theatre.plain()}{station.heading} #")
+  items = first.items.join("\n")
+  var rewrapped = ""
+  for at, word in items.words().list() {
+    rewrapped += word + if breaks[at % breaks.size] { "\n" } else { "  " }
+  }
+
+  expect mark(white, draft.replace(items, rewrapped)) == mark(white, draft)
+}
