@@ -75,8 +75,17 @@ fn earlier_items(draft: Document, number: Int) -> List<Text> {
   if found.revision == number { found.items } else { [] }
 }
 
+// Returns what follows each use of a verb, up to the next. It has no spaces, since the summary may
+// have been rewrapped.
+fn after_each(verb: Str, items: [Text]) -> List<Text> {
+  whole = unspaced(items.join(""))
+  whole.split_text(unspaced(verb))[1..].map(rest => "{rest}")
+}
+
+fn unspaced(text: Str) -> Text { text.words().list().join("") }
+
 fn added_numbers(items: [Text]) -> List<Text> {
-  items.filter_map(item => item.strip_prefix("{added} ").map(rest => "{rest.cut(':').0}"))
+  after_each(added, items).map(rest => "{rest.cut(':').0}")
 }
 
 // The summary records each answer, so that marking the same draft again doesn't ask again.
@@ -97,9 +106,11 @@ fn recall_answers(edit settled: List<Decision?>, earlier: [Text], issued: Script
   proved require matching.is_one_to_one(settled, issued.scenes.size)
   claim matching.is_one_to_one(settled, issued.scenes.size)
 
+  // The confirmations come last, so nothing stands between them.
+  recorded = after_each(confirmed, earlier)
   for now, scene in draft.scenes {
     number = scene.number else continue
-    if settled[now] is not none or not earlier.has(item(confirmed, number, scene)) { continue }
+    if settled[now] is not none or not recorded.has(unspaced(item("", number, scene))) { continue }
     if draft.scenes.count(each => each.number == number) > 1 { continue }
     match issued.scenes.find_where(each => each.number == number) {
       none => settled[now] = :new
