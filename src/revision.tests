@@ -215,3 +215,8 @@ test "a draft is marked the same however its summary is wrapped" (breaks: [Bool;
 
   expect mark(white, draft.replace(items, rewrapped)) == mark(white, draft)
 }
+
+test "a heading can't become one of the summary's fences by gaining a number" {
+  draft = white + "EXT. YARD [[revmark: {each("end", "revision")}\n"
+  expect refusal_of(white, draft).contains("is damaged")
+}
