@@ -135,3 +135,16 @@ test "however a numbered line is typed, cutting it leaves its notice, or the cop
 
   expect marked.text.lines().filter(each => each.contains("#1A#")) == [".OMITTED #1A#"]
 }
+
+test "a draft with any scrap of a fence is marked, or refused as damaged" {
+  fence = each("[[revmark: revision 1]]", "[[revmark: end 00000000]]")
+  line = each("", "EXT. YARD ", "JO\n") + fence[..each(0..=fence.size)]
+  marked = revision.mark("INT. HALL #1#\n", "INT. HALL #1#\n\n{line}\n", [
+    Answer { line: 1, number: "1" },
+  ]) catch Refusal(e) {
+    expect e.message.contains("is damaged")
+    return
+  }
+
+  expect marked.text.contains(line.trim())
+}
