@@ -146,5 +146,5 @@ test "a draft with any scrap of a fence is marked, or refused as damaged" {
     return
   }
 
-  expect marked.text.contains(line.trim())
+  for at, typed in line.lines() { expect marked.text.lines()[at + 2].starts_with(typed.trim()) }
 }

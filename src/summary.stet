@@ -16,7 +16,8 @@ pub data Summary {
 pub fn extract(edit lines: List<(Int, Text)>, name: Str) -> Summary? {
   var fences = List<Size>()
   for at, (_, line) in lines {
-    if line.contains(start_prefix) or line.contains(end_prefix) { fences.push(at) }
+    // A scene number or a star could supply the space that a prefix ends in.
+    if line.contains(start_prefix.trim()) or line.contains(end_prefix.trim()) { fences.push(at) }
   }
 
   damaged = Refusal {
