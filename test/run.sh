@@ -24,6 +24,15 @@ expect_exit 0 "$PROGRAM" white draft
 expect_text draft '.OMITTED #1#'
 expect_text draft 'EXT. YARD #2#'
 
+# A summary that can't be printed mustn't pass for a run that wrote nothing.
+without_output() { "$@" >&-; }
+printf 'EXT. YARD\n\nRain.\n' > draft
+expect_exit 3 without_output "$PROGRAM" white draft --dry-run
+expect_text err "revmark: the summary couldn't be printed"
+expect_exit 3 without_output "$PROGRAM" white draft
+expect_text err 'the draft was marked, but'
+expect_text draft 'EXT. YARD #2#'
+
 expect_exit 2 "$PROGRAM" white missing
 expect_text err 'no such file or folder'
 
