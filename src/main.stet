@@ -54,16 +54,20 @@ fn run(options: Options) {
   answers = options.matches.filter_map(text => questions.parse_answer(text))
   marked = revision.mark(issued, draft, answers, options.label)
   if not options.dry_run { save(options.draft.path(), draft, marked.text) }
-  print_summary(marked)
-}
-
-fn print_summary(marked: Revision) {
-  for line in [marked.title] + marked.items { Console.print(printf.replace_control_chars(line)) }
   if marked.is_repeat {
     io.print_error(
       "revmark: the draft had already been marked as this revision. If that one went to the crew, run this again with it as ISSUED."
     )
   }
+
+  print_summary(marked) catch e { fail Unprinted { reason: e, is_saved: not options.dry_run } }
+}
+
+data Unprinted { reason: io.Error, is_saved: Bool }
+
+fn print_summary(marked: Revision) {
+  lines = ([marked.title] + marked.items).map(line => printf.replace_control_chars(line) + "\n")
+  io.write_stdout(lines.join(""))
 }
 
 // Fails if the writer has saved the draft again since it was read.
@@ -83,6 +87,10 @@ fn main() -> u8 {
       Uncertain(e) => report(1, questions.describe(e.questions))
       Refusal(e) => report(2, e.message)
       io.Error(e) => report(2, "{e.unquoted()}")
+      Unprinted(e) => {
+        done = if e.is_saved { "the draft was marked, but " } else { "" }
+        report(3, "{done}the summary couldn't be printed: {e.reason.unquoted()}")
+      }
     }
   }
 
