@@ -51,7 +51,7 @@ fn run(options: Options) {
 
   issued = io.read_text(options.issued.path())
   draft = io.read_text(options.draft.path())
-  answers = options.matches.filter_map(text => questions.parse_answer(text))
+  answers = options.matches.map(text => questions.parse_answer(text) else panic("a Match parses"))
   marked = revision.mark(issued, draft, answers, options.label)
   if not options.dry_run { save(options.draft.path(), draft, marked.text) }
   if marked.is_repeat {
