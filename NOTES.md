@@ -17,6 +17,19 @@
   gains a scene.
 - **What moved, when two verses swap around a line of action?** One verse is taken to have stayed. So
   the other is starred, and the summary says that the action changed.
+- **Should a move among like scenes be raised?** Under one heading and without numbers, a cut song and
+  a new reprise are read as one scene that moved. Two reprises that trade their only differing words
+  trade numbers. The summary says "Moved", but nothing is asked. Asking would also raise true moves.
+- **How were cuts recorded before revmark?** Only a notice with one number keeps that number from being
+  used again. "24A OMITTED", a range such as #24A-24C# and a number in the boneyard don't.
+- **Should a draft with no summary be refused once there's been a revision?** It's accepted, so that the
+  writer can work in a clean copy. So `revmark blue white`, typed by mistake, marks the white copy.
+- **Should marking a draft again need an option?** An issued copy that's one revision old looks just the
+  same, and gets only a warning, after the draft is written.
+- **Should a heading straight below dialogue be raised?** With no number or blank line, it's part of the
+  speech, as Fountain says. So an issued scene that loses both is reported as omitted.
+- **Is the marked text printed as it is, or through a Fountain program?** A star goes at the end of its
+  line, even after a parenthetical or a duet's `^`. Such a program may then not recognize those.
 
 ## Rules that must always hold
 1. A scene keeps the number that it was issued with, and no two scenes get the same one.
@@ -65,7 +78,8 @@ Numbers
 - A notice in the draft is refused if it's repeated, has no number or names a scene that's still
   there. Text below a notice belongs to the scene above it.
 - A heading on the line where a comment ends is refused if a notice has to go above it.
-- When a draft is marked again, its new scenes keep the letters that they were given.
+- When a draft is marked again, its new scenes keep the letters that they were given. If one is
+  deleted before the issue, its letter is free again after the next run.
 
 Stars
 - A star stands in column 64, after a no-break space. Only such stars are cleared for the next

@@ -36,8 +36,8 @@ spec fn may_have(role: Role, number: Text?, issued: Script, issued_numbers: [Tex
   }
 }
 
-// `lettered` has the numbers that an earlier run gave to this draft's new scenes. Somebody may have
-// seen them, so they stay on those scenes and go to no others.
+// `lettered` has the numbers that the last run gave to this draft's new scenes. Somebody may have
+// seen them, so this run gives them only to the headings that still carry them.
 pub fn arrange(
   issued: Script,
   draft: Script,
