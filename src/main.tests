@@ -3,7 +3,7 @@ import sim
 import server/scenarios {
   CommandResult, check_all_or_nothing, check_concurrent, read_file, run_command, write_file,
 }
-import ./samples { barn, kitchen, numbered, roof, unnumbered }
+import ./samples { Sample, barn, kitchen, numbered, roof, unnumbered }
 
 const white = numbered([kitchen, roof])
 const edited = unnumbered([kitchen, barn])
@@ -343,5 +343,65 @@ test "the summary calls cut only what has left its scene" with scenarios {
       "{roof_top}{moon}{second_top}{sold}\n{due}",
       "{roof_top}{moon}\n{sold}{second_top}{due}",
     ).stdout.ends_with("KITCHEN - NIGHT (1 speech of JO cut)\n")
+  })
+}
+
+// A refusal exits with 2 and changes neither file, dry run or not. Returns its message.
+fn refusal_of(issued: Str, draft: Str, options: Str = "") -> Text {
+  outcome = run_on(issued, draft, options)
+  expect outcome.exit_code == 2 and outcome.stdout == ""
+  expect run_command("white draft {options} --dry-run") == outcome
+  expect read_file("white") == issued and read_file("draft") == draft
+  outcome.stderr
+}
+
+const first_issue = """
+  INT. KITCHEN - NIGHT #1#
+
+  Mara counts coins into a jar.
+
+  MARA
+  The rent is due on Friday.
+
+  EXT. ROOF - NIGHT #2#
+
+  Jo climbs out between the chimneys.
+
+  JO
+  ~Over the chimneys, under the moon
+  ~Morning is coming a little too soon
+
+  INT. STATION - DAY #3#
+
+  A porter drags a trunk.
+
+  PORTER
+  Mind your backs, please.
+
+  """
+
+const attic = Sample {
+  heading: "INT. ATTIC - NIGHT",
+  body: "Dust and hatboxes.\n\nMARA\nCome in before you wake the gulls.",
+}
+
+fn after_roof(script: Str, added: Str) -> Text {
+  script.replace("INT. STATION", "{added}INT. STATION")
+}
+
+// This is revision 1 with no stars or summary.
+fn clean_blue() -> Text {
+  after_roof(first_issue.replace("Morning", "Monday"), attic.at("2A"))
+}
+
+fn blue() -> Text { revision.mark(first_issue, clean_blue()).text }
+
+test "a scene that went out doesn't vanish because an old issued copy is named" with scenarios {
+  with_tool(() => {
+    cut = blue().cut_text(attic.heading).0 + blue()[blue().cut_text("INT. STATION").0.size..]
+    message = refusal_of(first_issue, cut)
+    expect message.contains("name its copy as ISSUED") and message.contains("add --again")
+    expect run_on(blue(), cut)
+      == CommandResult { stdout: "REVISION 2 SUMMARY\nOmitted 2A: INT. ATTIC - NIGHT\n" }
   })
 }
