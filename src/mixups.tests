@@ -1,0 +1,56 @@
+// Names the wrong files, as somebody might who has every issued copy in one folder.
+import ./refusal { Refusal }
+import ./revision
+
+type Edit = insert(u8) | cut(u8)
+type Steps = List<(Edit, u8)> where it.size <= 8
+
+// Each scene is a heading and one paragraph. No two have a word in common, so nothing is uncertain.
+const white = "INT. HALL #1#\n\nRain.\n\nINT. YARD #2#\n\nSnow.\n\n"
+
+// The writer works in the last issued copy, and never cuts its only scene.
+fn Edit.apply(self, issued: Str, new_id: Int) -> Text {
+  var paragraphs: List<Text> = issued.split_text("\n\n").map(each => "{each}")
+  headings =
+    List.filled_by(paragraphs.size, at => at).filter(at => paragraphs[at].starts_with("INT. "))
+  match self {
+    :insert(after) => {
+      paragraphs.insert(headings[after % headings.size] + 2, "INT. ROOM{new_id}\n\nw{new_id}")
+    }
+    :cut(which) => if headings.size > 1 {
+      at = headings[which % headings.size]
+      paragraphs.remove_range(at, at + 2)
+    }
+  }
+
+  paragraphs.join("\n\n")
+}
+
+// Returns each number with the heading or the notice that it's on.
+fn numbers_in(text: Str) -> Map<Text, Text> {
+  Map.of(text.lines().filter(line => line.ends_with("#")), line => {
+    (heading, number) = line.trim_suffix("#").cut_text(" #")
+    ("{number else ""}", "{heading}")
+  })
+}
+
+test "whichever issued copy is named, a number that went out is never dropped or reused" (
+  steps: Steps,
+) {
+  var copies: List<Text> = [white]
+  for id, (change, choice) in steps {
+    (last, named) = (copies[copies.size - 1], copies[choice % copies.size])
+    draft = change.apply(last, id)
+    marked = revision.mark(named, draft) catch Refusal(_) {
+      expect named != last
+      revision.mark(last, draft)
+    }
+
+    now = numbers_in(marked.text)
+    for number, heading in numbers_in(last) {
+      expect now.get(number) == heading or now.get(number) == ".OMITTED"
+    }
+
+    copies.push(marked.text)
+  }
+}
