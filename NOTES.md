@@ -24,8 +24,6 @@
   used again. "24A OMITTED", a range such as #24A-24C# and a number in the boneyard don't.
 - **Should a draft with no summary be refused once there's been a revision?** It's accepted, so that the
   writer can work in a clean copy. So `revmark blue white`, typed by mistake, marks the white copy.
-- **Should marking a draft again need an option?** An issued copy that's one revision old looks just the
-  same, and gets only a warning, after the draft is written.
 - **Should a heading straight below dialogue be raised?** With no number or blank line, it's part of the
   speech, as Fountain says. So an issued scene that loses both is reported as omitted.
 - **Is the marked text printed as it is, or through a Fountain program?** A star goes at the end of its
@@ -45,6 +43,7 @@
 8. A line of dialogue or lyrics that's shortened by a cut is starred, whatever happens to its neighbors.
 9. Rewrapping a song, or changing only the action within it, never stars a lyric.
 10. The summary calls nothing cut that only moved within its scene.
+11. A revision's summary is never replaced by another of the same number without `--again`.
 
 ## Other rules
 Matching

@@ -164,10 +164,16 @@ fn History.mark(self, style: Style) -> Text {
 }
 
 // Answers each question that's raised.
-fn mark_truthfully(issued: Str, draft: Str, truth: [Answer], given: [Answer] = []) -> Text {
-  marked = revision.mark(issued, draft, given) catch Uncertain(e) {
+fn mark_truthfully(
+  issued: Str,
+  draft: Str,
+  truth: [Answer],
+  given: [Answer] = [],
+  again: Bool = false,
+) -> Text {
+  marked = revision.mark(issued, draft, given, again: again) catch Uncertain(e) {
     asked = truth.filter(answer => e.questions.any(each => each.scene.position == answer.line))
-    return mark_truthfully(issued, draft, truth, given + asked)
+    return mark_truthfully(issued, draft, truth, given + asked, again)
   }
 
   marked.text
@@ -176,7 +182,7 @@ fn mark_truthfully(issued: Str, draft: Str, truth: [Answer], given: [Answer] = [
 // A twin that's in doubt may be raised, even though it now has a number.
 fn History.check_second_run(self, marked: Str) {
   if not @are_twins_in_doubt or not @scenes.any(scene => scene.sort == :twin) {
-    expect revision.mark(@issued, marked).text == marked
+    expect revision.mark(@issued, marked, again: true).text == marked
     return
   }
 
@@ -187,7 +193,8 @@ fn History.check_second_run(self, marked: Str) {
     truth.push(Answer { line: index + 1, number: if is_issued { number } else { none } })
   }
 
-  expect above_summary(mark_truthfully(@issued, marked, truth)) == above_summary(marked)
+  expect above_summary(mark_truthfully(@issued, marked, truth, again: true))
+    == above_summary(marked)
 }
 
 fn above_summary(text: Str) -> Text { text.cut_text("[[revmark").0 }

@@ -17,6 +17,7 @@ data Options {
   draft: cli.File,
   // say that the heading on that line of DRAFT is that issued scene, or "new"
   matches: List<Match>,
+  again: Bool,    // DRAFT is already marked as this revision, which hasn't gone out
   dry_run: Bool,  // print the summary, and write nothing
   label: Label?,  // a name for the revision in its summary, such as "Blue, 7 January"
 }
@@ -52,7 +53,7 @@ fn run(options: Options) {
   issued = io.read_text(options.issued.path())
   draft = io.read_text(options.draft.path())
   answers = options.matches.map(text => questions.parse_answer(text) else panic("a Match parses"))
-  marked = revision.mark(issued, draft, answers, options.label)
+  marked = revision.mark(issued, draft, answers, options.label, options.again)
   if not options.dry_run { save(options.draft.path(), draft, marked.text) }
   if marked.is_repeat {
     io.print_error(

@@ -51,11 +51,12 @@ test "files that can't be used are reported" with scenarios {
 }
 
 test "whatever fails, the draft is as typed or fully marked" with scenarios {
-  with_tool(() => check_all_or_nothing("white draft"))
+  with_tool(() => check_all_or_nothing(each("white draft", "white draft --again")))
 }
 
 test "two runs at once act as if one ran after the other" with scenarios {
-  with_tool(() => check_concurrent("white draft", "white draft", busy: ["changed"]))
+  command = each("white draft", "white draft --again")
+  with_tool(() => check_concurrent(command, command, busy: ["changed"]))
 }
 
 const rewritten = kitchen.at("1") + "{roof.heading} #2#\n\nJO\n~A different tune\n"
@@ -84,7 +85,7 @@ test "an uncertain match is raised, and nothing is written until it's answered" 
       .ends_with("Confirmed by hand {number}: {roof.heading}\n")
     marked = read_file("draft")
     expect marked is some(text) and text.contains("{roof.heading} #{number}#")
-    expect run_command("white draft").exit_code == 0 and read_file("draft") == marked
+    expect run_command("white draft --again").exit_code == 0 and read_file("draft") == marked
   })
 }
 
@@ -403,5 +404,28 @@ test "a scene that went out doesn't vanish because an old issued copy is named" 
     expect message.contains("name its copy as ISSUED") and message.contains("add --again")
     expect run_on(blue(), cut)
       == CommandResult { stdout: "REVISION 2 SUMMARY\nOmitted 2A: INT. ATTIC - NIGHT\n" }
+  })
+}
+
+test "a revision that hasn't gone out is marked over with --again" with scenarios {
+  with_tool(() => {
+    outcome = run_on(first_issue, blue().replace("Friday", "Sunday"), "--again")
+    expect outcome.exit_code == 0 and outcome.stdout == """
+      REVISION 1 SUMMARY
+      Changed 1: INT. KITCHEN - NIGHT (1 line starred)
+      Changed 2: EXT. ROOF - NIGHT (1 line starred)
+      Added 2A: INT. ATTIC - NIGHT (2 lines starred)
+
+      """
+  })
+}
+
+test "a summary that's empty or typed in still shows that the draft was marked" with scenarios {
+  with_tool(() => {
+    emptied = clean_blue() + "[[revmark: revision 1]]\n[[revmark: end 00000000]]\n"
+    expect refusal_of(first_issue, emptied).contains("add --again")
+    typed_in = blue().replace("Added", "Ask Bob. Added")
+    expect refusal_of(first_issue, typed_in).contains("add --again")
+    expect refusal_of(first_issue, typed_in, "--again").contains("has been typed in")
   })
 }

@@ -27,6 +27,7 @@ pub fn mark(
   draft_text: Str,
   answers: [Answer] = [],
   label: Str? = none,
+  again: Bool = false,  // The draft's revision hasn't gone out, so it may be marked over.
 ) -> Revision {
   claim if succeeds {
     last matching.decide returned matched
@@ -36,7 +37,7 @@ pub fn mark(
   issued = document.read_issued(issued_text)
   draft = document.read(draft_text, "the draft")
   number = Int(issued.summary?.revision else 0) + 1
-  earlier = earlier_items(draft, number)
+  earlier = earlier_items(draft, number, again)
 
   var settled = questions.resolve(answers, issued.script, draft.script)
   recall_answers(edit settled, earlier, issued.script, draft.script)
@@ -55,13 +56,21 @@ pub fn mark(
 }
 
 // Returns what the draft's summary says, if the draft has already been marked as this revision.
-fn earlier_items(draft: Document, number: Int) -> List<Text> {
+fn earlier_items(draft: Document, number: Int, again: Bool) -> List<Text> {
   found = draft.summary else return []
   if found.revision != number and found.revision != number - 1 {
     fail Refusal {
       message: "the draft comes from revision {found.revision}, but the issued copy is "
         + (if number == 1 { "unrevised" } else { "revision {number - 1}" })
         + "; name the last issued copy first, and then a draft that was made from it",
+    }
+  }
+
+  // This comes first, since the next refusal says to delete the summary that shows it.
+  if found.revision == number and not again {
+    fail Refusal {
+      message: "the draft is already marked as revision {number}; if that revision went out, "
+        + "name its copy as ISSUED, and if not, add --again",
     }
   }
 

@@ -108,11 +108,15 @@ test "each revision replaces the summary of the one before" {
 }
 
 test "marking a draft again changes nothing, and its letters stay with their scenes" {
-  again = mark(white, blue())
+  again = mark(white, blue(), again: true)
   expect again.text == blue() and again.is_repeat
-  inserted = mark(white, blue().replace("{barn.heading} #", "{theatre.plain()}{barn.heading} #"))
+  inserted = mark(
+    white,
+    blue().replace("{barn.heading} #", "{theatre.plain()}{barn.heading} #"),
+    again: true,
+  )
   expect added_numbers(inserted.items) == ["A2A", "2A"]
-  replaced = mark(white, blue().replace("{barn.heading} #2A#", "INT. SHED"))
+  replaced = mark(white, blue().replace("{barn.heading} #2A#", "INT. SHED"), again: true)
   expect added_numbers(replaced.items) == ["2B"]
 }
 
@@ -132,7 +136,8 @@ test "words that are typed in or after the summary aren't lost" {
 test "an answer can be changed before the issue, and isn't carried into the next revision" {
   draft = kitchen.at("1") + barn.at("2")
   same = mark(white, draft, [Answer { line: 7, number: "2" }]).text
-  expect added_numbers(mark(white, same, [Answer { line: 7, number: none }]).items) == ["2A"]
+  expect added_numbers(mark(white, same, [Answer { line: 7, number: none }], again: true).items)
+    == ["2A"]
   expect mark(same, same.replace("Who let these geese out?", "Hay!")) fails matching.Uncertain {
     ..,
   }
@@ -140,12 +145,12 @@ test "an answer can be changed before the issue, and isn't carried into the next
 
 test "a recorded answer doesn't stand for two scenes that have its number" {
   same = mark(white, kitchen.at("1") + barn.at("2"), [Answer { line: 7, number: "2" }]).text
-  expect mark(white, barn.at("2") + same) fails matching.Uncertain { .. }
+  expect mark(white, barn.at("2") + same, again: true) fails matching.Uncertain { .. }
 }
 
 test "a recorded answer gives way when another scene is said to have its number" {
   same = mark(white, kitchen.at("1") + barn.at("2"), [Answer { line: 7, number: "2" }]).text
-  again = mark(white, theatre.plain() + same, [Answer { line: 1, number: "2" }])
+  again = mark(white, theatre.plain() + same, [Answer { line: 1, number: "2" }], again: true)
   expect again.text.starts_with(theatre.at("2")) and added_numbers(again.items) == ["1A"]
 }
 
@@ -175,11 +180,11 @@ test "a cut scene's number doesn't go to a like scene in another place without a
     kitchen.at("1") + ".OMITTED #2#\n\n{kept}{cemetery.heading} #4A#"
   )
   expect replaced.items[0] == "Omitted 2: EXT. PIER - DAY"
-  expect mark(issued, replaced.text).text == replaced.text
+  expect mark(issued, replaced.text, again: true).text == replaced.text
 
   relocated = mark(issued, draft, [Answer { line: 16, number: "2" }])
   expect relocated.text.starts_with(kitchen.at("1") + kept + cemetery.at("2"))
-  expect mark(issued, relocated.text).text == relocated.text
+  expect mark(issued, relocated.text, again: true).text == relocated.text
 }
 
 test "a scene's heading can change without a question only under its own number" {
@@ -198,7 +203,7 @@ test "an issued number isn't passed over because its heading lacks a period" {
 test "a new scene keeps its letter after the summary is rewrapped" {
   rewrapped = blue().replace("\nAdded", " Added")
   draft = rewrapped.replace("{barn.heading} #", "{theatre.plain()}{barn.heading} #")
-  expect marked(white, draft).contains("{barn.heading} #2A#")
+  expect mark(white, draft, again: true).text.contains("{barn.heading} #2A#")
 }
 
 test "a draft is marked the same however its summary is wrapped" (breaks: [Bool; 32]) {
@@ -213,7 +218,8 @@ test "a draft is marked the same however its summary is wrapped" (breaks: [Bool;
     rewrapped += word + if breaks[at % breaks.size] { "\n" } else { "  " }
   }
 
-  expect mark(white, draft.replace(items, rewrapped)) == mark(white, draft)
+  expect mark(white, draft.replace(items, rewrapped), again: true)
+    == mark(white, draft, again: true)
 }
 
 test "a heading can't become one of the summary's fences by gaining a number" {
