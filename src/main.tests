@@ -429,3 +429,10 @@ test "a summary that's empty or typed in still shows that the draft was marked" 
     expect refusal_of(first_issue, typed_in, "--again").contains("has been typed in")
   })
 }
+
+test "swapped files don't spoil the locked copy" with scenarios {
+  with_tool(() => {
+    message = refusal_of(blue(), first_issue, each("", "--again"))
+    expect message.contains("may be swapped") and message.contains("--clean")
+  })
+}
