@@ -54,3 +54,19 @@ test "whichever issued copy is named, a number that went out is never dropped or
     copies.push(marked.text)
   }
 }
+
+test "whichever two issued copies are named, in either order, neither is marked" (
+  changes: [Edit; 4],
+) {
+  var copies: List<Text> = [white]
+  for id, change in changes {
+    last = copies[copies.size - 1]
+    copies.push(revision.mark(last, change.apply(last, id)).text)
+  }
+
+  for first in copies {
+    for second in copies {
+      if first != second { expect revision.mark(first, second) fails Refusal { .. } }
+    }
+  }
+}
