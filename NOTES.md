@@ -22,8 +22,6 @@
   trade numbers. The summary says "Moved", but nothing is asked. Asking would also raise true moves.
 - **How were cuts recorded before revmark?** Only a notice with one number keeps that number from being
   used again. "24A OMITTED", a range such as #24A-24C# and a number in the boneyard don't.
-- **Should a draft with no summary be refused once there's been a revision?** It's accepted, so that the
-  writer can work in a clean copy. So `revmark blue white`, typed by mistake, marks the white copy.
 - **Should a heading straight below dialogue be raised?** With no number or blank line, it's part of the
   speech, as Fountain says. So an issued scene that loses both is reported as omitted.
 - **Is the marked text printed as it is, or through a Fountain program?** A star goes at the end of its
@@ -39,7 +37,8 @@
    other, apart from README.md's limit on a replaced word that wraps. Rewrapping alone, verse breaks
    included, never earns a star.
 6. The writer's words stay exactly as typed.
-7. The issued copy is never changed, and the draft is never left half marked.
+7. The issued copy is never changed, and the draft is never left half marked. Swapped files are refused,
+   unless both have the same revision's summary, neither has one, or an option says to go on.
 8. A line of dialogue or lyrics that's shortened by a cut is starred, whatever happens to its neighbors.
 9. Rewrapping a song, or changing only the action within it, never stars a lyric.
 10. The summary calls nothing cut that only moved within its scene.
@@ -125,4 +124,4 @@ The summary
   even joined to another speech, but not on a line that has new words. Each gained copy accounts for one
   that's lost. If it took the place of another, that one is reported as cut.
 - A draft is refused if its summary has been typed in, or is from any revision but this one or the
-  issued one. A draft with no summary is accepted.
+  issued one.

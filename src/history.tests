@@ -163,17 +163,11 @@ fn History.mark(self, style: Style) -> Text {
   mark_truthfully(@issued, style.encode(draft), truth, answers)
 }
 
-// Answers each question that's raised.
-fn mark_truthfully(
-  issued: Str,
-  draft: Str,
-  truth: [Answer],
-  given: [Answer] = [],
-  again: Bool = false,
-) -> Text {
-  marked = revision.mark(issued, draft, given, again: again) catch Uncertain(e) {
+// Answers each question that's raised. The draft may be clean, or already marked.
+fn mark_truthfully(issued: Str, draft: Str, truth: [Answer], given: [Answer] = []) -> Text {
+  marked = revision.mark(issued, draft, given, again: true, clean: true) catch Uncertain(e) {
     asked = truth.filter(answer => e.questions.any(each => each.scene.position == answer.line))
-    return mark_truthfully(issued, draft, truth, given + asked, again)
+    return mark_truthfully(issued, draft, truth, given + asked)
   }
 
   marked.text
@@ -193,8 +187,7 @@ fn History.check_second_run(self, marked: Str) {
     truth.push(Answer { line: index + 1, number: if is_issued { number } else { none } })
   }
 
-  expect above_summary(mark_truthfully(@issued, marked, truth, again: true))
-    == above_summary(marked)
+  expect above_summary(mark_truthfully(@issued, marked, truth)) == above_summary(marked)
 }
 
 fn above_summary(text: Str) -> Text { text.cut_text("[[revmark").0 }

@@ -18,6 +18,7 @@ data Options {
   // say that the heading on that line of DRAFT is that issued scene, or "new"
   matches: List<Match>,
   again: Bool,    // DRAFT is already marked as this revision, which hasn't gone out
+  clean: Bool,    // DRAFT was written in a clean copy, with no revision summary
   dry_run: Bool,  // print the summary, and write nothing
   label: Label?,  // a name for the revision in its summary, such as "Blue, 7 January"
 }
@@ -53,7 +54,8 @@ fn run(options: Options) {
   issued = io.read_text(options.issued.path())
   draft = io.read_text(options.draft.path())
   answers = options.matches.map(text => questions.parse_answer(text) else panic("a Match parses"))
-  marked = revision.mark(issued, draft, answers, options.label, options.again)
+  marked =
+    revision.mark(issued, draft, answers, options.label, again: options.again, clean: options.clean)
   if not options.dry_run { save(options.draft.path(), draft, marked.text) }
   if marked.is_repeat {
     io.print_error(

@@ -436,3 +436,48 @@ test "swapped files don't spoil the locked copy" with scenarios {
     expect message.contains("may be swapped") and message.contains("--clean")
   })
 }
+
+test "a draft that was written in a clean copy is marked with --clean" with scenarios {
+  with_tool(() => {
+    expect run_on(blue(), clean_blue().replace("backs", "heads"), "--clean") == CommandResult {
+      stdout: "REVISION 2 SUMMARY\nChanged 3: INT. STATION - DAY (1 line starred)\n",
+    }
+  })
+}
+
+type Need = nothing | again | clean | other_files
+
+// What it takes to mark one revision against another. Revision 0 has no summary.
+table needs(issued: Int, draft: Int) -> Need {
+  0 | 0 => :nothing
+  0 | 1 => :again
+  1 | 0 => :clean
+  1 | 1 => :nothing
+  1 | 2 => :again
+  2 | 0 => :clean
+  2 | 2 => :nothing
+  _ | _ => :other_files
+}
+
+test "each option lifts only its own refusal, and otherwise changes nothing" with scenarios {
+  with_tool(() => {
+    copies: List<Text> = [first_issue, blue(), revision.mark(blue(), blue()).text]
+    (was, now) = (each(0..3), each(0..3))
+    (issued, draft) = (copies[was], copies[now].replace("Friday", "Sunday"))
+    for options in ["", "--again", "--clean", "--again --clean"] {
+      is_allowed = match needs(was, now) {
+        :nothing => true
+        :again => options.contains("--again")
+        :clean => options.contains("--clean")
+        :other_files => false
+      }
+
+      if is_allowed {
+        expect run_on(issued, draft, options).exit_code == 0
+        expect read_file("draft") == revision.mark(issued, draft, again: true, clean: true).text
+      } else {
+        _ = refusal_of(issued, draft, options)
+      }
+    }
+  })
+}

@@ -65,9 +65,10 @@ test "a notice's blank line doesn't turn the end of a speech into a heading" {
   check_odd_draft("\r\nINT. HALL\r\nINT. HALL")
 }
 
-// Takes each scene that's raised for a new one. Returns none if the draft is refused.
+// Marks a clean draft, and takes each scene that's raised for a new one. Returns none if the draft
+// is refused.
 fn mark_anyway(issued: Str, draft: Str, answers: [Answer]) -> Revision? {
-  revision.mark(issued, draft, answers) catch failure {
+  revision.mark(issued, draft, answers, clean: true) catch failure {
     match failure {
       Uncertain(e) => mark_anyway(
         issued,

@@ -28,6 +28,7 @@ pub fn mark(
   answers: [Answer] = [],
   label: Str? = none,
   again: Bool = false,  // The draft's revision hasn't gone out, so it may be marked over.
+  clean: Bool = false,  // The draft was written in a copy with no summary.
 ) -> Revision {
   claim if succeeds {
     last matching.decide returned matched
@@ -36,6 +37,13 @@ pub fn mark(
 
   issued = document.read_issued(issued_text)
   draft = document.read(draft_text, "the draft")
+  if issued.summary is not none and draft.summary is none and not clean {
+    fail Refusal {
+      message: "the issued copy has a revision summary and the draft has none, so the files may be "
+        + "swapped; name the issued copy first, or add --clean if the draft was written in a clean copy",
+    }
+  }
+
   number = Int(issued.summary?.revision else 0) + 1
   earlier = earlier_items(draft, number, again)
 
