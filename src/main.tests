@@ -481,3 +481,18 @@ test "each option lifts only its own refusal, and otherwise changes nothing" wit
     }
   })
 }
+
+test "a cut that was recorded by hand doesn't lose its number" with scenarios {
+  with_tool(() => {
+    issued = after_roof(first_issue, each("2A OMITTED", "SCENE 2A OMITTED", "OMITTED 2A") + "\n\n")
+    draft = after_roof(first_issue, attic.plain())
+    message = refusal_of(issued, draft, each("", "--again --clean"))
+    expect message.contains("line 16 of the issued copy")
+    expect message.contains("one .OMITTED #24# for each number") and message.contains("! in front")
+    expect refusal_of(first_issue, issued).contains("line 16 of the draft")
+
+    expect run_on(after_roof(first_issue, ".OMITTED #2A#\n\n"), draft) == CommandResult {
+      stdout: "REVISION 1 SUMMARY\nAdded 2B: INT. ATTIC - NIGHT (2 lines starred)\n",
+    }
+  })
+}
