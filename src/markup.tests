@@ -149,3 +149,46 @@ test "a draft with any scrap of a fence is marked, or refused as damaged" {
 
   for at, typed in line.lines() { expect marked.text.lines()[at + 2].starts_with(typed.trim()) }
 }
+
+table Cut  | text: Str {
+  leading  | "1A OMITTED"
+  trailing | "OMITTED 1A"
+  wordy    | "SCENE 1A OMITTED."
+  several  | "SCS. 1A-1C, 4 (OMITTED)"
+  joined   | "1A—OMITTED"
+  margins  | "1A\tOMITTED\t1A"
+  hashed   | "#1A OMITTED"
+  titled   | "MONTAGE [[the train]] 1A - OMITTED"
+}
+
+// What stands above and below it. With a line straight below, Fountain takes it for a name.
+table Setting | above: Str         | below: Str {
+  apart       | "\nRain.\n\n"      | "\n"
+  listed      | "\n"               | "1D OMITTED\n"
+  headed      | ""                 | "Wheels.\n"
+  noticed     | "\n.OMITTED #9#\n" | ""
+  outlined    | "\n# Act two\n"    | ""
+  sung        | "\nJO\n~La\n\n"    | "\n~La\n"
+}
+
+fn refusal_of(issued: Str, draft: Str) -> Text {
+  _ = revision.mark(issued, draft, [Answer { line: 1, number: "1" }]) catch Refusal(e) {
+    return e.message
+  }
+
+  "accepted"
+}
+
+test "however a cut is recorded in capitals, its number isn't left free" {
+  (cut, dress, setting) = (each(Cut.all), each(Dress.all), each(Setting.all))
+  top = "INT. BARN #1#\n{setting.above}{dress.before}"
+  recorded = "{top}{cut.text}{dress.after}\n{setting.below}"
+  line = top.count("\n") + 1
+  expect refusal_of(recorded, "INT. BARN #1#\n\nEXT. YARD\n")
+    .contains("line {line} of the issued copy")
+
+  // With a period in front it's a heading, which needs no number in a draft.
+  if dress != :forced {
+    expect refusal_of("INT. BARN #1#\n", recorded).contains("line {line} of the draft")
+  }
+}
