@@ -20,8 +20,6 @@
 - **Should a move among like scenes be raised?** Under one heading and without numbers, a cut song and
   a new reprise are read as one scene that moved. Two reprises that trade their only differing words
   trade numbers. The summary says "Moved", but nothing is asked. Asking would also raise true moves.
-- **How were cuts recorded before revmark?** Only a notice with one number keeps that number from being
-  used again. "24A OMITTED", a range such as #24A-24C# and a number in the boneyard don't.
 - **Should a heading straight below dialogue be raised?** With no number or blank line, it's part of the
   speech, as Fountain says. So an issued scene that loses both is reported as omitted.
 - **Is the marked text printed as it is, or through a Fountain program?** A star goes at the end of its
@@ -30,7 +28,9 @@
 ## Rules that must always hold
 1. A scene keeps the number that it was issued with, and no two scenes get the same one.
 2. An issued number is never given to another scene, even after a cut. A scene under a different
-   heading gets one only if the writer left that number on it, or somebody confirmed the match.
+   heading gets one only if the writer left that number on it, or somebody confirmed the match. Only a
+   heading or a notice protects a number: a range such as #24A-24C#, a number in the boneyard and a cut
+   recorded by hand in words that aren't refused don't.
 3. Every issued number is still in the script, once: on its scene or on an omitted notice.
 4. Nothing is written while a scene's match is uncertain.
 5. Every line with new words in dialogue or lyrics is starred, and adding or rewording a line stars no
@@ -71,6 +71,8 @@ Numbers
   digit, as in C#-F#.
 - Either copy is refused if a paragraph's first line ends in a number with a digit, such as #24A#, and
   isn't a heading or a notice. A `!` in front says that it's action.
+- A cut recorded by hand is refused even if Fountain reads it as a name, a section or a synopsis, as in
+  `#2A OMITTED`. A lyric never is, and nor are dialogue, comments and the title page.
 - A new scene in a cut scene's place comes after its notice, and is lettered from it.
 - The notices are the record of cut numbers, so one that's deleted from the draft is put back.
 - A notice in the draft is refused if it's repeated, has no number or names a scene that's still

@@ -25,7 +25,15 @@ pub fn read(source: Str, name: Str) -> Document {
     fail Refusal { message: "{name} has no scene headings; is it a Fountain script?" }
   }
 
-  // The crew would take it for a scene's number, and nothing would keep it from being used again.
+  // The crew would take either of these for a scene's number, and nothing would keep it from being
+  // used again.
+  if parsed.stray_cut() is some(line) {
+    fail Refusal {
+      message: "line {line.position} of {name} records a cut, but isn't an omitted notice; "
+        + "write one .OMITTED #24# for each number, or put ! in front if it's action",
+    }
+  }
+
   if parsed.stray_number() is some(line) {
     fail Refusal {
       message: "line {line.position} of {name} has a scene number, but isn't a heading; "

@@ -183,12 +183,14 @@ test "however a cut is recorded in capitals, its number isn't left free" {
   (cut, dress, setting) = (each(Cut.all), each(Dress.all), each(Setting.all))
   top = "INT. BARN #1#\n{setting.above}{dress.before}"
   recorded = "{top}{cut.text}{dress.after}\n{setting.below}"
-  line = top.count("\n") + 1
+
+  // With a period in front it's a heading, which needs a number only in the issued copy. A cut
+  // that's listed below it is found first.
+  is_heading = dress == :forced and cut != :hashed
+  line = top.count("\n") + if is_heading and setting == :listed { 2 } else { 1 }
   expect refusal_of(recorded, "INT. BARN #1#\n\nEXT. YARD\n")
     .contains("line {line} of the issued copy")
-
-  // With a period in front it's a heading, which needs no number in a draft.
-  if dress != :forced {
+  if not is_heading {
     expect refusal_of("INT. BARN #1#\n", recorded).contains("line {line} of the draft")
   }
 }

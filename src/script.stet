@@ -84,25 +84,35 @@ pub fn Line.takes_number(self) -> Bool { @kind is :heading | :notice }
 
 // Returns the first line that opens a paragraph and ends in a scene number, but isn't a heading.
 pub fn Script.stray_number(self) -> read Line? {
+  @first_opener(line => line.kind != :unprinted and looks_numbered(line.printed))
+}
+
+// Returns the first line that opens a paragraph and records a cut, but isn't a notice.
+pub fn Script.stray_cut(self) -> read Line? { @first_opener(line => looks_omitted(line.printed)) }
+
+// Searches each paragraph's first line, if it's action, a name, a section or a synopsis. It passes
+// over one that begins with !, since in Fountain that insists on action.
+fn Script.first_opener(self, is_wanted: fn(Line) -> Bool) -> read Line? {
   var is_mid_paragraph = false
   for line in @lines {
-    if line.kind == :unprinted { continue }
-    if line.kind is :action | :cue and not is_mid_paragraph and looks_numbered(line.printed) {
-      return line
-    }
-
-    is_mid_paragraph = line.kind == :action
+    is_opener = line.kind is :action | :cue | :unprinted and not is_mid_paragraph
+    if is_opener and not line.printed.starts_with("!") and is_wanted(line) { return line }
+    if line.kind != :unprinted { is_mid_paragraph = line.kind == :action }
   }
 
   none
 }
 
-// Emphasis or a star typed by hand may follow the number. In Fountain, ! insists on action.
+fn looks_omitted(printed: Str) -> Bool {
+  printed.bytes.any(b => b.is_digit())
+    and is_in_capitals(printed)
+    and unicode.split_where(printed, c => not unicode.is_letter(c)).has("OMITTED")
+}
+
+// Emphasis or a star typed by hand may follow the number.
 fn looks_numbered(printed: Str) -> Bool {
   bare = unicode.trim(unicode.trim_where(printed, c => c is ' ' | '*' | '_' | '<'))
-  not printed.starts_with("!")
-    and cut_number(bare).1 is some(number)
-    and number.bytes.any(b => b.is_digit())
+  cut_number(bare).1 is some(number) and number.bytes.any(b => b.is_digit())
 }
 
 // Returns where a scene is set, without INT. or EXT. or the time of day.

@@ -51,3 +51,23 @@ test "a comment's blank line sets a heading apart, and ends a speech if the comm
   expect kinds("JO\nGo.\n/*\n\n*/ Now.") == "cue speech unprinted unprinted speech"
   expect kinds("JO\nGo.\n/*\n\n*/\nShe goes.") == "cue speech unprinted blank unprinted action"
 }
+
+test "a cut isn't stray in dialogue, a comment, the title page, a heading or a notice" {
+  text = each(
+    "JO\nPAGE 12 OMITTED?",
+    "~PAGE 12 OMITTED",
+    "/*\n\n2A OMITTED\n*/",
+    "[[2A OMITTED]]",
+    "BANG 2 [[OMITTED]]",
+    "TITLE: GEESE\nNOTES: 2A OMITTED",
+    "REVISION: 2A OMITTED",
+    "INT. ROOM 2 - OMITTED #2#",
+    "OMITTED #2#",
+  )
+  expect read(text).stray_cut() is none
+}
+
+test "action is a stray cut only if it opens with capitals, the word OMITTED and a digit" {
+  text = each("!2A OMITTED", "She reads\n2A OMITTED", "Page 2 OMITTED", "OMITTED", "2 UNOMITTED")
+  expect read(text).stray_cut() is none
+}
