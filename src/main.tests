@@ -496,3 +496,15 @@ test "a cut that was recorded by hand doesn't lose its number" with scenarios {
     }
   })
 }
+
+test "a missing blank line doesn't hide a scene" with scenarios {
+  with_tool(() => {
+    options = each("", "--again --clean")
+    draft = first_issue.replace("\nEXT. ROOF - NIGHT #2#", "EXT. ROOF - NIGHT")
+    message = refusal_of(first_issue, draft, options)
+    expect message.contains("line 7 of the draft") and message.contains("put a blank line above it")
+    expect message.contains("join it to the line above if it's spoken")
+    added = first_issue.replace("too soon\n", "too soon\n{attic.plain()}")
+    expect refusal_of(first_issue, added, options).contains("line 15 of the draft")
+  })
+}
