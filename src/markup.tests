@@ -194,3 +194,38 @@ test "however a cut is recorded in capitals, its number isn't left free" {
     expect refusal_of("INT. BARN #1#\n", recorded).contains("line {line} of the draft")
   }
 }
+
+table Said | text: Str                   | is_words: Bool {
+  spoken   | "Go home."                  | true
+  shouted  | "GO HOME!"                  | true
+  sung     | "~Go home"                  | true
+  echoed   | "~(go home)"                | true
+  muttered | "Go home (and\nstay there)" | true
+  prompted | "(beat) Go home."           | true
+  framed   | "(beat) Go home. (sighs)"   | true
+  noted    | "Go home. [[a\nb]]"         | true
+  aside    | "(reading)"                 | false
+  wrapped  | "(reading\nit\naloud)"      | false
+  nested   | "(reading (badly))"         | false
+  starred  | "(reading)   *"             | false
+  queried  | "(reading) [[aloud?]]"      | false
+}
+
+// A note may stand between them, since it doesn't print.
+test "a heading below a speech is refused, unless it's read out after a name or a parenthetical" (
+  speech: List<Said>,
+  has_note: Bool,
+  is_windows: Bool,
+) {
+  above = "INT. BARN #1#\n\nJO\n"
+    + speech.map(said => "{said.text}\n").join("")
+    + if has_note { "[[a]]\n" } else { "" }
+  typed = "{above}{each("INT.", "EXT.")} YARD - DAY\n\nWheels.\n"
+  draft = if is_windows { typed.replace("\n", "\r\n") } else { typed }
+  outcome = refusal_of("INT. BARN #1#\n", draft)
+  if speech.last()?.is_words else false {
+    expect outcome.starts_with("line {above.count("\n") + 1} of the draft")
+  } else {
+    expect outcome == "accepted"
+  }
+}
