@@ -20,8 +20,6 @@
 - **Should a move among like scenes be raised?** Under one heading and without numbers, a cut song and
   a new reprise are read as one scene that moved. Two reprises that trade their only differing words
   trade numbers. The summary says "Moved", but nothing is asked. Asking would also raise true moves.
-- **Should a heading straight below dialogue be raised?** With no number or blank line, it's part of the
-  speech, as Fountain says. So an issued scene that loses both is reported as omitted.
 - **Is the marked text printed as it is, or through a Fountain program?** A star goes at the end of its
   line, even after a parenthetical or a duet's `^`. Such a program may then not recognize those.
 
@@ -62,7 +60,10 @@ Matching
 - A scene in the `/* boneyard */` is cut. Comments, sections, synopses and the title page aren't
   compared.
 - A line in capitals that begins with INT. or EXT. is a heading even with no blank line above it,
-  except straight below dialogue, where it's part of the speech.
+  except within a speech, where it needs a number. Without one it's speech in the issued copy. The draft
+  is refused, unless it's straight below a name or a parenthetical. A comment between them doesn't count.
+- For that, a parenthetical may be wrapped, but has to close and have its lines to itself. So
+  `(beat) Go. (sighs)` is dialogue.
 
 Numbers
 - After 24 come 24A to 24Z, with I and O, and then 24AA. That holds at the script's end too. A1 comes

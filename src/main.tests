@@ -508,3 +508,37 @@ test "a missing blank line doesn't hide a scene" with scenarios {
     expect refusal_of(first_issue, added, options).contains("line 15 of the draft")
   })
 }
+
+test "a heading that's spoken is read as before in the issued copy" with scenarios {
+  with_tool(() => {
+    issued = first_issue.replace("Friday.", "Friday.\nINT. BARN - DAY")
+    expect refusal_of(issued, issued).contains("line 7 of the draft")
+    expect run_on(issued, issued.replace("\nINT. BARN", " INT. BARN"))
+      == CommandResult { stdout: "REVISION 1 SUMMARY\nNo changes.\n" }
+  })
+}
+
+test "action and speech may look like a cut or a heading" with scenarios {
+  with_tool(() => {
+    alike = "!PAGE 12 OMITTED FROM THE LEDGER\n\nMARA\nPAGE 12 OMITTED?\n\n"
+      + "JO\n(reading)\nINT. BARN - DAY\n\n"
+    issued = first_issue.replace("EXT. ROOF", "{alike}EXT. ROOF")
+    expect run_on(issued, after_roof(issued, attic.plain()), "--again --clean") == CommandResult {
+      stdout: "REVISION 1 SUMMARY\nAdded 2A: INT. ATTIC - NIGHT (2 lines starred)\n",
+    }
+  })
+}
+
+test "each refusal comes before any question about a match" with scenarios {
+  with_tool(() => {
+    marked = revision.mark(white, white).text
+    expect run_on(white, rewritten).exit_code == 1
+    (issued, draft, words) = each(
+      (white, marked.replace(white, "{rewritten}\n"), "--again"),
+      (marked, rewritten, "--clean"),
+      (white + "2A OMITTED\n", rewritten, "records a cut"),
+      (white, rewritten + "INT. HALL\n", "looks like a heading"),
+    )
+    expect refusal_of(issued, draft).contains(words)
+  })
+}

@@ -36,6 +36,7 @@ table Fragment   | text: Str {
 fn is_about_markup(refused: Refusal) -> Bool {
   refused.message.starts_with("a comment ends")
     or refused.message.contains("of the draft has a scene number, but")
+    or refused.message.contains("of the draft looks like a heading, but")
 }
 
 fn check_odd_draft(ending: Str) {
@@ -62,7 +63,7 @@ test "a notice isn't hidden in a boneyard that ends on the next heading's line" 
 }
 
 test "a notice's blank line doesn't turn the end of a speech into a heading" {
-  check_odd_draft("\r\nINT. HALL\r\nINT. HALL")
+  check_odd_draft(each("\r\nINT. HALL\r\nINT. HALL", "\r\n(reading)\r\nINT. HALL"))
 }
 
 // Marks a clean draft, and takes each scene that's raised for a new one. Returns none if the draft

@@ -47,6 +47,14 @@ pub fn mark(
   number = Int(issued.summary?.revision else 0) + 1
   earlier = earlier_items(draft, number, again)
 
+  // This waits until the files seem to be the right ones, so that nobody mends a locked copy.
+  if draft.script.buried_heading() is some(line) {
+    fail Refusal {
+      message: "line {line.position} of the draft looks like a heading, but is part of a speech; "
+        + "put a blank line above it, or join it to the line above if it's spoken",
+    }
+  }
+
   var settled = questions.resolve(answers, issued.script, draft.script)
   recall_answers(edit settled, earlier, issued.script, draft.script)
   decisions = matching.decide(issued.script, draft.script, settled)

@@ -2,6 +2,7 @@
 import unicode
 import ./comments
 import ./margin
+import ./parentheticals
 import ./words
 
 pub type Kind = blank | unprinted | title_page | heading | notice | cue | speech | action
@@ -113,6 +114,23 @@ fn looks_omitted(printed: Str) -> Bool {
 fn looks_numbered(printed: Str) -> Bool {
   bare = unicode.trim(unicode.trim_where(printed, c => c is ' ' | '*' | '_' | '<'))
   cut_number(bare).1 is some(number) and number.bytes.any(b => b.is_digit())
+}
+
+// Returns the first line that's speech only because it's straight below dialogue or lyrics.
+pub fn Script.buried_heading(self) -> read Line? {
+  asides = parentheticals.find(@lines)
+  var is_below_words = false
+  for line in @lines {
+    is_speech = line.kind == :speech
+    if line.kind == :unprinted or (is_speech and line.printed.is_empty()) { continue }
+    if is_speech and is_below_words and is_heading(line.printed, is_set_apart: false) {
+      return line
+    }
+
+    is_below_words = is_speech and not asides.has(line.position)
+  }
+
+  none
 }
 
 // Returns where a scene is set, without INT. or EXT. or the time of day.

@@ -71,3 +71,13 @@ test "action is a stray cut only if it opens with capitals, the word OMITTED and
   text = each("!2A OMITTED", "She reads\n2A OMITTED", "Page 2 OMITTED", "OMITTED", "2 UNOMITTED")
   expect read(text).stray_cut() is none
 }
+
+test "a heading is buried only if it's in capitals, begins with INT. or EXT. and has no number" {
+  line = each("INT. HALL #1#", "Int. hall", "INT. hall", "EST. 1920", "INT./EXT. CAR", "~INT. HALL")
+  expect read("JO\nGo.\n{line}").buried_heading() is none
+}
+
+test "a heading within a parenthetical isn't buried, unless that never closes" {
+  expect read("JO\n(as if reading\nINT. HALL\naloud)\nGo.").buried_heading() is none
+  expect read("JO\n(as if\nGo.\nINT. HALL (LATER)\n\nShe goes :)").buried_heading()?.position == 4
+}
