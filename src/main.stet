@@ -47,6 +47,14 @@ fn run(options: Options) {
     path == options.draft.path() and not options.dry_run and matching.decide returned _
   }
 
+  // A refused run changes neither file.
+  claim if fails Refusal { Snapshot.replace_if_unchanged never called }
+
+  // Only the user can lift a refusal.
+  claim before revision.mark(_, _, _, _, again, clean) {
+    again == options.again and clean == options.clean
+  }
+
   if io.is_same_file(options.issued.path(), options.draft.path()) {
     fail Refusal { message: "the issued copy and the draft are the same file" }
   }

@@ -35,6 +35,22 @@ pub fn mark(
       and audit.passes(issued_text, draft_text, matched, result.text)
   }
 
+  // The draft's summary is never replaced by another of the same number, unless that's asked for.
+  claim before summary.block(written, _, _) {
+    last document.read(source, _) returned found
+      and source == draft_text
+      and (again or not (found.summary is some(had) and had.revision == written))
+  }
+
+  // A copy with no summary isn't marked against one that has a summary, unless that's asked for.
+  claim before matching.decide(_, _, _) {
+    last document.read_issued(first) returned was
+      and last document.read(second, _) returned now
+      and first == issued_text
+      and second == draft_text
+      and (clean or was.summary is none or now.summary is not none)
+  }
+
   issued = document.read_issued(issued_text)
   draft = document.read(draft_text, "the draft")
   if issued.summary is not none and draft.summary is none and not clean {
