@@ -1,46 +1,37 @@
 # Notes
 
 ## Open questions
-- **Which file format?** The spec names none. Scripts are read as Fountain, the plain-text
-  screenplay format, which has scene numbers (`#24A#`) and lyrics (`~`).
-- **Does changed action earn a star?** The spec says "changed lines" once, and then "changed dialogue
-  and lyrics". Only dialogue and lyrics are starred. The summary names scenes whose action changed.
-- **Does a moved scene keep its number?** Some productions omit it and letter it afresh. The spec
-  says that numbers can't change, so it keeps its number, out of order, and the summary says so.
-- **May a scene that was omitted in an earlier issue come back under its old number?** The issued
-  copy no longer has its text, so nothing shows that it's the same scene. It gets a new number.
-- **Is a line "shortened" if it also took in words that wrapped?** It isn't an issued line with words
-  taken off, so it's treated as any other cut: new words beside the cut can take its star.
-- **Is it still rewrapping if Fountain then reads the line differently?** A break within a speaker's
-  name, or before a tilde in action, may earn stars if that paragraph has another change. So may one in
-  reworded action straight above a lyric. Action that's left with INT. BARN - DAY on a line of its own
-  gains a scene.
-- **What moved, when two verses swap around a line of action?** One verse is taken to have stayed. So
-  the other is starred, and the summary says that the action changed.
-- **Should a move among like scenes be raised?** Under one heading and without numbers, a cut song and
-  a new reprise are read as one scene that moved. Two reprises that trade their only differing words
-  trade numbers. The summary says "Moved", but nothing is asked. Asking would also raise true moves.
-- **Is the marked text printed as it is, or through a Fountain program?** A star goes at the end of its
-  line, even after a parenthetical or a duet's `^`. Such a program may then not recognize those.
+None.
 
 ## Rules that must always hold
-1. A scene keeps the number that it was issued with, and no two scenes get the same one.
+1. A scene keeps the number that it was issued with, and no two scenes get the same one. But a scene
+   that comes back after an issue omitted it gets a new number, and so does one whose unnumbered heading
+   is read as speech. Without numbers, like scenes under one heading may trade theirs.
 2. An issued number is never given to another scene, even after a cut. A scene under a different
-   heading gets one only if the writer left that number on it, or somebody confirmed the match. Only a
-   heading or a notice protects a number: a range such as #24A-24C#, a number in the boneyard and a cut
-   recorded by hand in words that aren't refused don't.
-3. Every issued number is still in the script, once: on its scene or on an omitted notice.
-4. Nothing is written while a scene's match is uncertain.
+   heading gets one only if the writer left that number on it, or somebody confirmed the match. But
+   without numbers, a new reprise under a cut song's heading is read as that scene.
+3. Every issued number is still in the script, once: on its scene or on an omitted notice. This rule and
+   the last cover the numbers on the headings and notices of the copy that's named as ISSUED. They don't
+   cover those within a range, in the boneyard, or in a cut recorded by hand that isn't refused. An old
+   issued copy can't be told if the draft is clean, or was made from that copy.
+4. Nothing is written while a scene's match is uncertain. A move among like scenes under one heading,
+   as in rules 1 and 2, doesn't count as uncertain.
 5. Every line with new words in dialogue or lyrics is starred, and adding or rewording a line stars no
-   other, apart from README.md's limit on a replaced word that wraps. Rewrapping alone, verse breaks
-   included, never earns a star.
-6. The writer's words stay exactly as typed.
-7. The issued copy is never changed, and the draft is never left half marked. Swapped files are refused,
-   unless both have the same revision's summary, neither has one, or an option says to go on.
-8. A line of dialogue or lyrics that's shortened by a cut is starred, whatever happens to its neighbors.
-9. Rewrapping a song, or changing only the action within it, never stars a lyric.
+   other, apart from README.md's limit on a replaced word that wraps, and the limits under Stars on
+   equal lines, traded speeches and very long ones. Rewrapping alone, verse breaks included, never earns
+   a star, unless Fountain then reads a line differently, as README.md lists.
+6. The writer's words stay exactly as typed. But an editor's save in the last instant before the draft
+   is replaced can be lost.
+7. The issued copy is never changed, and the draft is never left half marked. But swapped files can't be
+   told if both have the same revision's summary, or neither has one.
+8. A line of dialogue or lyrics that's shortened by a cut is starred, whatever happens to its neighbors,
+   unless one gains the very words that were cut. If the line also took in words that wrapped, it doesn't
+   count as shortened, and new words beside the cut can take its star.
+9. Rewrapping a song, or changing only the action within it, never stars a lyric, apart from rule 5's
+   limit on a line that Fountain reads differently.
 10. The summary calls nothing cut that only moved within its scene.
 11. A revision's summary is never replaced by another of the same number without `--again`.
+12. A refused run changes neither file.
 
 ## Other rules
 Matching
@@ -68,6 +59,7 @@ Matching
 Numbers
 - After 24 come 24A to 24Z, with I and O, and then 24AA. That holds at the script's end too. A1 comes
   before 1, and A24A between 24 and 24A. Letters are written in capitals.
+- A moved scene keeps its number, out of order, and the summary says so.
 - What's between two `#` at a heading's end is its number, unless it's joined to a word and has no
   digit, as in C#-F#.
 - Either copy is refused if a paragraph's first line ends in a number with a digit, such as #24A#, and
@@ -83,6 +75,7 @@ Numbers
   deleted before the issue, its letter is free again after the next run.
 
 Stars
+- Changed action earns no star. The summary names its scene.
 - A star stands in column 64, after a no-break space. Only such stars are cleared for the next
   revision. An asterisk typed by hand stays, and isn't compared if it stands alone.
 - On a line that ends inside a comment, the star goes before the comment.
@@ -119,7 +112,8 @@ Stars
   only loses its name, as when somebody speaks above it, isn't starred.
 - In a song, a line with no tilde below a blank line is action, unless it's a parenthetical straight
   above a lyric. If rewrapping changes how the words above a lyric read, they're action in both copies.
-- Action that moves past a lyric has changed, unless that lyric was mostly rewritten.
+- Action that moves past a lyric has changed, unless that lyric was mostly rewritten. If two verses swap
+  around a line of action, one is taken to have stayed, so the other is starred and the action has changed.
 
 The summary
 - It covers one revision, and replaces the one before. Its number is the issued copy's plus one.
