@@ -1,7 +1,9 @@
 # Notes
 
 ## Open questions
-None.
+- Should action count for a name that can't begin with a capital, such as 2ND PORTER or one in Chinese?
+  The ticket asks for a capital, so for now such a part is only seen where it speaks or sings.
+- Whose is the (V.O.) in `JO & MARA (V.O.)`? For now it's both of theirs, so neither is in the scene.
 
 ## Rules that must always hold
 1. A scene keeps the number that it was issued with, and no two scenes get the same one. But a scene
@@ -32,6 +34,10 @@ None.
 10. The summary calls nothing cut that only moved within its scene.
 11. A revision's summary is never replaced by another of the same number without `--again`.
 12. A refused run changes neither file.
+13. With a schedule, each Changed, Moved, Added and Omitted line is reported under every day that lists
+    its scene, or under "On no day" if none does, and nowhere else.
+14. The schedule is never changed, and a draft that's marked with one is byte for byte what it would be
+    without.
 
 ## Other rules
 Matching
@@ -122,3 +128,22 @@ The summary
   that's lost. If it took the place of another, that one is reported as cut.
 - A draft is refused if its summary has been typed in, or is from any revision but this one or the
   issued one.
+
+The schedule
+- Days' names are compared exactly once they're trimmed, so `Mon` and `MON` are two days.
+- Any white space parts numbers. A line may end in LF, CR LF or CR, and a byte-order mark is skipped.
+- A schedule that's the same file as the draft is refused.
+
+Cast
+- Names and action are told apart as they are for stars. So a parenthetical in a song isn't searched,
+  and action that rewrapping has left looking like a speech is still action.
+- A name with only a parenthetical below it counts as speaking. Speaking before the first scene doesn't.
+- (V.O.) may be in either case, lack its periods, share its parentheses as in (V.O., CONT'D), or open the
+  line below the name. In a shared name it covers those before it, back to any other parentheses. So JO
+  is in the scene with `MARA (V.O.) & JO`.
+- AND parts a shared name only with spaces around it. Emphasis or an asterisk around a name isn't part
+  of it.
+- Names that differ only in spacing, such as MRS.ASH and MRS. ASH, are one person. The first spelling is
+  printed, and the issued copy's comes before the draft's.
+- In action, a word ends at anything but a letter or a digit, so `Jo-Ann` counts for JO. A name needs its
+  punctuation, so `Mrs Ash` doesn't count for MRS. ASH. It can't run over a blank line.
