@@ -5,10 +5,12 @@ import cli
 import file_changes { Snapshot }
 import io
 import printf
+import ./day_report
 import ./matching { Uncertain }
 import ./questions
 import ./refusal { Refusal }
-import ./revision { Revision }
+import ./revision
+import ./schedule { Day }
 
 // Marks DRAFT in place as the next revision of ISSUED, the last copy that the crew was given.
 // Both are Fountain scripts.
@@ -21,6 +23,8 @@ data Options {
   clean: Bool,    // DRAFT was written in a clean copy, with no revision summary
   dry_run: Bool,  // print the summary, and write nothing
   label: Label?,  // a name for the revision in its summary, such as "Blue, 7 January"
+  // report what the revision does to each day in FILE, which has lines like "Tue 12 Jan: 4, 24A"
+  schedule: cli.File?,
 }
 
 type Match = Text where questions.parse_answer(it) is not none, "has to be like 120=24 or 120=new"
@@ -61,9 +65,14 @@ fn run(options: Options) {
 
   issued = io.read_text(options.issued.path())
   draft = io.read_text(options.draft.path())
+  days = read_schedule(options)
   answers = options.matches.map(text => questions.parse_answer(text) else panic("a Match parses"))
   marked =
     revision.mark(issued, draft, answers, options.label, again: options.again, clean: options.clean)
+  var printed = [marked.title] + marked.items
+
+  // This comes before the save, since it may refuse the schedule.
+  if days is some(planned) { printed.append(day_report.lines(planned, marked)) }
   if not options.dry_run { save(options.draft.path(), draft, marked.text) }
   if marked.is_repeat {
     io.print_error(
@@ -71,14 +80,22 @@ fn run(options: Options) {
     )
   }
 
-  print_summary(marked) catch e { fail Unprinted { reason: e, is_saved: not options.dry_run } }
+  print_lines(printed) catch e { fail Unprinted { reason: e, is_saved: not options.dry_run } }
+}
+
+fn read_schedule(options: Options) -> List<Day>? {
+  file = try options.schedule
+  if io.is_same_file(file.path(), options.draft.path()) {
+    fail Refusal { message: "the schedule and the draft are the same file" }
+  }
+
+  schedule.read(io.read_text(file.path()))
 }
 
 data Unprinted { reason: io.Error, is_saved: Bool }
 
-fn print_summary(marked: Revision) {
-  lines = ([marked.title] + marked.items).map(line => printf.replace_control_chars(line) + "\n")
-  io.write_stdout(lines.join(""))
+fn print_lines(lines: [Text]) {
+  io.write_stdout(lines.map(line => printf.replace_control_chars(line) + "\n").join(""))
 }
 
 // Fails if the writer has saved the draft again since it was read.

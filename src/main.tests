@@ -542,3 +542,131 @@ test "each refusal comes before any question about a match" with scenarios {
     expect refusal_of(issued, draft).contains(words)
   })
 }
+
+const margate_kitchen = Sample {
+  heading: "INT. KITCHEN - MORNING",
+  body: "Steam everywhere.\n\nMARA\nThe kettle has boiled twice and\nnobody has come down for it.\n\n"
+    + "JO\nThey're all at the station.",
+}
+
+const office = Sample {
+  heading: "INT. TICKET OFFICE - DAY",
+  body: "PORTER\nNo singles to Margate. Only returns.",
+}
+
+const platform_two = Sample {
+  heading: "EXT. PLATFORM TWO - DAY",
+  body: "Luggage is piled high.\n\nCOMPANY\n{aboard.trim()}",
+}
+
+const ash_attic = Sample { ..attic, body: "MRS. ASH\nCome in before you wake the gulls." }
+const margate = numbered([margate_kitchen, roof, office, platform_two])
+const margate_blue = margate.replace("Morning", "Monday").replace(office.at("3"), ash_attic.plain())
+
+// Returns the report, once it has checked that the schedule makes no other difference.
+fn report_of(issued: Str, draft: Str, days: Str, options: Str = "") -> Text {
+  without = run_on(issued, draft, options)
+  marked = read_file("draft")
+  write_file("days", days)
+  preview = run_on(issued, draft, "{options} --schedule days -n")
+  expect read_file("draft") == draft
+  outcome = run_command("white draft {options} --schedule days")
+  expect outcome == preview and outcome.exit_code == 0 and outcome.stderr == without.stderr
+  expect read_file("draft") == marked and read_file("days") == days and read_file("white") == issued
+  outcome.stdout.strip_prefix("{without.stdout}\nSCHEDULE\n") else panic("{outcome.stdout}")
+}
+
+test "each day is told of its own scenes, in the summary's order" with scenarios {
+  with_tool(() => {
+    expect report_of(margate, margate_blue, "Mon 11 Jan: 1, 4\nTue 12 Jan: 3, 2\n") == """
+      Tue 12 Jan:
+        Changed 2: EXT. ROOF - NIGHT (1 line starred)
+        Omitted 3: INT. TICKET OFFICE - DAY
+      On no day:
+        Added 3A: INT. ATTIC - NIGHT (2 lines starred)
+
+      """
+  })
+}
+
+test "a new scene can be scheduled once it has its letter" with scenarios {
+  with_tool(() => {
+    days = " Wed 9:30 : 3a 2,2\r\n\r\nTravel:\r\nThu: 3\r\nFri: 1,2\r\n"
+    expect report_of(margate, revision.mark(margate, margate_blue).text, days, "--again") == """
+      Wed 9:30:
+        Changed 2: EXT. ROOF - NIGHT (1 line starred)
+        Added 3A: INT. ATTIC - NIGHT (2 lines starred)
+      Thu:
+        Omitted 3: INT. TICKET OFFICE - DAY
+        Nothing left to shoot.
+      Fri:
+        Changed 2: EXT. ROOF - NIGHT (1 line starred)
+
+      """
+  })
+}
+
+test "a day is told of earlier cuts and of moves, but not of answers" with scenarios {
+  with_tool(() => {
+    issued = margate.replace("INT. TICKET", ".OMITTED #2A#\n\nINT. TICKET") + ".OMITTED #5#\n\n"
+    draft = platform_two.at("4") + issued.replace(platform_two.at("4"), "")
+    expect report_of(issued, draft, "Mon: 5, 2a\nTue: 2A, 4\n", "--match 1=4") == """
+      Mon:
+        Already omitted: 5, 2A
+        Nothing left to shoot.
+      Tue:
+        Moved 4: EXT. PLATFORM TWO - DAY
+        Already omitted: 2A
+
+      """
+  })
+}
+
+test "a revision may affect no day" with scenarios {
+  with_tool(() => {
+    draft = margate.replace("Morning", "Monday").replace(" and\nnobody", "\nand nobody")
+    expect report_of("Black.\n\n{margate}", "Black. A whistle.\n\n{draft}", "Mon: 1, 3, 4\n") == """
+      No day is affected.
+      On no day:
+        Changed before the first scene (action changed)
+        Changed 2: EXT. ROOF - NIGHT (1 line starred)
+
+      """
+    expect report_of(margate, margate, each("", "Mon: 1\n")) == "No day is affected.\n"
+  })
+}
+
+const relocated = margate.replace("EXT. ROOF - NIGHT #2#", "EXT. PIER - DAY")
+
+test "a schedule that can't be read is refused before any question" with scenarios {
+  with_tool(() => {
+    expect refusal_of(margate, relocated, "--schedule days").contains("days: no such file")
+    write_file("days", [0xff, 0xfe])
+    expect refusal_of(margate, relocated, "--schedule days").contains("UTF-8")
+    for days in ["Mon: 1\nMon: 2\n", "Mon: 1\nTue 2\n", "Mon: 1\n: 2\n"] {
+      write_file("days", days)
+      expect refusal_of(margate, relocated, "--schedule days").contains("line 2 of the schedule")
+      expect read_file("days") == days
+    }
+  })
+}
+
+test "a number that's on no scene is refused after the questions" with scenarios {
+  with_tool(() => {
+    write_file("days", "Mon 11 Jan: 1\nTue 12 Jan: 2-4\n")
+    expect refusal_of(margate, margate_blue, "--schedule days")
+      == "revmark: line 2 of the schedule has \"2-4\", which is on no scene or omitted notice\n"
+
+    write_file("days", "Mon: 2a\n")
+    expect run_on(margate, relocated, "--schedule days").exit_code == 1
+    expect refusal_of(margate, relocated, "--schedule days --match 12=2").contains("\"2a\"")
+    expect run_command("white draft --schedule days --match 12=new").exit_code == 0
+  })
+}
+
+test "a schedule isn't marked because it's also named as the draft" with scenarios {
+  with_tool(() => {
+    expect refusal_of("INT. HALL: 1 #1#\n", "INT. HALL: 1\n", "--schedule ./draft")
+      == "revmark: the schedule and the draft are the same file\n"
+  })
+}

@@ -19,8 +19,12 @@ pub data Revision {
   text: Text,  // the marked draft
   title: Text,
   items: List<Text>,
-  is_repeat: Bool,  // The draft had already been marked as this revision.
+  news: List<News>,  // the items that begin with Changed, Moved, Added or Omitted
+  is_repeat: Bool,   // The draft had already been marked as this revision.
 }
+
+// A line of the summary, and its scene's number. The text before the first scene has none.
+pub data News { number: Text?, text: Text }
 
 pub fn mark(
   issued_text: Str,
@@ -75,16 +79,16 @@ pub fn mark(
   recall_answers(edit settled, earlier, issued.script, draft.script)
   decisions = matching.decide(issued.script, draft.script, settled)
   entries = layout.arrange(issued.script, draft.script, decisions, added_numbers(earlier))
-  var report = Report(issued.script, draft.script, entries)
-  report.items.append(confirmations(settled, entries, draft.script))
+  report = Report(issued.script, draft.script, entries)
+  items = report.items() + confirmations(settled, entries, draft.script)
 
   title = "REVISION {number} SUMMARY" + (label.map(name => ": {name}") else "")
-  text = marking.render(draft, entries, report.starred, summary.block(number, title, report.items))
+  text = marking.render(draft, entries, report.starred, summary.block(number, title, items))
   if not audit.passes(issued_text, draft_text, decisions, text) {
     panic("marking this draft would damage its words or its numbers, so nothing was written")
   }
 
-  Revision { text, title, items: report.items, is_repeat: not earlier.is_empty() }
+  Revision { text, title, items, news: report.news, is_repeat: not earlier.is_empty() }
 }
 
 // Returns what the draft's summary says, if the draft has already been marked as this revision.
@@ -161,15 +165,18 @@ fn recall_answers(edit settled: List<Decision?>, earlier: [Text], issued: Script
 }
 
 // All that changed: the lines to star, and what the summary has to say.
-type Report { starred: Set<Int> = Set(), items: List<Text> = [] }
+type Report { starred: Set<Int> = Set(), news: List<News> = [] }
 
 fn Report.new(issued: Script, draft: Script, entries: [Entry]) -> Report {
   var report = Report {}
   opening = changes.between(issued.opening(), draft.opening())
-  if not opening.is_empty() { report.add("Changed before the first scene", opening) }
+  if not opening.is_empty() { report.add(none, "Changed before the first scene", opening) }
   for entry in entries { report.add_entry(entry, issued, draft) }
-  if report.items.is_empty() { report.items.push("No changes.") }
   report
+}
+
+fn Report.items(self) -> List<Text> {
+  if @news.is_empty() { ["No changes."] } else { @news.map(each => each.text) }
 }
 
 fn Report.add_entry(edit self, entry: Entry, issued: Script, draft: Script) {
@@ -182,7 +189,7 @@ fn Report.add_entry(edit self, entry: Entry, issued: Script, draft: Script) {
   match entry.role {
     :added(now) => {
       scene = draft.scenes[now]
-      @add(item(added, entry.number, scene), Changes {
+      @add(entry.number, item(added, entry.number, scene), Changes {
         starred: changes.compare([], draft.body(scene)).starred,
       })
     }
@@ -190,22 +197,22 @@ fn Report.add_entry(edit self, entry: Entry, issued: Script, draft: Script) {
       (before, after) = (issued.scenes[was], draft.scenes[now])
       found = changes.compare_scenes(issued, before, draft, after)
       if entry.role is :moved(_, _) {
-        @add(item("Moved", entry.number, after), found)
+        @add(entry.number, item("Moved", entry.number, after), found)
       } else if not found.is_empty() {
-        @add(item("Changed", entry.number, after), found)
+        @add(entry.number, item("Changed", entry.number, after), found)
       }
     }
     :notice | :missing_notice => {
       // A scene that an earlier revision omitted isn't news.
       scene = issued.scenes.first_where(each => each.number == entry.number) else return
-      @add(item("Omitted", entry.number, scene), Changes {})
+      @add(entry.number, item("Omitted", entry.number, scene), Changes {})
     }
   }
 }
 
 fn item(verb: Str, number: Str, scene: Scene) -> Text { "{verb} {number}: {scene.heading}" }
 
-fn Report.add(edit self, subject: Str, found: Changes) {
+fn Report.add(edit self, number: Str?, subject: Str, found: Changes) {
   @starred.add_all(found.starred)
   var details = List<Text>()
   if found.former_heading is some(heading) { details.push("was {heading}") }
@@ -224,5 +231,6 @@ fn Report.add(edit self, subject: Str, found: Changes) {
   }
 
   if found.is_action_changed { details.push("action changed") }
-  @items.push(if details.is_empty() { subject } else { "{subject} ({details.join("; ")})" })
+  text: Text = if details.is_empty() { subject } else { "{subject} ({details.join("; ")})" }
+  @news.push(News { number, text })
 }

@@ -1,0 +1,63 @@
+// Reports what a revision does to each day of the schedule.
+import ./document
+import ./revision { News, Revision }
+import ./schedule { Day }
+
+// What there is to say about one day.
+data Block { name: Text, news: List<News>, already_omitted: List<Text>, is_all_omitted: Bool }
+
+// There's a block for every day, even one with nothing to say.
+data Report { blocks: List<Block>, on_no_day: List<News> }
+
+// Returns what's printed below the summary. It refuses a number that the marked draft doesn't have.
+pub fn lines(days: [Day], marked: Revision) -> List<Text> {
+  script = document.read(marked.text, "the marked draft").script
+  schedule.check_numbers(days, Set.of(script.numbers()))
+  notices = script.lines.filter(line => line.kind == :notice).filter_map(line => line.number)
+  Report(days, marked.news, Set.of(notices)).lines()
+}
+
+fn Report.new(days: [Day], news: [News], omitted: Set<Text>) -> Report {
+  scheduled = Set.of(days.flat_map(day => day.numbers().keys()))
+  Report {
+    blocks: days.map(day => Block(day, news, omitted)),
+    on_no_day: news.filter(each => not is_among(each, scheduled)),
+  }
+}
+
+fn is_among(news: News, numbers: Set<Text>) -> Bool {
+  news.number is some(number) and numbers.has(number)
+}
+
+fn Block.new(day: Day, news: [News], omitted: Set<Text>) -> Block {
+  numbers = day.numbers()
+  own = news.filter(each => is_among(each, numbers))
+  reported = Set.of(own.filter_map(each => each.number))
+  Block {
+    name: day.name,
+    news: own,
+    already_omitted: numbers.keys()
+      .filter(number => omitted.has(number) and not reported.has(number)),
+    is_all_omitted: not numbers.is_empty() and omitted.has_all(numbers),
+  }
+}
+
+fn Report.lines(self) -> List<Text> {
+  var days = @blocks.flat_map(block => titled(block.name, block.lines()))
+  if days.is_empty() { days.push("No day is affected.") }
+  ["", "SCHEDULE"] + days + titled("On no day", @on_no_day.map(each => each.text))
+}
+
+fn Block.lines(self) -> List<Text> {
+  var said = @news.map(each => each.text) + listed("Already omitted", @already_omitted)
+  if @is_all_omitted { said.push("Nothing left to shoot.") }
+  said
+}
+
+fn titled(title: Str, body: [Text]) -> List<Text> {
+  if body.is_empty() { [] } else { ["{title}:"] + body.map(line => "  {line}") }
+}
+
+fn listed(label: Str, items: [Text]) -> List<Text> {
+  if items.is_empty() { [] } else { ["{label}: {items.join(", ")}"] }
+}
