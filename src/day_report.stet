@@ -1,26 +1,35 @@
 // Reports what a revision does to each day of the schedule.
+import ./cast { Casts }
 import ./document
 import ./revision { News, Revision }
 import ./schedule { Day }
 
 // What there is to say about one day.
-data Block { name: Text, news: List<News>, already_omitted: List<Text>, is_all_omitted: Bool }
+data Block {
+  name: Text,
+  news: List<News>,
+  already_omitted: List<Text>,
+  is_all_omitted: Bool,
+  cast_added: List<Text>,
+  cast_dropped: List<Text>,
+}
 
 // There's a block for every day, even one with nothing to say.
 data Report { blocks: List<Block>, on_no_day: List<News> }
 
 // Returns what's printed below the summary. It refuses a number that the marked draft doesn't have.
-pub fn lines(days: [Day], marked: Revision) -> List<Text> {
+pub fn lines(days: [Day], issued_text: Str, marked: Revision) -> List<Text> {
   script = document.read(marked.text, "the marked draft").script
   schedule.check_numbers(days, Set.of(script.numbers()))
   notices = script.lines.filter(line => line.kind == :notice).filter_map(line => line.number)
-  Report(days, marked.news, Set.of(notices)).lines()
+  casts = cast.find(document.read_issued(issued_text).script, script)
+  Report(days, marked.news, Set.of(notices), casts).lines()
 }
 
-fn Report.new(days: [Day], news: [News], omitted: Set<Text>) -> Report {
+fn Report.new(days: [Day], news: [News], omitted: Set<Text>, casts: Casts) -> Report {
   scheduled = Set.of(days.flat_map(day => day.numbers().keys()))
   Report {
-    blocks: days.map(day => Block(day, news, omitted)),
+    blocks: days.map(day => Block(day, news, omitted, casts)),
     on_no_day: news.filter(each => not is_among(each, scheduled)),
   }
 }
@@ -29,17 +38,29 @@ fn is_among(news: News, numbers: Set<Text>) -> Bool {
   news.number is some(number) and numbers.has(number)
 }
 
-fn Block.new(day: Day, news: [News], omitted: Set<Text>) -> Block {
+fn Block.new(day: Day, news: [News], omitted: Set<Text>, casts: Casts) -> Block {
   numbers = day.numbers()
   own = news.filter(each => is_among(each, numbers))
   reported = Set.of(own.filter_map(each => each.number))
+  (was, now) = (everyone_in(numbers, casts.issued), everyone_in(numbers, casts.marked))
   Block {
     name: day.name,
     news: own,
     already_omitted: numbers.keys()
       .filter(number => omitted.has(number) and not reported.has(number)),
     is_all_omitted: not numbers.is_empty() and omitted.has_all(numbers),
+    cast_added: now.difference(was).keys().sorted(),
+    cast_dropped: was.difference(now).keys().sorted(),
   }
+}
+
+fn everyone_in(numbers: Set<Text>, scenes: Map<Text, Set<Text>>) -> Set<Text> {
+  var everyone = Set<Text>()
+  for number in numbers {
+    if scenes.get(number) is some(names) { everyone.add_all(names) }
+  }
+
+  everyone
 }
 
 fn Report.lines(self) -> List<Text> {
@@ -51,7 +72,7 @@ fn Report.lines(self) -> List<Text> {
 fn Block.lines(self) -> List<Text> {
   var said = @news.map(each => each.text) + listed("Already omitted", @already_omitted)
   if @is_all_omitted { said.push("Nothing left to shoot.") }
-  said
+  said + listed("Cast added", @cast_added) + listed("Cast dropped", @cast_dropped)
 }
 
 fn titled(title: Str, body: [Text]) -> List<Text> {

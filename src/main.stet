@@ -72,7 +72,7 @@ fn run(options: Options) {
   var printed = [marked.title] + marked.items
 
   // This comes before the save, since it may refuse the schedule.
-  if days is some(planned) { printed.append(day_report.lines(planned, marked)) }
+  if days is some(planned) { printed.append(day_report.lines(planned, issued, marked)) }
   if not options.dry_run { save(options.draft.path(), draft, marked.text) }
   if marked.is_repeat {
     io.print_error(

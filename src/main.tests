@@ -582,6 +582,7 @@ test "each day is told of its own scenes, in the summary's order" with scenarios
       Tue 12 Jan:
         Changed 2: EXT. ROOF - NIGHT (1 line starred)
         Omitted 3: INT. TICKET OFFICE - DAY
+        Cast dropped: PORTER
       On no day:
         Added 3A: INT. ATTIC - NIGHT (2 lines starred)
 
@@ -596,9 +597,11 @@ test "a new scene can be scheduled once it has its letter" with scenarios {
       Wed 9:30:
         Changed 2: EXT. ROOF - NIGHT (1 line starred)
         Added 3A: INT. ATTIC - NIGHT (2 lines starred)
+        Cast added: MRS. ASH
       Thu:
         Omitted 3: INT. TICKET OFFICE - DAY
         Nothing left to shoot.
+        Cast dropped: PORTER
       Fri:
         Changed 2: EXT. ROOF - NIGHT (1 line starred)
 
@@ -633,6 +636,38 @@ test "a revision may affect no day" with scenarios {
 
       """
     expect report_of(margate, margate, each("", "Mon: 1\n")) == "No day is affected.\n"
+  })
+}
+
+test "a day's cast is compared over all of its scenes" with scenarios {
+  with_tool(() => {
+    issued = margate.replace("returns.\n", "returns.\n\nMARA (V.O.)\nI never had the fare.\n")
+    draft = issued
+      .replace("JO\nThey're all at the station.\n\n", "")
+      .replace("too soon\n", "too soon\n\n@Sandy & MARA AND McKay ^\n~Mind the slates\n")
+      .replace("PORTER", "PORTER (V.O.)")
+      .replace("MARA (V.O.)", "MARA (O.S.)")
+    expect report_of(issued, draft, "One: 1\nTwo: 1 2\nThree: 3\n") == """
+      One:
+        Changed 1: INT. KITCHEN - MORNING (1 speech of JO cut)
+        Cast dropped: JO
+      Two:
+        Changed 1: INT. KITCHEN - MORNING (1 speech of JO cut)
+        Changed 2: EXT. ROOF - NIGHT (2 lines starred)
+        Cast added: MCKAY, SANDY
+      Three:
+        Changed 3: INT. TICKET OFFICE - DAY (2 lines starred)
+        Cast added: MARA
+        Cast dropped: PORTER
+
+      """
+  })
+}
+
+test "names are sorted by code point" with scenarios {
+  with_tool(() => {
+    draft = margate.replace("returns.\n", "returns.\n\n@Émile, Zoe, Al, 2nd Porter\nOh.\n")
+    expect report_of(margate, draft, "Mon: 3").ends_with("added: 2ND PORTER, AL, ZOE, ÉMILE\n")
   })
 }
 
