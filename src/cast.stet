@@ -1,7 +1,9 @@
-// Finds who is in each scene.
+// Finds who is in each scene: those who speak or sing in it, and those whom its action names.
+import unicode
 import ./passages { Word }
 import ./script { Line, Script }
 import ./voices { Voice }
+import ./words
 
 // Each scene's number, and the names of those who are in it.
 pub data Casts { issued: Map<Text, Set<Text>>, marked: Map<Text, Set<Text>> }
@@ -16,8 +18,8 @@ pub fn find(issued: Script, marked: Script) -> Casts {
   }
 }
 
-// All that shows who is in a scene.
-data Evidence { number: Text, voices: List<Voice> }
+// All that shows who is in a scene. `action` has the tokens of each paragraph of action.
+data Evidence { number: Text, voices: List<Voice>, action: List<List<Text>> }
 
 // Each scene is read beside its other copy, as it is for stars, so that rewrapped action isn't
 // taken for a speech.
@@ -30,6 +32,7 @@ fn read_scenes(own: Script, other: Script) -> List<Evidence> {
     Evidence {
       number: scene.number else panic("the scenes are numbered"),
       voices: cues(lines, passages.words_in(paragraphs)).flat_map(cue => voices.read(cue)),
+      action: paragraphs.flat_map(paragraph => action_in(paragraph)),
     }
   })
 }
@@ -52,13 +55,47 @@ fn cues(lines: [Line], scene: [Word]) -> List<Text> {
   found
 }
 
-// Everyone who speaks or sings. `names` has the first spelling of each, by its unspaced form.
-type Company { names: Map<Text, Text> = Map() }
+// A song is one paragraph, which may have action above each verse.
+fn action_in(paragraph: [Word]) -> List<List<Text>> {
+  action = paragraph.filter(word => word.kind == :action)
+  action.chunks_by(word => word.verse).map(block => tokens(passages.texts(block)))
+}
+
+// Parts each mark from the letters beside it, so that "Jo's" has "Jo". Emphasis is left out.
+fn tokens(passage: [Text]) -> List<Text> {
+  var found = List<Text>()
+  for word in passage {
+    var run = ""
+    for c in word.chars {
+      if not unicode.is_punctuation_or_symbol(c) {
+        run.push_char(c)
+        continue
+      }
+
+      if not run.is_empty() { found.push(replace(edit run, "")) }
+      if c is not ('*' | '_') { found.push("{c}") }
+    }
+
+    if not run.is_empty() { found.push(run) }
+  }
+
+  found
+}
+
+// Everyone who speaks or sings.
+type Company {
+  names: Map<Text, Text> = Map(),  // the first spelling of each name, by its unspaced form
+  by_tokens: Map<List<Text>, Text> = Map(),  // the same, by the tokens of any of its spellings
+  sizes: Set<Int> = Set(),  // how many tokens a name may have
+}
 
 fn Company.new(heard: [Voice]) -> Company {
   var company = Company {}
-  for voice in heard {
-    _ = company.names.get_or_insert(unspaced(voice.name), voice.name)
+  for spelling in Set.of(heard.map(voice => voice.name)) {
+    name = company.names.get_or_insert(unspaced(spelling), spelling)
+    spelled = tokens(words.split(spelling))
+    company.sizes.add(spelled.size)
+    company.by_tokens[spelled] = name
   }
 
   company
@@ -71,5 +108,19 @@ fn Company.name_of(self, voice: Voice) -> Text {
 }
 
 fn Company.present_in(self, scene: Evidence) -> Set<Text> {
-  Set.of(scene.voices.filter(voice => not voice.is_voice_over).map(voice => @name_of(voice)))
+  speakers = scene.voices.filter(voice => not voice.is_voice_over).map(voice => @name_of(voice))
+  Set.of(speakers + scene.action.flat_map(paragraph => @named_in(paragraph)))
+}
+
+fn Company.named_in(self, action: [Text]) -> List<Text> {
+  capitals = action.map(token => unicode.nfc(unicode.upper(token)))
+  var found = List<Text>()
+  for at, token in action {
+    if not (token.char_list().first() is some(c) and unicode.is_upper(c)) { continue }
+    for size in @sizes {
+      if @by_tokens.get(capitals[at..].first_items(size)) is some(name) { found.push(name) }
+    }
+  }
+
+  found
 }

@@ -39,3 +39,52 @@ test "action that's rewrapped to look like a speech brings nobody in" {
   expect casts_of(["{was}\n\nJO\nHello."], ["{now}\n\nJO\nGoodbye."]) == ("JO", "JO")
   expect casts_of(["{now}\n\nJO\nHello."], ["{was}\n\nJO\nGoodbye."]) == ("JO", "JO")
 }
+
+const offstage = "JO, MRS. ASH, ASH TREE, JOANNA, MARY-JANE, ÉMILE & 2ND PORTER (V.O.)\nHello."
+
+// Returns who is in a scene, of those who are only heard in another.
+fn seen_in(body: Str) -> Text {
+  casts_of([offstage, body], [offstage, body]).1.trim_prefix("|")
+}
+
+test "action names somebody with whole words that begin with a capital" {
+  (action, expected) = each(
+    ("Jo's coat.", "JO"),
+    ("Enter JO.", "JO"),
+    ("!“Jo’s”", "JO"),
+    ("Jo-Ann waits.", "JO"),
+    ("> _Jo_ and Mrs. *Ash* <", "JO+MRS. ASH"),
+    ("Joan, jo, jO, Jo2, Joë, Joe\u{308} and a BanJo.", ""),
+    ("He gives Jo Anna's coat.", "JO"),
+    ("Mrs. ash and E\u{301}mile.", "MRS. ASH+ÉMILE"),
+    ("The Mrs. Ash Tree.", "ASH TREE+MRS. ASH"),
+    ("mrs. Ash, Mrs Ash, Mrs. Ashby and émile.", ""),
+    ("A HORSE and the 2ND PORTER pass.", ""),
+  )
+  expect seen_in(action) == expected
+}
+
+test "a name may wrap, but not into another paragraph" {
+  expect seen_in("Enter Mrs.\r\n  Ash and Mary-\nJane.") == "MARY-JANE+MRS. ASH"
+  expect seen_in("Enter Mrs.\n[[who?]]\nAsh and J[[oh]]o.") == "JO+MRS. ASH"
+  expect seen_in("Enter Mrs.\n\nAsh falls.") == ""
+  expect seen_in("~One\n\nEnter Mrs.\n~Two\n\nAsh falls.\n~Three") == ""
+}
+
+test "only action is searched" {
+  expect seen_in("Rain. [[Jo?]] /* Jo */\n\n# Jo\n\n= Jo sings.\n\n.JO'S ROOM #7#") == "|"
+  expect seen_in("BOB\n(to Jo)\nJo!\n~Oh, Jo\n\n(to Jo)\n~My Jo") == "BOB"
+  expect seen_in("BOB\n~One\n\nJo spins.\n\n~Two") == "BOB+JO"
+}
+
+test "a part is known from any scene of either copy, but not from before the first" {
+  expect casts_of(["Jo waits.", "JO\nHello."], ["Jo waits."]) == ("JO|JO", "JO")
+  expect casts_of(["Jo waits."], ["Jo waits.", "JO\nHello."]) == ("JO", "JO|JO")
+  early = script_of("JO\nHello.\n\n" + scenes(["Jo waits."]))
+  expect listed(find(early, early).marked) == ""
+}
+
+test "each spelling of a name is looked for" {
+  expect casts_of(["JO ANN\nHi.", "Jo Ann waits."], ["JOANN\nHi.", "Joann waits."])
+    == ("JO ANN|JO ANN", "JO ANN|JO ANN")
+}

@@ -664,6 +664,24 @@ test "a day's cast is compared over all of its scenes" with scenarios {
   })
 }
 
+test "somebody who speaks elsewhere is in a scene whose action names them" with scenarios {
+  with_tool(() => {
+    issued = margate + ash_attic.at("5")
+    draft = issued
+      .replace("JO\nThey're all at the station.\n\n", "")
+      .replace("everywhere.", "everywhere. Jo's asleep.")
+      .replace("high.", "high. Joan, a porter and Mrs.\nAsh lead a HORSE past. [[Mara too?]]")
+    expect report_of(issued, draft, "One: 1\nTwo: 4\nThree: 5\n") == """
+      One:
+        Changed 1: INT. KITCHEN - MORNING (1 speech of JO cut; action changed)
+      Two:
+        Changed 4: EXT. PLATFORM TWO - DAY (action changed)
+        Cast added: MRS. ASH
+
+      """
+  })
+}
+
 test "names are sorted by code point" with scenarios {
   with_tool(() => {
     draft = margate.replace("returns.\n", "returns.\n\n@Émile, Zoe, Al, 2nd Porter\nOh.\n")
