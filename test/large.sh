@@ -32,6 +32,18 @@ write_script 1 > draft
 [ "$(grep -c '^Well, .*\*$' draft)" = 20 ]
 [ "$(grep -c '\*' draft)" = 20 ]
 
+# The same draft, with a day for each scene and one for them all.
+mv draft marked
+write_script 1 > draft
+{ seq 2000 | sed 's/.*/Day &: &/'; echo "All: $(seq -s ' ' 2000)"; } > days
+"$PROGRAM" white draft --schedule days > summary
+
+cmp draft marked
+[ "$(grep -c '^Day ' summary)" = 40 ]
+[ "$(grep -c '^  Changed ' summary)" = 40 ]
+[ "$(grep -c '^  Cast dropped: ' summary)" = 20 ]
+[ "$(sed -n '/^On no day:$/,$p' summary | grep -c '^  Added ')" = 20 ]
+
 # One song of 20,000 equal lines, which is the most work for finding the lines that stand.
 write_song() {
   awk -v is_draft="$1" 'BEGIN {
@@ -63,3 +75,20 @@ write_speeches 1 > draft
 "$PROGRAM" white draft > summary
 
 grep -q 'starred; 1 speech of SINGER 0 cut)$' summary
+
+# A crowd of 5,000 speaking parts, whom the draft also names in one paragraph of action.
+write_crowd() {
+  awk -v is_draft="$1" 'BEGIN {
+    print "INT. HALL #1#"
+    for (at = 0; at < 5000; at++) printf "\nSINGER %d\nHere.\n", at
+    print "\nEXT. YARD #2#\n\nRain."
+    for (at = 0; is_draft && at < 5000; at++) printf "Singer %d bows.\n", at
+  }'
+}
+
+write_crowd 0 > white
+write_crowd 1 > draft
+echo 'Mon: 2' > days
+"$PROGRAM" white draft --schedule days --match 15003=2 > summary
+
+[ "$(grep '^  Cast added: ' summary | tr ',' '\n' | grep -c SINGER)" = 5000 ]
