@@ -54,6 +54,13 @@ fn run(options: Options) {
   // A refused run changes neither file.
   claim if fails Refusal { Snapshot.replace_if_unchanged never called }
 
+  // The draft isn't written until the schedule has been found to be another file.
+  claim before Snapshot.replace_if_unchanged(_, path, _, _) {
+    if options.schedule is some(file) {
+      last io.is_same_file(first, second) returned false and first == file.path() and second == path
+    }
+  }
+
   // Only the user can lift a refusal.
   claim before revision.mark(_, _, _, _, again, clean) {
     again == options.again and clean == options.clean
