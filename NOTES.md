@@ -145,5 +145,5 @@ Cast
   of it.
 - Names that differ only in spacing, such as MRS.ASH and MRS. ASH, are one person. The first spelling is
   printed, and the issued copy's comes before the draft's.
-- In action, a word ends at anything but a letter or a digit, so `Jo-Ann` counts for JO. A name needs its
-  punctuation, so `Mrs Ash` doesn't count for MRS. ASH. It can't run over a blank line.
+- In action, a word ends at a space, a punctuation mark or a symbol, so `Jo-Ann` counts for JO. A name
+  needs its punctuation, so `Mrs Ash` doesn't count for MRS. ASH. It can't run over a blank line.
