@@ -35,7 +35,11 @@ fn is_one_line(text: Str) -> Bool {
 }
 
 Options is cli.Cli {
-  issued as "ISSUED", draft as "DRAFT", matches as "--match LINE=SCENE", dry_run as "-n --dry-run"
+  issued as "ISSUED",
+  draft as "DRAFT",
+  matches as "--match LINE=SCENE",
+  dry_run as "-n --dry-run",
+  schedule as "--schedule FILE"
 }
 
 // The program writes in just one way, and only what `revision.mark` has audited and returned.
