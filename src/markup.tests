@@ -1,9 +1,11 @@
 // Marks scripts that are made of odd fragments. A run that the audit stops would panic.
+import ./day_report
 import ./margin
 import ./matching { Uncertain }
 import ./questions { Answer }
 import ./refusal { Refusal }
 import ./revision { Revision }
+import ./schedule
 
 table Fragment   | text: Str {
   heading        | "INT. HALL"
@@ -96,9 +98,12 @@ test "odd markup passes the audit in both copies, and isn't a change once it's i
 
   for draft in [first, second] {
     marked = mark_anyway(issued, draft, [Answer { line: 1, number: "1" }]) else return
+    days = schedule.read("Mon: 1")
+    expect day_report.lines(days, issued, marked).has("SCHEDULE")
     issued = marked.text
     next = revision.mark(issued, issued)
     expect next.items == ["No changes."]
+    expect day_report.lines(days, issued, next) == ["", "SCHEDULE", "No day is affected."]
     expect next.text.lines().all(line => margin.without_stars(line) == line)
   }
 }
