@@ -1,9 +1,9 @@
 # Notes
 
 ## Open questions
-- Should action count for a name that can't begin with a capital, such as 2ND PORTER or one in Chinese?
-  The ticket asks for a capital, so for now such a part is only seen where it speaks or sings.
-- Whose is the (V.O.) in `JO & MARA (V.O.)`? For now it's both of theirs, so neither is in the scene.
+- Should `--number` take a cut scene's number? The ticket says that any number that no other scene has
+  will do, but SPEC.md and rule 2 say that an issued number is never reused, even after a cut. So for now
+  it's refused, whether this revision cuts the scene or an earlier one did.
 
 ## Rules that must always hold
 1. A scene keeps the number that it was issued with, and no two scenes get the same one. But a scene
@@ -38,6 +38,8 @@
     its scene, or under "On no day" if none does, and nowhere else.
 14. The schedule is never changed, and a draft that's marked with one is byte for byte what it would be
     without.
+15. In a run that succeeds, each scene named by `--number` has exactly that number, on its heading, in the
+    summary and in the schedule's report.
 
 ## Other rules
 Matching
@@ -78,7 +80,14 @@ Numbers
   there. Text below a notice belongs to the scene above it.
 - A heading on the line where a comment ends is refused if a notice has to go above it.
 - When a draft is marked again, its new scenes keep the letters that they were given. If one is
-  deleted before the issue, its letter is free again after the next run.
+  deleted before the issue, its letter is free again after the next run, or at once for `--number`.
+- New scenes are lettered around a chosen number as around an issued one. So 101A follows a chosen 101,
+  and A24F comes between 24C and 24F.
+- A chosen number is compared as text, so 04 isn't 4. Its LINE is digits alone.
+- `--number` can take the number that an earlier run gave to another new scene only if that scene has
+  gone, or gets another in the same run. So two can trade. If two headings carry the number, the first
+  keeps it. A number on a notice that the writer typed can't be chosen. These two refusals come after the
+  questions about matches, and the other refusals of `--number` come before them.
 
 Stars
 - Changed action earns no star. The summary names its scene.
@@ -140,10 +149,14 @@ Cast
 - A name with only a parenthetical below it counts as speaking. Speaking before the first scene doesn't.
 - (V.O.) may be in either case, lack its periods, share its parentheses as in (V.O., CONT'D), or open the
   line below the name. In a shared name it covers those before it, back to any other parentheses. So JO
-  is in the scene with `MARA (V.O.) & JO`.
+  is in the scene with `MARA (V.O.) & JO`, and neither is with `JO & MARA (V.O.)`.
 - AND parts a shared name only with spaces around it. Emphasis or an asterisk around a name isn't part
   of it.
 - Names that differ only in spacing, such as MRS.ASH and MRS. ASH, are one person. The first spelling is
   printed, and the issued copy's comes before the draft's.
 - In action, a word ends at a space, a punctuation mark or a symbol, so `Jo-Ann` counts for JO. A name
   needs its punctuation, so `Mrs Ash` doesn't count for MRS. ASH. It can't run over a blank line.
+- A name can't begin with a capital if it begins with a digit, a mark, or a letter of an alphabet that gives
+  names none, such as Hebrew or Georgian. It counts in action as whole words, in either case.
+- If such a name has any Chinese, Japanese, Thai, Lao, Khmer, Burmese or Tibetan in it, it counts wherever it
+  appears, so `12号` counts for 2号. A Korean name counts within a word too, since particles are joined to it.
