@@ -87,6 +87,7 @@ type Company {
   names: Map<Text, Text> = Map(),  // the first spelling of each name, by its unspaced form
   by_tokens: Map<List<Text>, Text> = Map(),  // the same, by the tokens of any of its spellings
   sizes: Set<Int> = Set(),  // how many tokens a name may have
+  found_anywhere: Map<Text, Text> = Map(),  // the names that needn't be whole words, by spelling
 }
 
 fn Company.new(heard: [Voice]) -> Company {
@@ -96,12 +97,27 @@ fn Company.new(heard: [Voice]) -> Company {
     spelled = tokens(words.split(spelling))
     company.sizes.add(spelled.size)
     company.by_tokens[spelled] = name
+    if not can_begin_with_capital(spelling) and is_in_unspaced_language(spelling) {
+      company.found_anywhere[spelled.join("")] = name
+    }
   }
 
   company
 }
 
 fn unspaced(name: Str) -> Text { name.replace(" ", "") }
+
+// Georgian has capitals, but never begins a word with one. So this goes by title case.
+fn can_begin_with_capital(name: Str) -> Bool {
+  small = unicode.lower_char(name.char_list().first() else return false)
+  unicode.title_char(small) != small
+}
+
+fn is_in_unspaced_language(name: Str) -> Bool {
+  name.char_list().any(c => {
+    unicode.script(c) is :han | :hiragana | :katakana | :thai | :lao | :khmer | :myanmar | :tibetan
+  })
+}
 
 fn Company.name_of(self, voice: Voice) -> Text {
   @names.get(unspaced(voice.name)) else panic("every voice is in the company")
@@ -114,9 +130,15 @@ fn Company.present_in(self, scene: Evidence) -> Set<Text> {
 
 fn Company.named_in(self, action: [Text]) -> List<Text> {
   capitals = action.map(token => unicode.nfc(unicode.upper(token)))
+  joined = capitals.join("")
   var found = List<Text>()
+  for spelling, name in @found_anywhere {
+    if joined.contains(spelling) { found.push(name) }
+  }
+
   for at, token in action {
-    if not (token.char_list().first() is some(c) and unicode.is_upper(c)) { continue }
+    has_capital = token.char_list().first() is some(c) and unicode.is_upper(c)
+    if not has_capital and can_begin_with_capital(capitals[at]) { continue }
     for size in @sizes {
       if @by_tokens.get(capitals[at..].first_items(size)) is some(name) { found.push(name) }
     }

@@ -59,9 +59,45 @@ test "action names somebody with whole words that begin with a capital" {
     ("Mrs. ash and E\u{301}mile.", "MRS. ASH+ÉMILE"),
     ("The Mrs. Ash Tree.", "ASH TREE+MRS. ASH"),
     ("mrs. Ash, Mrs Ash, Mrs. Ashby and émile.", ""),
-    ("A HORSE and the 2ND PORTER pass.", ""),
+    ("A HORSE and the 2ND PORTER pass.", "2ND PORTER"),
   )
   expect seen_in(action) == expected
+}
+
+fn is_named(name: Str, action: Str) -> Bool {
+  not cast_of("@{name} (V.O.)\nHello.\n\n!{action}").is_empty()
+}
+
+test "a name that can't begin with a capital counts as whole words in either case" {
+  (name, mention, near_miss) = each(
+    ("2ND PORTER", "The 2nd Porter's cap.", "The 22nd Porter and the 2nd Porters."),
+    ("2nd Porter", "Enter the 2nd\nporter.", "The 2nd\n\nporter."),
+    ("#1 FAN", "Her #1 fan waits.", "Her #1 fancy, and 1 fan."),
+    ("'Arry", "Enter 'arry.", "Enter Harry."),
+    ("דן", "דן נכנס.", "ירדן נכנס."),
+    ("राम", "राम आता है।", "रामू आता है।"),
+    ("ნინო", "შემოდის ნინო.", "ნინოწმინდა."),
+  )
+  expect is_named(name, mention) and not is_named(name, near_miss)
+}
+
+test "a name in a language without spaces counts wherever it appears" {
+  (name, mention, near_miss) = each(
+    ("小明", "这时小明走进来。", "他很小，明天再来。"),
+    ("小明", "这时*小\n明*走进来。", "很小\n\n明天"),
+    ("路人A", "路人ab走过。", "路人b走过。"),
+    ("2号", "12号进来。", "21号进来。"),
+    ("さくら", "そこへさくらが来る。", "さくが来る。"),
+    ("ﾏﾘ", "ｿｺﾍﾏﾘｶﾞｸﾙ", "ﾘﾏ"),
+    ("สมชาย", "แล้วสมชายเดินมา", "ผู้ชายเดินมา"),
+  )
+  expect is_named(name, mention) and not is_named(name, near_miss)
+}
+
+test "a name that can begin with a capital needs one in any language" {
+  expect is_named("A子", "そこへA子が来る。") and not is_named("A子", "そこへa子が来る。")
+  expect is_named("Вера", "Входит Вера.") and not is_named("Вера", "Его вера.")
+  expect not is_named("Flint", "A \u{fb02}int.")
 }
 
 test "a name may wrap, but not into another paragraph" {

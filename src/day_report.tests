@@ -1,10 +1,12 @@
 // Compares the report for generated revisions and schedules with a model that knows who is where.
 import ./questions { Answer }
 
-table Person | cue: Str   | typed: Str    | mention: Str | near_miss: Str {
-  jo         | "JO"       | "@Jo ^"       | "Jo's"       | "Joan"
-  mara       | "MARA"     | "MARA (O.S.)" | "MARA,"      | "mara"
-  ash        | "MRS. ASH" | "@mrs.  Ash"  | "Mrs.\nAsh"  | "Mrs. Ashby"
+table Person | cue: Str     | typed: Str    | mention: Str   | near_miss: Str {
+  porter     | "2ND PORTER" | "@2nd Porter" | "2nd porter"   | "22nd Porter"
+  jo         | "JO"         | "@Jo ^"       | "Jo's"         | "Joan"
+  mara       | "MARA"       | "MARA (O.S.)" | "MARA,"        | "mara"
+  ash        | "MRS. ASH"   | "@mrs.  Ash"  | "Mrs.\nAsh"    | "Mrs. Ashby"
+  ming       | "小明"       | "@小明"       | "这时小明来了" | "小小的明天"
 }
 
 type Beat =
@@ -18,7 +20,8 @@ fn Beat.text(self) -> Text {
   match self {
     :speaks(person) => "{person.typed}\nWhere are Jo, Mara and Mrs. Ash?"
     :duet(first, second) => "{first.cue} AND {second.cue}\n~La la la"
-    :voice_over(person) => "{person.cue} (V.O.)\nI remember."
+    :voice_over(person) =>
+      "{if person == :ming { "@" } else { "" }}{person.cue} (V.O.)\nI remember."
     :mentioned(person) => "We see {person.mention} far off."
     :not_mentioned(person) => "We see {person.near_miss} far off. [[{person.cue}?]]"
   }

@@ -682,6 +682,22 @@ test "somebody who speaks elsewhere is in a scene whose action names them" with 
   })
 }
 
+test "a part whose name begins with a digit isn't dropped from a day that needs it" with scenarios {
+  with_tool(() => {
+    swept = margate.replace("high.", "high. The 2nd Sailor sweeps.")
+    issued = swept.replace("returns.\n", "returns.\n\n2ND SAILOR\nQuite so.\n")
+    draft = swept.replace("everywhere.", "everywhere. The 2ND SAILOR eats toast.")
+    expect report_of(issued, draft, "Mon: 1, 2\nTue: 3, 4\n") == """
+      Mon:
+        Changed 1: INT. KITCHEN - MORNING (action changed)
+        Cast added: 2ND SAILOR
+      Tue:
+        Changed 3: INT. TICKET OFFICE - DAY (1 speech of 2ND SAILOR cut)
+
+      """
+  })
+}
+
 test "names are sorted by code point" with scenarios {
   with_tool(() => {
     draft = margate.replace("returns.\n", "returns.\n\n@Émile, Zoe, Al, 2nd Porter\nOh.\n")
