@@ -1,5 +1,6 @@
 // Works out the revised script's running order: its scenes and omitted notices, with their numbers.
 import diff
+import ./choices { Choice }
 import ./matching { Decision }
 import ./numbers
 import ./refusal { Refusal }
@@ -37,12 +38,14 @@ spec fn may_have(role: Role, number: Text?, issued: Script, issued_numbers: [Tex
 }
 
 // `lettered` has the numbers that the last run gave to this draft's new scenes. Somebody may have
-// seen them, so this run gives them only to the headings that still carry them.
+// seen them, so this run gives them only to the headings that still carry them, or by choice.
+// `chosen` has the user's choices, by the index of the scene in the draft.
 pub fn arrange(
   issued: Script,
   draft: Script,
   decisions: [Decision],
   lettered: [Text] = [],
+  chosen: Map<Size, Choice> = Map(),
 ) -> List<Entry> {
   // Each of the draft's scenes has an entry on its heading's line, as the scene it was matched to.
   claim if succeeds {
@@ -64,7 +67,8 @@ pub fn arrange(
     }
   }
 
-  present = draft_slots(issued, draft, decisions, lettered)
+  present = draft_slots(issued, draft, decisions, lettered, chosen)
+  check_choices(present, chosen, draft)
   check_notices(present, draft)
   slots = with_missing_notices(present, issued, draft)
   filled = numbers.fill(slots.map(slot => slot.number), issued.numbers() + lettered)
@@ -80,6 +84,7 @@ fn draft_slots(
   draft: Script,
   decisions: [Decision],
   lettered: [Text],
+  chosen: Map<Size, Choice>,
 ) -> List<Slot> {
   claim draft.scenes.size <= decisions.size
   claim every now, scene in draft.scenes {
@@ -97,7 +102,7 @@ fn draft_slots(
       :new => Slot {
         role: :added(now),
         line: scene.start,
-        number: reclaim(scene.number, edit unclaimed),
+        number: new_number(chosen.get(now), scene.number, edit unclaimed),
       }
       :same_as(was) => Slot {
         role: if in_place.has(was) { :kept(was, now) } else { :moved(was, now) },
@@ -116,8 +121,11 @@ fn draft_slots(
   slots.sorted_by(slot => slot.line)
 }
 
-fn reclaim(number: Text?, edit unclaimed: Set<Text>) -> Text? {
-  if unclaimed.swap_remove(try number) { number } else { none }
+// A choice leaves another heading's number unclaimed, so that the two clash and it's refused.
+fn new_number(choice: Choice?, carried: Text?, edit unclaimed: Set<Text>) -> Text? {
+  if choice is some(given) and given.number != carried { return given.number }
+  was_unclaimed = unclaimed.swap_remove(try carried)
+  if was_unclaimed or choice is not none { carried } else { none }
 }
 
 // Returns the most issued scenes that are still in their old order. The rest count as moved.
@@ -132,6 +140,15 @@ fn scenes_in_place(decisions: [Decision]) -> Set<Size> {
   }
 
   in_place
+}
+
+// Which scenes keep their numbers from the last run isn't known until they've been matched.
+fn check_choices(slots: [Slot], chosen: Map<Size, Choice>, draft: Script) {
+  for now, choice in chosen {
+    other = slots.first_where(slot => slot.number == choice.number and slot.role != :added(now))
+      else continue
+    fail choice.refused("line {draft.lines[other.line].position} of the draft keeps that number")
+  }
 }
 
 // The writer may have typed a notice, so one that's wrong is refused and never deleted.

@@ -5,6 +5,7 @@ import cli
 import file_changes { Snapshot }
 import io
 import printf
+import ./choices
 import ./day_report
 import ./matching { Uncertain }
 import ./questions
@@ -19,6 +20,8 @@ data Options {
   draft: cli.File,
   // say that the heading on that line of DRAFT is that issued scene, or "new"
   matches: List<Match>,
+  // say that the heading on that line of DRAFT is a new scene, and give it that number
+  numbers: List<Number>,
   again: Bool,    // DRAFT is already marked as this revision, which hasn't gone out
   clean: Bool,    // DRAFT was written in a clean copy, with no revision summary
   dry_run: Bool,  // print the summary, and write nothing
@@ -28,6 +31,11 @@ data Options {
 }
 
 type Match = Text where questions.parse_answer(it) is not none, "has to be like 120=24 or 120=new"
+
+type Number = Text
+  where choices.parse(it) is not none,
+    "has to be like 120=24C, with a number of digits and any letters A to Z"
+
 type Label = Text where is_one_line(it), "has to be one line of text, with no [[ in it"
 
 fn is_one_line(text: Str) -> Bool {
@@ -38,6 +46,7 @@ Options is cli.Cli {
   issued as "ISSUED",
   draft as "DRAFT",
   matches as "--match LINE=SCENE",
+  numbers as "--number LINE=NUMBER",
   dry_run as "-n --dry-run",
   schedule as "--schedule FILE"
 }
@@ -66,7 +75,7 @@ fn run(options: Options) {
   }
 
   // Only the user can lift a refusal.
-  claim before revision.mark(_, _, _, _, again, clean) {
+  claim before revision.mark(_, _, _, _, _, again, clean) {
     again == options.again and clean == options.clean
   }
 
@@ -78,8 +87,9 @@ fn run(options: Options) {
   draft = io.read_text(options.draft.path())
   days = read_schedule(options)
   answers = options.matches.map(text => questions.parse_answer(text) else panic("a Match parses"))
+  numbers = options.numbers.map(text => choices.parse(text) else panic("a Number parses"))
   marked =
-    revision.mark(issued, draft, answers, options.label, again: options.again, clean: options.clean)
+    revision.mark(issued, draft, answers, numbers, options.label, options.again, options.clean)
   var printed = [marked.title] + marked.items
 
   // This comes before the save, since it may refuse the schedule.

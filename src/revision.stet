@@ -1,6 +1,7 @@
 // Marks a draft against the last issued copy. This is the whole job, apart from the files.
 import ./audit
 import ./changes { Changes }
+import ./choices { Choice }
 import ./document { Document }
 import ./layout { Entry }
 import ./marking
@@ -30,6 +31,7 @@ pub fn mark(
   issued_text: Str,
   draft_text: Str,
   answers: [Answer] = [],
+  numbers: [Choice] = [],
   label: Str? = none,
   again: Bool = false,  // The draft's revision hasn't gone out, so it may be marked over.
   clean: Bool = false,  // The draft was written in a copy with no summary.
@@ -76,9 +78,10 @@ pub fn mark(
   }
 
   var settled = questions.resolve(answers, issued.script, draft.script)
+  chosen = choices.resolve(numbers, edit settled, issued.script, draft.script)
   recall_answers(edit settled, earlier, issued.script, draft.script)
   decisions = matching.decide(issued.script, draft.script, settled)
-  entries = layout.arrange(issued.script, draft.script, decisions, added_numbers(earlier))
+  entries = layout.arrange(issued.script, draft.script, decisions, added_numbers(earlier), chosen)
   report = Report(issued.script, draft.script, entries)
   items = report.items() + confirmations(settled, entries, draft.script)
 
