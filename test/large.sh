@@ -44,6 +44,14 @@ cmp draft marked
 [ "$(grep -c '^  Cast dropped: ' summary)" = 20 ]
 [ "$(sed -n '/^On no day:$/,$p' summary | grep -c '^  Added ')" = 20 ]
 
+# The same draft, with every scene called new and given a number, in reverse order.
+write_script 1 > draft
+"$PROGRAM" white draft $(awk '/^(INT|EXT)\. / { print "--number", NR "=" 2000 - seen++ "c" }' draft) > summary
+
+seq 2000 -1 1 > expected
+sed -n 's/.* #\([0-9]*\)C#$/\1/p' draft | cmp - expected
+[ "$(grep -c '^\.OMITTED ' draft)" = 2000 ]
+
 # One song of 20,000 equal lines, which is the most work for finding the lines that stand.
 write_song() {
   awk -v is_draft="$1" 'BEGIN {
@@ -78,17 +86,23 @@ grep -q 'starred; 1 speech of SINGER 0 cut)$' summary
 
 # A crowd of 5,000 speaking parts, whom the draft also names in one paragraph of action.
 write_crowd() {
-  awk -v is_draft="$1" 'BEGIN {
+  awk -v is_draft="$1" -v cue="$2" -v name="$3" 'BEGIN {
     print "INT. HALL #1#"
-    for (at = 0; at < 5000; at++) printf "\nSINGER %d\nHere.\n", at
+    for (at = 0; at < 5000; at++) printf "\n%s %d\nHere.\n", cue, at
     print "\nEXT. YARD #2#\n\nRain."
-    for (at = 0; is_draft && at < 5000; at++) printf "Singer %d bows.\n", at
+    for (at = 0; is_draft && at < 5000; at++) printf "%s %d bows.\n", name, at
   }'
 }
 
-write_crowd 0 > white
-write_crowd 1 > draft
+write_crowd 0 SINGER Singer > white
+write_crowd 1 SINGER Singer > draft
 echo 'Mon: 2' > days
 "$PROGRAM" white draft --schedule days --match 15003=2 > summary
 
 [ "$(grep '^  Cast added: ' summary | tr ',' '\n' | grep -c SINGER)" = 5000 ]
+
+write_crowd 0 @歌手 歌手 > white
+write_crowd 1 @歌手 歌手 > draft
+"$PROGRAM" white draft --schedule days --match 15003=2 > summary
+
+[ "$(grep '^  Cast added: ' summary | tr ',' '\n' | grep -c 歌手)" = 5000 ]
