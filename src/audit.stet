@@ -1,18 +1,26 @@
 // The last check before a draft is saved. It reads the marked text back as the next revision will,
 // and uses nothing that numbered or marked it. From the matcher, it takes only the decisions.
+import ./choices { Choice }
 import ./document
 import ./matching { Decision }
 import ./script { Line, Script }
 import ./star_audit
 import ./verbatim
 
-pub fn passes(issued_text: Str, draft_text: Str, decisions: [Decision], marked_text: Str) -> Bool {
+pub fn passes(
+  issued_text: Str,
+  draft_text: Str,
+  decisions: [Decision],
+  marked_text: Str,
+  numbers: [Choice] = [],
+) -> Bool {
   issued = document.read_issued(issued_text) catch _ { return false }
   draft = document.read(draft_text, "the draft") catch _ { return false }
 
   // This fails if any number is missing or repeated.
   marked = document.read_issued(marked_text) catch _ { return false }
   numbers_scenes(issued.script, decisions, marked.script)
+    and numbers.all(choice => has_chosen_number(draft.script, choice, marked.script))
     and omits_the_rest(issued.script, draft.script, marked.script)
     and reads_back(draft.script.lines, marked.script.lines)
     and verbatim.keeps_words(draft_text, marked_text)
@@ -28,6 +36,12 @@ fn numbers_scenes(issued: Script, decisions: [Decision], marked: Script) -> Bool
       :new => scene.number is some(number) and not issued_numbers.has(number)
     }
   }
+}
+
+// Notices may have moved the heading's line, so its scene is found by its place among the others.
+fn has_chosen_number(draft: Script, choice: Choice, marked: Script) -> Bool {
+  now = draft.scenes.find_where(scene => scene.position == choice.line) else return false
+  marked.scenes.get(now)?.number == choice.number
 }
 
 // The notices are the draft's own, and one for each issued number that no scene has.

@@ -15,6 +15,12 @@ test "a number that's lost, repeated, missing or used again fails" {
   expect not passes(issued, draft, matches, good.replace(".OMITTED #2#", "").replace("3A", "2"))
 }
 
+test "a scene fails without the number that was chosen for its line" {
+  expect passes(issued, draft, matches, good, [Choice { line: 7, number: "3A" }])
+  (line, number) = each((7, "3C"), (1, "3A"), (8, "3A"))
+  expect not passes(issued, draft, matches, good, [Choice { line, number }])
+}
+
 test "two scenes that have swapped numbers fail" {
   both = kitchen.at("1") + roof.at("2")
   in_order: List<Decision> = [:same_as(0), :same_as(1)]

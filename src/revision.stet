@@ -38,7 +38,7 @@ pub fn mark(
 ) -> Revision {
   claim if succeeds {
     last matching.decide returned matched
-      and audit.passes(issued_text, draft_text, matched, result.text)
+      and audit.passes(issued_text, draft_text, matched, result.text, numbers)
   }
 
   // The draft's summary is never replaced by another of the same number, unless that's asked for.
@@ -87,7 +87,7 @@ pub fn mark(
 
   title = "REVISION {number} SUMMARY" + (label.map(name => ": {name}") else "")
   text = marking.render(draft, entries, report.starred, summary.block(number, title, items))
-  if not audit.passes(issued_text, draft_text, decisions, text) {
+  if not audit.passes(issued_text, draft_text, decisions, text, numbers) {
     panic("marking this draft would damage its words or its numbers, so nothing was written")
   }
 
