@@ -15,6 +15,10 @@ pub fn parse(text: Str) -> Choice? {
   Choice { line: try line.parse_digits(10), number: number.upper_ascii() }
 }
 
+pub spec fn are_unissued(chosen: Map<Size, Choice>, issued_numbers: [Text]) -> Bool {
+  every _, choice in chosen { not issued_numbers.has(choice.number) }
+}
+
 // Settles each chosen scene as new, and returns its choice by its index among the draft's scenes.
 pub fn resolve(
   choices: [Choice],
@@ -24,6 +28,20 @@ pub fn resolve(
 ) -> Map<Size, Choice> {
   proved require matching.is_one_to_one(settled, issued.scenes.size)
   claim matching.is_one_to_one(settled, issued.scenes.size)
+
+  // Each choice goes to the scene on its line, which is then new.
+  claim if succeeds {
+    every choice in choices {
+      any now in 0..draft.scenes.size {
+        draft.scenes[now].position == choice.line
+          and result.get(now) == choice
+          and now < settled.size
+          and settled[now] == :new
+      }
+    }
+  }
+
+  claim if succeeds { are_unissued(result, issued.numbers()) }
 
   issued_numbers = issued.numbers()
   var chosen = Map<Size, Choice>()

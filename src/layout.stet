@@ -37,6 +37,13 @@ spec fn may_have(role: Role, number: Text?, issued: Script, issued_numbers: [Tex
   }
 }
 
+// Does the new scene `now` have that number, while no other scene or notice does?
+pub spec fn is_only_holder(now: Int, number: Text, entries: [Entry]) -> Bool {
+  (any entry in entries { entry.number == number }) and every entry in entries {
+    (entry.number == number) == is_role_of(entry.role, now, :new)
+  }
+}
+
 // `lettered` has the numbers that the last run gave to this draft's new scenes. Somebody may have
 // seen them, so this run gives them only to the headings that still carry them, or by choice.
 // `chosen` has the user's choices, by the index of the scene in the draft.
@@ -47,6 +54,8 @@ pub fn arrange(
   lettered: [Text] = [],
   chosen: Map<Size, Choice> = Map(),
 ) -> List<Entry> {
+  proved require choices.are_unissued(chosen, issued.numbers())
+
   // Each of the draft's scenes has an entry on its heading's line, as the scene it was matched to.
   claim if succeeds {
     every now, scene in draft.scenes {
@@ -67,6 +76,15 @@ pub fn arrange(
     }
   }
 
+  // A new scene has the number that was chosen for it, and nothing else has.
+  claim if succeeds {
+    every now in 0..draft.scenes.size {
+      if decisions[now] == :new and chosen.get(now) is some(choice) {
+        is_only_holder(now, choice.number, result)
+      }
+    }
+  }
+
   present = draft_slots(issued, draft, decisions, lettered, chosen)
   check_choices(present, chosen, draft)
   check_notices(present, draft)
@@ -79,6 +97,10 @@ pub fn arrange(
   })
 }
 
+spec fn follows_choice(slot: Slot, chosen: Map<Size, Choice>) -> Bool {
+  if slot.role is :added(now) and chosen.get(now) is some(choice) { slot.number == choice.number }
+}
+
 fn draft_slots(
   issued: Script,
   draft: Script,
@@ -86,6 +108,7 @@ fn draft_slots(
   lettered: [Text],
   chosen: Map<Size, Choice>,
 ) -> List<Slot> {
+  proved require choices.are_unissued(chosen, issued.numbers())
   claim draft.scenes.size <= decisions.size
   claim every now, scene in draft.scenes {
     any slot in result {
@@ -94,10 +117,15 @@ fn draft_slots(
   }
 
   claim every slot in result { may_have(slot.role, slot.number, issued, issued.numbers()) }
+  claim every slot in result { follows_choice(slot, chosen) }
 
   in_place = scenes_in_place(decisions)
   var slots = List<Slot>(), unclaimed = Set.of(lettered).difference(Set.of(issued.numbers()))
   for now, scene in draft.scenes {
+    invariant every number in unclaimed { not issued.numbers().has(number) }
+    invariant every slot in slots { may_have(slot.role, slot.number, issued, issued.numbers()) }
+    invariant every slot in slots { follows_choice(slot, chosen) }
+
     slots.push(match decisions[now] {
       :new => Slot {
         role: :added(now),
@@ -113,6 +141,8 @@ fn draft_slots(
   }
 
   for index, line in draft.lines {
+    invariant every slot in slots { follows_choice(slot, chosen) }
+
     if line.kind == :notice {
       slots.push(Slot { role: :notice, line: index, number: line.number })
     }
@@ -123,6 +153,14 @@ fn draft_slots(
 
 // A choice leaves another heading's number unclaimed, so that the two clash and it's refused.
 fn new_number(choice: Choice?, carried: Text?, edit unclaimed: Set<Text>) -> Text? {
+  claim if choice is some(given) {
+    result == given.number
+  } else {
+    if result is some(number) { (old unclaimed).has(number) }
+  }
+
+  claim every number in unclaimed { (old unclaimed).has(number) }
+
   if choice is some(given) and given.number != carried { return given.number }
   was_unclaimed = unclaimed.swap_remove(try carried)
   if was_unclaimed or choice is not none { carried } else { none }
@@ -144,6 +182,12 @@ fn scenes_in_place(decisions: [Decision]) -> Set<Size> {
 
 // Which scenes keep their numbers from the last run isn't known until they've been matched.
 fn check_choices(slots: [Slot], chosen: Map<Size, Choice>, draft: Script) {
+  claim if succeeds {
+    every now, choice in chosen {
+      every slot in slots { slot.number != choice.number or slot.role == :added(now) }
+    }
+  }
+
   for now, choice in chosen {
     other = slots.first_where(slot => slot.number == choice.number and slot.role != :added(now))
       else continue
@@ -170,6 +214,10 @@ fn check_notices(slots: [Slot], draft: Script) {
   }
 }
 
+spec fn is_missing_notice(slot: Slot, issued_numbers: [Text]) -> Bool {
+  slot.role == :missing_notice and slot.number is some(number) and issued_numbers.has(number)
+}
+
 // A missing notice goes straight after whatever it followed in the issued copy, leaving aside
 // scenes that have moved away. So a new scene in its place comes after it, and is lettered from it.
 fn with_missing_notices(slots: [Slot], issued: Script, draft: Script) -> List<Slot> {
@@ -178,7 +226,7 @@ fn with_missing_notices(slots: [Slot], issued: Script, draft: Script) -> List<Sl
   }
 
   claim if succeeds {
-    every slot in result { slot.role == :missing_notice or slots.has(slot) }
+    every slot in result { is_missing_notice(slot, issued.numbers()) or slots.has(slot) }
   }
 
   claim if succeeds {
@@ -189,6 +237,10 @@ fn with_missing_notices(slots: [Slot], issued: Script, draft: Script) -> List<Sl
 
   var missing = List.filled(slots.size + 1, List<Text>()), gap = 0
   for number in issued.numbers() {
+    invariant every cut in missing {
+      every each in cut { issued.numbers().has(each) }
+    }
+
     match slots.find_where(slot => slot.number == number) {
       none => missing[gap].push(number)
       some(at) => if slots[at].role is not :moved(_, _) { gap = at + 1 }
@@ -201,6 +253,7 @@ fn with_missing_notices(slots: [Slot], issued: Script, draft: Script) -> List<Sl
 
   var all = List<Slot>()
   for at, cut in missing {
+    invariant every slot in all { is_missing_notice(slot, issued.numbers()) or slots.has(slot) }
     invariant every earlier in missing[..at] {
       every number in earlier {
         any slot in all { slot.number == number }

@@ -57,6 +57,16 @@ pub fn mark(
       and (clean or was.summary is none or now.summary is not none)
   }
 
+  // The heading on each chosen line is a new scene, and it alone has the chosen number.
+  claim before marking.render(typed, order, _, _) {
+    every choice in numbers {
+      any now in 0..typed.script.scenes.size {
+        typed.script.scenes[now].position == choice.line
+          and layout.is_only_holder(now, choice.number, order)
+      }
+    }
+  }
+
   issued = document.read_issued(issued_text)
   draft = document.read(draft_text, "the draft")
   if issued.summary is not none and draft.summary is none and not clean {
@@ -153,6 +163,8 @@ fn confirmations(settled: [Decision?], entries: [Entry], draft: Script) -> List<
 fn recall_answers(edit settled: List<Decision?>, earlier: [Text], issued: Script, draft: Script) {
   proved require matching.is_one_to_one(settled, issued.scenes.size)
   claim matching.is_one_to_one(settled, issued.scenes.size)
+  claim settled.size == (old settled).size
+  claim every now, answer in old settled { answer is none or settled[now] == answer }
 
   // The confirmations come last, so nothing stands between them.
   recorded = after_each(confirmed, earlier)
