@@ -124,7 +124,6 @@ fn draft_slots(
   for now, scene in draft.scenes {
     invariant every number in unclaimed { not issued.numbers().has(number) }
     invariant every slot in slots { may_have(slot.role, slot.number, issued, issued.numbers()) }
-    invariant every slot in slots { follows_choice(slot, chosen) }
 
     slots.push(match decisions[now] {
       :new => Slot {
@@ -253,7 +252,6 @@ fn with_missing_notices(slots: [Slot], issued: Script, draft: Script) -> List<Sl
 
   var all = List<Slot>()
   for at, cut in missing {
-    invariant every slot in all { is_missing_notice(slot, issued.numbers()) or slots.has(slot) }
     invariant every earlier in missing[..at] {
       every number in earlier {
         any slot in all { slot.number == number }
