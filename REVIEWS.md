@@ -87,3 +87,90 @@ Stars
 Cast
 - `von Trapp` in action doesn't count for VON TRAPP, nor `小明` for `@小明（唱）` or `@小明、小红`, so each is
   dropped from a day that needs them. A dancer who never speaks is never reported. Should they count?
+
+## 8 January 2027, a second review, at fb77c44
+
+The code is the same, so bugs 1 to 4 stand, and the numbers below follow on. I tried the built program on
+scenes that are copied, split or merged, on stars and notices typed by hand, on what an editor may do to old
+stars, and on Unicode spaces and line breaks in Chinese and Tibetan. In 12,000 scenes with up to three mixed
+edits, no changed line lacked its star and no cut went unreported. Nothing panicked in those, or in 20,000
+rearranged scripts. Rewriting or shuffling a scene of 1,500 speeches took under a second.
+
+### Bugs, worst first
+
+Each uses example/white.fountain as the issued copy, and an edited copy of it as the draft, unless it says
+otherwise. Each exits with 0 and asks nothing.
+
+**5. A pasted copy of a scene takes its issued number, if the original is edited too.**
+- Input: paste all of scene 24, with its `#24#`, at the end of the script as a reprise. In the original,
+  change `Morning` to `Monday`. The schedule is `Tue: 24`.
+- Right answer: the original keeps 24 and the copy is 26A, or they're raised. The original still has its
+  heading, its number and its place. SPEC.md says that an issued number is never reused, and that uncertain
+  matches are raised. NOTES.md's rule 1 lets like scenes trade only "without numbers". README.md's warning
+  about a scene "typed under an old scene's number" doesn't say that it can oust the old scene itself.
+- What it did: the original is saved as `#23A#`, wholly starred and on no day. The copy is `Moved 24`, so
+  Tuesday's crew is sent to shoot the reprise. It's right if the word isn't changed, or the copy has no number.
+- A copy under another heading does it too. Make its heading `EXT. BOARDING HOUSE ROOF - DAWN #24#`, and leave
+  the lyric alone. End the original with a speech by MARA: `Come in before you wake the gulls.` and
+  `The last train leaves at six.`
+
+**6. An omitted notice with a star or a remark after it becomes a new scene.**
+- Input: replace scene 25 with `.OMITTED #25# *`, typing the asterisk by hand. The schedule is `Tue: 25`.
+- Right answer: 25 is omitted and nothing is added, or the draft is refused, as it is for `OMITTED #25# *`.
+  README.md says that a cut recorded by hand is refused, and NOTES.md that a lone asterisk isn't compared.
+- What it did: it saves both `.OMITTED #25#` and `.OMITTED #25# * #25A#`, and reports
+  `Added 25A: OMITTED #25# *` as a scene on no day. `.OMITTED #25# (see 26)` does the same, even when the
+  notice is one that an earlier revision wrote.
+- A heading that ends in `#24# *` is raised, but after `--match 14=24` it's saved with `#24# * #24#`.
+
+**7. A heading or a lyric is missed if it's indented by a no-break or a full-width space.**
+- Input: in example/draft.fountain, put U+00A0 or U+3000 before `INT. ATTIC - NIGHT`, as pasting from mail or
+  typing in Chinese may. The schedule is `Mon: 24`.
+- Right answer: `Added 25A`, as with a plain space, or a refusal. SPEC.md says that new scenes are lettered,
+  and a no-break space looks like a plain one. A line of just U+00A0 does count as blank.
+- What it did: the attic gets no number and is in neither the summary nor the report. Its speech joins scene
+  24, and Monday has `Cast added: MARA`.
+- Below scene 24's song, add a blank line and `~Pack up the teapot` with either space before it. The new lyric
+  gets no star, and is called "action changed". With a plain space it's starred.
+
+**8. An asterisk typed beside a name stars unchanged lines, and reports a cut that wasn't made.**
+- Input: in scene 23, change the name above MARA's speech to `MARA *`, and `twice` to `thrice`.
+- Right answer: `1 line starred`. NOTES.md says that a lone asterisk isn't compared, and that rewording a line
+  stars no other. The asterisk alone gives `No changes.`, and the word alone gives one star.
+- What it did: `3 lines starred; 1 speech of MARA cut`. It happens too if only the issued copy has the asterisk,
+  or if the name differs only by a no-break space in `MRS ASH`, or by how the accent in `ZOË` is encoded.
+
+**9. Rewrapping alone earns stars in Tibetan, and between two quotations in Chinese.**
+- Input: in both copies, make JO's speech in scene 23 `“好。”“走吧。”`. In the draft, break the line between
+  `”` and `“`. Or make it `བཀྲ་ཤིས་བདེ་ལེགས།`, and break it after `ཤིས་`.
+- Right answer: `No changes.` SPEC.md says that rewrapping never earns a star, and NOTES.md allows a break
+  "anywhere in a language that's written without spaces". Its rules on cast count Tibetan as one.
+- What it did: `2 lines starred`.
+
+### For the owner to decide
+
+These look deliberate or follow Fountain, but could hurt. Each exits with 0.
+
+Numbers
+- In a draft without numbers, or a renumbered one, a scene that's split under one heading may give its number
+  to the second half. A cutaway after scene 23's first paragraph gave A23, B23 and 23, where a crew would expect
+  23, 23A and 23B. Should a split be raised?
+- If scene 25's heading is overtyped with `.OMITTED #25#` and its text is left, the text joins 24, and PORTER is
+  added to that day. `INT. TICKET OFFICE - DAY - OMITTED #25#` is only "Changed", and keeps its cast. A mistyped
+  `.OMITTED #52#`, for a number that was never issued, gives `No changes.` Should these be refused?
+
+Stars and the summary
+- If an editor turns no-break spaces into plain ones, the last revision's stars all stay in the margin, even
+  under `No changes.` So does a star that the writer types straight after, or closes up to its line. They look
+  just like new ones. Should it warn?
+- A speech that moves past another and has one word changed is reported as "1 speech of PORTER cut", though
+  nearly all of it is still there. Is that acceptable?
+- Changing `JO (O.S.)` to `JO (O.S., CONT'D)` earns a star, though (CONT'D) by itself doesn't. Should it?
+- `--again` without `--label` drops the earlier label, such as Blue, from the summary. Should it be kept?
+
+Cast
+- Two stray spaces on the blank line above JO's speech in scene 23 give "1 speech of JO cut" and
+  `Cast dropped: JO`. A shot such as `CLOSE ON THE SKYLIGHT`, typed straight above action, is added to the cast,
+  and whoever only that action names is dropped. Should README.md warn of these?
+- `PORTERS 1 & 2` is read as "PORTERS 1" and "2", and action that says `2 trunks` then gives `Cast added: 2`.
+  Should a bare number count as a name?
