@@ -895,3 +895,22 @@ test "an earlier run's number can be chosen only if its scene doesn't keep it" w
     expect refusal_of(margate, copied, "--again --number 27=2A").contains("line 18 of the draft")
   })
 }
+
+// A question exits with 1 and leaves the draft alone. Returns the answers that are offered.
+fn offered(issued: Str, draft: Str, options: Str = "") -> Text {
+  outcome = run_on(issued, draft, options)
+  expect outcome.exit_code == 1 and outcome.stdout == "" and read_file("draft") == draft
+  outcome.stderr.split_text("\n  --match ")[1..].map(rest => rest.cut(' ').0).join(" ")
+}
+
+test "a scene that's pasted with its number is raised, and so is the original" with scenarios {
+  with_tool(() => {
+    draft = margate.replace("Morning", "Monday") + roof.at("2")
+    expect offered(margate, draft) == "12=2 12=new 31=2 31=new"
+    for answer in ["--match 12=2", "--match 31=new", "--number 31=4A"] {
+      expect added_by(run_on(margate, draft, answer)) == "4A"
+    }
+
+    expect added_by(run_on(margate, draft, "--match 31=2")) == "1A"
+  })
+}
