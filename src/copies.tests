@@ -1,0 +1,73 @@
+// Pastes copies of scenes and headings into a draft, and sees that none takes another's number.
+import ./matching { Uncertain }
+import ./questions { Answer }
+import ./revision
+import ./samples { Sample, kitchen, numbered, roof, station, theatre }
+
+const originals: List<Sample> = [kitchen, roof, station, theatre]
+const white = numbered(originals)
+
+type Which = Int where 0 <= it < 4
+type Wording = untouched | touched | grown | rewritten
+
+fn Wording.of(self, scene: Sample) -> Sample {
+  body: Text = match self {
+    :untouched => scene.body
+    :touched => "{scene.body} Oh."
+    :grown => "{scene.body}\n\nCOOK\nCome in before you wake the gulls. The last train is at six."
+    :rewritten => "BURGLAR\nHush!"
+  }
+
+  Sample { ..scene, body }
+}
+
+fn relocated(scene: Sample) -> Sample { Sample { ..scene, heading: "EXT. PIER - DAWN" } }
+
+// A scene as it's typed, and the issued scene that it really is.
+data Typed { text: Text, truth: Text? = none }
+
+fn text_of(draft: [Typed]) -> Text { draft.map(scene => scene.text).join("") }
+
+fn line_of(draft: [Typed], at: Int) -> Int { text_of(draft[..at]).count("\n") + 1 }
+
+fn numbers_in(marked: Str) -> List<Text> {
+  marked.lines()
+    .filter(line => line.ends_with("#") and not line.starts_with(".OMITTED"))
+    .map(line => "{line.split_text("#")[1]}")
+}
+
+// Answers each question that's raised, and expects each scene to have the number that it should.
+fn check_truthfully(draft: [Typed], answers: [Answer] = []) {
+  marked = revision.mark(white, text_of(draft), answers) catch Uncertain(e) {
+    truth =
+      List.filled_by(draft.size, at => Answer { line: line_of(draft, at), number: draft[at].truth })
+    asked = truth.filter(answer => answer.line == e.questions[0].scene.position)
+    return check_truthfully(draft, answers + asked)
+  }
+
+  for at, number in numbers_in(marked.text) {
+    expect draft[at].truth == if numbers_in(white).has(number) { some(number) } else { none }
+  }
+}
+
+data Paste { which: Which, at: u8, wording: Wording, is_relocated: Bool, has_number: Bool }
+type Pastes = List<Paste> where it.size <= 6
+
+test "whatever is pasted, a scene under its own heading and number keeps that number" (
+  wordings: [Wording; 4],
+  pastes: Pastes,
+) {
+  var draft = List.filled_by(originals.size, at => Typed {
+    text: wordings[at].of(originals[at]).at("{at + 1}"),
+    truth: "{at + 1}",
+  })
+
+  for paste in pastes {
+    source = paste.wording.of(originals[paste.which])
+    scene = if paste.is_relocated { relocated(source) } else { source }
+    text = if paste.has_number { scene.at("{paste.which + 1}") } else { scene.plain() }
+    draft.insert(paste.at % (draft.size + 1), Typed { text })
+  }
+
+  check_truthfully(draft)
+}
