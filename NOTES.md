@@ -40,6 +40,8 @@
     without.
 15. In a run that succeeds, each scene named by `--number` has exactly that number, on its heading, in the
     summary and in the schedule's report.
+16. A scene under its issued heading and number never loses that number to another, unless the user says
+    so or the draft was renumbered.
 
 ## Other rules
 Matching
@@ -54,8 +56,9 @@ Matching
   and its numbers aren't ignored. Other scenes are judged as if that match stood, so answering it can
   raise another question.
 - Headings are compared whole, so (FLASHBACK) makes one differ, and so does I/E for INT./EXT.
-- An unmatched scene is raised if a missing one is 30% like it, shares half of either's wording, or
-  had its heading or its number. Otherwise it's new, and any number that the writer gave it is replaced.
+- An unmatched scene is raised if it resembles a missing one, or has its number. Otherwise it's new, and
+  any number that the writer gave it is replaced.
+- Scenes that share an issued number and resemble that scene are raised even in a renumbered draft.
 - A scene in the `/* boneyard */` is cut. Comments, sections, synopses and the title page aren't
   compared.
 - A line in capitals that begins with INT. or EXT. is a heading even with no blank line above it,

@@ -243,23 +243,52 @@ fn Matcher.questions(self) -> List<Question> {
     }
   }
 
-  unmatched = @unmatched()
+  (unmatched, disputes) = (@unmatched(), @shared_numbers())
   var questions = List<Question>()
   for now, scene in @draft {
-    possible = match @decisions[now] {
-      none => unmatched.filter(was => @is_possible(now, was))
-      some(:same_as(was)) if @needs_confirming(now, was) =>
-        [was] + unmatched.filter(rival => @is_possible(now, rival))
+    var possible = Set.of(disputes.filter(each => each.rivals.has(now)).map(each => each.was))
+    match @decisions[now] {
+      none => {}
+      some(:same_as(was)) if @needs_confirming(now, was) or not possible.is_empty() =>
+        possible.add(was)
       else => continue
     }
 
-    candidates = possible
+    possible.extend(unmatched.filter(was => @is_possible(now, was)))
+    candidates = possible.keys()
       .sorted_by(was => -@score(now, was))
       .map(was => Candidate { scene: @issued[was], score: @likeness[now][was].score })
     if not candidates.is_empty() { questions.push(Question { scene, candidates }) }
   }
 
   questions
+}
+
+// An issued scene, and the scenes of the draft that a person has to choose between for it.
+data Dispute { was: Size, rivals: List<Size> }
+
+// A copy that's pasted with its number may be more like the issued scene than the edited original
+// is.
+fn Matcher.shared_numbers(self) -> List<Dispute> {
+  var disputes = List<Dispute>()
+  for was in 0..@issued.size {
+    rivals = @lookalikes(was).filter(now => @has_same_number(now, was))
+    if rivals.size > 1 and not @answers.has(:same_as(was)) {
+      disputes.push(Dispute { was, rivals })
+    }
+  }
+
+  disputes
+}
+
+// Returns the unanswered scenes that resemble an issued one.
+fn Matcher.lookalikes(self, was: Size) -> List<Size> {
+  var found = List<Size>()
+  for now, answer in @answers {
+    if answer is none and @resembles(now, was) { found.push(now) }
+  }
+
+  found
 }
 
 // The text can't show whether a scene under another heading was relocated or replaced. This is
@@ -271,9 +300,10 @@ fn Matcher.needs_confirming(self, now: Size, was: Size) -> Bool {
 }
 
 fn Matcher.is_possible(self, now: Size, was: Size) -> Bool {
+  @resembles(now, was) or @keeps_number(now, was)
+}
+
+fn Matcher.resembles(self, now: Size, was: Size) -> Bool {
   alike = @likeness[now][was]
-  alike.score >= possible_score
-    or alike.shares_passage
-    or alike.shares_setting
-    or @keeps_number(now, was)
+  alike.score >= possible_score or alike.shares_passage or alike.shares_setting
 }

@@ -62,9 +62,8 @@ test "a different scene typed under an old number is raised" {
   expect outcome([kitchen, roof], numbered([barn, roof])) == "1?"
 }
 
-test "a heading that was copied with its number starts a new scene" {
-  expect outcome([kitchen], Sample { ..kitchen, body: barn.body }.at("1") + kitchen.at("1"))
-    == "new 1"
+test "a heading that was copied with its number and overtyped starts a new scene" {
+  expect outcome([kitchen], barn.at("1") + kitchen.at("1")) == "new 1"
 }
 
 test "a scene under another's number is raised" {
@@ -215,4 +214,15 @@ test "however a scene is rewritten, it isn't called new unasked under a missing 
     draft = Sample { heading: heading.text, body: now.text }
     expect outcome([issued], draft.plain()) == if was == now { "1" } else { "1?" }
   }
+}
+
+test "scenes that share a number are raised if each has the issued heading or much of its text" {
+  second = each(
+    Sample { ..kitchen, body: barn.body },
+    Sample { heading: "EXT. KITCHEN - NIGHT", body: "MARA\nHay!" },
+    Sample { ..barn, body: "The kettle has boiled twice.\n\n{roof.body}\n\n{barn.body}" },
+  )
+  expect outcome([kitchen], second.at("1") + kitchen.at("1")) == "1? 1?"
+  renumbered = second.at("1") + kitchen.at("1") + roof.at("3") + station.at("4") + theatre.at("5")
+  expect outcome([kitchen, roof, station, theatre], renumbered) == "1? 1?"
 }
