@@ -226,3 +226,10 @@ test "scenes that share a number are raised if each has the issued heading or mu
   renumbered = second.at("1") + kitchen.at("1") + roof.at("3") + station.at("4") + theatre.at("5")
   expect outcome([kitchen, roof, station, theatre], renumbered) == "1? 1?"
 }
+
+test "three reprises under numbers of their own don't look like a renumbering" {
+  issued = [kitchen, roof, station]
+  edited = numbered(issued.map(scene => Sample { ..scene, body: "{scene.body} Oh." }))
+  expect outcome(issued, edited + kitchen.at("3A") + roof.at("3B") + station.at("3C"))
+    == "1? 2? 3? 1? 2? 3?"
+}
