@@ -7,7 +7,6 @@ import ./samples { Sample, kitchen, numbered, roof, station, theatre }
 const originals: List<Sample> = [kitchen, roof, station, theatre]
 const white = numbered(originals)
 
-type Which = Int where 0 <= it < 4
 type Wording = untouched | touched | grown | rewritten
 
 fn Wording.of(self, scene: Sample) -> Sample {
@@ -50,7 +49,21 @@ fn check_truthfully(draft: [Typed], answers: [Answer] = []) {
   }
 }
 
-data Paste { which: Which, at: u8, wording: Wording, is_relocated: Bool, has_number: Bool }
+// A copy may have no number, its original's, another scene's, or one that was never issued.
+type Tag = bare | copied | borrowed | lettered | counted
+
+fn Tag.on(self, scene: Sample, original: Int) -> Text {
+  match self {
+    :bare => scene.plain()
+    :copied => scene.at("{original}")
+    :borrowed => scene.at("{original % originals.size + 1}")
+    :lettered => scene.at("{original}A")
+    :counted => scene.at("{original + originals.size}")
+  }
+}
+
+// Some of the scenes are pasted together.
+data Paste { is_copied: [Bool; 4], at: u8, wording: Wording, is_relocated: Bool, tag: Tag }
 type Pastes = List<Paste> where it.size <= 6
 
 test "whatever is pasted, a scene under its own heading and number keeps that number" (
@@ -63,10 +76,11 @@ test "whatever is pasted, a scene under its own heading and number keeps that nu
   })
 
   for paste in pastes {
-    source = paste.wording.of(originals[paste.which])
-    scene = if paste.is_relocated { relocated(source) } else { source }
-    text = if paste.has_number { scene.at("{paste.which + 1}") } else { scene.plain() }
-    draft.insert(paste.at % (draft.size + 1), Typed { text })
+    for which, original in originals {
+      if not paste.is_copied[which] { continue }
+      scene = paste.wording.of(if paste.is_relocated { relocated(original) } else { original })
+      draft.insert(paste.at % (draft.size + 1), Typed { text: paste.tag.on(scene, which + 1) })
+    }
   }
 
   check_truthfully(draft)
