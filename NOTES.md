@@ -51,7 +51,8 @@ Matching
   matched scene between.
 - A number on a draft's heading adds 15 points, unless some scene is plainly under a wrong number.
   One or two such scenes are raised. Three mean that the draft was renumbered, and its numbers are
-  ignored. Twins that are told only by their places are raised, and don't count toward the three.
+  ignored. Twins that are told only by their places are raised, and don't count toward the three. Nor
+  does a copy whose original still has its heading and number, unless it alone has another scene's number.
 - A sure match is still raised if the headings differ, unless the draft's carries that scene's number
   and its numbers aren't ignored. Other scenes are judged as if that match stood, so answering it can
   raise another question.

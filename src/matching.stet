@@ -104,18 +104,31 @@ pub fn decide(issued: Script, draft: Script, answers: [Decision?]) -> List<Decis
 // cast doubt on its number but can't overrule it, since the twin may have moved.
 fn judge_numbers(take trial: Matcher) -> Trust {
   trial.match_sure_scenes(uses_position: false)
-  if trial.misnumbered_count() >= renumbered_count { return :ignored }
+  shifted = trial.misnumbered().count(((now, was)) => not trial.could_be_copy(now, was))
+  if shifted >= renumbered_count { return :ignored }
   trial.match_sure_scenes()
-  if trial.misnumbered_count() == 0 { :believed } else { :doubted }
+  if trial.misnumbered().is_empty() { :believed } else { :doubted }
 }
 
-fn Matcher.misnumbered_count(self) -> Int {
-  var wrong = 0
+fn Matcher.misnumbered(self) -> List<(Size, Size)> {
+  var wrong = List<(Size, Size)>()
   for now, decision in @decisions {
-    if decision is some(:same_as(was)) and @has_other_number(now, was) { wrong += 1 }
+    if decision is some(:same_as(was)) and @has_other_number(now, was) { wrong.push((now, was)) }
   }
 
   wrong
+}
+
+// A copy leaves the original under its heading and number, and takes no number off another scene.
+fn Matcher.could_be_copy(self, now: Size, was: Size) -> Bool {
+  number = @draft[now].number
+  took_number = @issued.any(scene => scene.number == number)
+    and @draft.count(scene => scene.number == number) == 1
+  not took_number and any original in 0..@draft.size {
+    @decisions[original] is none
+      and @has_same_number(original, was)
+      and @likeness[original][was].shares_setting
+  }
 }
 
 // Each match removes a rival from the others, so this goes on until nothing more is settled.
