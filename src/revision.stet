@@ -3,6 +3,7 @@ import ./audit
 import ./changes { Changes }
 import ./choices { Choice }
 import ./document { Document }
+import ./last_run { LastRun, Verb }
 import ./layout { Entry }
 import ./marking
 import ./matching { Decision }
@@ -11,10 +12,6 @@ import ./refusal { Refusal }
 import ./script { Scene, Script }
 import ./summary
 import ./wrapping
-
-// A later run reads back the summary's items that begin with these.
-const added = "Added"
-const confirmed = "Confirmed by hand"
 
 pub data Revision {
   text: Text,  // the marked draft
@@ -89,9 +86,10 @@ pub fn mark(
 
   var settled = questions.resolve(answers, issued.script, draft.script)
   chosen = choices.resolve(numbers, edit settled, issued.script, draft.script)
-  recall_answers(edit settled, earlier, issued.script, draft.script)
+  previous = last_run.read(earlier, draft.script)
+  recall_answers(edit settled, previous, issued.script, draft.script)
   decisions = matching.decide(issued.script, draft.script, settled)
-  entries = layout.arrange(issued.script, draft.script, decisions, added_numbers(earlier), chosen)
+  entries = layout.arrange(issued.script, draft.script, decisions, previous.lettered, chosen)
   report = Report(issued.script, draft.script, entries)
   items = report.items() + confirmations(settled, entries, draft.script)
 
@@ -133,25 +131,12 @@ fn earlier_items(draft: Document, number: Int, again: Bool) -> List<Text> {
   if found.revision == number { found.items } else { [] }
 }
 
-// Returns what follows each use of a verb, up to the next. It has no spaces, since the summary may
-// have been rewrapped.
-fn after_each(verb: Str, items: [Text]) -> List<Text> {
-  whole = unspaced(items.join(""))
-  whole.split_text(unspaced(verb))[1..].map(rest => "{rest}")
-}
-
-fn unspaced(text: Str) -> Text { text.words().list().join("") }
-
-fn added_numbers(items: [Text]) -> List<Text> {
-  after_each(added, items).map(rest => "{rest.cut(':').0}")
-}
-
 // The summary records each answer, so that marking the same draft again doesn't ask again.
 fn confirmations(settled: [Decision?], entries: [Entry], draft: Script) -> List<Text> {
   var items = List<Text>()
   for entry in entries {
     if entry.role is :kept(_, now) | :moved(_, now) | :added(now) and settled[now] is not none {
-      items.push(item(confirmed, entry.number, draft.scenes[now]))
+      items.push(item(:confirmed, entry.number, draft.scenes[now]))
     }
   }
 
@@ -160,17 +145,15 @@ fn confirmations(settled: [Decision?], entries: [Entry], draft: Script) -> List<
 
 // A recorded answer stands while one scene has that number and heading, unless a new answer
 // differs.
-fn recall_answers(edit settled: List<Decision?>, earlier: [Text], issued: Script, draft: Script) {
+fn recall_answers(edit settled: List<Decision?>, previous: LastRun, issued: Script, draft: Script) {
   proved require matching.is_one_to_one(settled, issued.scenes.size)
   claim matching.is_one_to_one(settled, issued.scenes.size)
   claim settled.size == (old settled).size
   claim every now, answer in old settled { answer is none or settled[now] == answer }
 
-  // The confirmations come last, so nothing stands between them.
-  recorded = after_each(confirmed, earlier)
-  for now, scene in draft.scenes {
-    number = scene.number else continue
-    if settled[now] is not none or not recorded.has(unspaced(item("", number, scene))) { continue }
+  for now in previous.confirmed {
+    number = draft.scenes[now].number
+    if settled[now] is not none { continue }
     if draft.scenes.count(each => each.number == number) > 1 { continue }
     match issued.scenes.find_where(each => each.number == number) {
       none => settled[now] = :new
@@ -204,7 +187,7 @@ fn Report.add_entry(edit self, entry: Entry, issued: Script, draft: Script) {
   match entry.role {
     :added(now) => {
       scene = draft.scenes[now]
-      @add(entry.number, item(added, entry.number, scene), Changes {
+      @add(entry.number, item(:added, entry.number, scene), Changes {
         starred: changes.compare([], draft.body(scene)).starred,
       })
     }
@@ -212,20 +195,20 @@ fn Report.add_entry(edit self, entry: Entry, issued: Script, draft: Script) {
       (before, after) = (issued.scenes[was], draft.scenes[now])
       found = changes.compare_scenes(issued, before, draft, after)
       if entry.role is :moved(_, _) {
-        @add(entry.number, item("Moved", entry.number, after), found)
+        @add(entry.number, item(:moved, entry.number, after), found)
       } else if not found.is_empty() {
-        @add(entry.number, item("Changed", entry.number, after), found)
+        @add(entry.number, item(:changed, entry.number, after), found)
       }
     }
     :notice | :missing_notice => {
       // A scene that an earlier revision omitted isn't news.
       scene = issued.scenes.first_where(each => each.number == entry.number) else return
-      @add(entry.number, item("Omitted", entry.number, scene), Changes {})
+      @add(entry.number, item(:omitted, entry.number, scene), Changes {})
     }
   }
 }
 
-fn item(verb: Str, number: Str, scene: Scene) -> Text { "{verb} {number}: {scene.heading}" }
+fn item(verb: Verb, number: Str, scene: Scene) -> Text { "{verb.text} {number}: {scene.heading}" }
 
 fn Report.add(edit self, number: Str?, subject: Str, found: Changes) {
   @starred.add_all(found.starred)

@@ -99,6 +99,10 @@ test "the summary names each change, in script order" {
 
 const white = numbered([kitchen, roof])
 
+fn added_numbers(items: [Text]) -> List<Text> {
+  items.filter_map(each => each.strip_prefix("Added ")).map(rest => "{rest.cut(':').0}")
+}
+
 fn blue() -> Text { mark(white, unnumbered([kitchen, barn])).text }
 
 test "each revision replaces the summary of the one before" {
