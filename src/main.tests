@@ -914,3 +914,34 @@ test "a scene that's pasted with its number is raised, and so is the original" w
     expect added_by(run_on(margate, draft, "--match 31=2")) == "1A"
   })
 }
+
+const roof_by_day = Sample { ..roof, heading: "EXT. ROOF - DAY" }
+const burglary = Sample { ..roof_by_day, body: "A burglar prises up the skylight." }
+
+test "an earlier answer doesn't go to another scene" with scenarios {
+  with_tool(() => {
+    rest = [office, platform_two, dawn_pier]
+    issued = numbered([margate_kitchen, roof] + rest)
+    expect run_on(
+      issued,
+      issued.replace(roof.heading, roof_by_day.heading),
+      "--match 12=2",
+    ).exit_code == 0
+    marked = read_file("draft") else panic("the draft is there")
+    draft = each(
+      numbered([margate_kitchen, burglary, roof_by_day] + rest)
+        + marked.split_text(dawn_pier.body)[1],
+      marked.replace(roof_by_day.at("2"), burglary.at("2") + roof.plain()),
+    )
+    expect offered(issued, draft, "--again") == "12=2 12=new 16=2 16=new"
+    expect added_by(run_on(issued, draft, "--again --match 16=2")) == "1A"
+    for answer in ["--match 16=new", "--number 16=2A", "--match 12=2"] {
+      outcome = run_on(issued, draft, "--again {answer}")
+      expect added_by(outcome) == "2A" and outcome.stdout.contains("Confirmed by hand 2: ")
+    }
+
+    // Now that the other scene is listed as added, the answer stands through further edits.
+    settled = read_file("draft") else panic("the draft is there")
+    expect added_by(run_on(issued, settled.replace("twice", "once"), "--again")) == "2A"
+  })
+}
