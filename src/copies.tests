@@ -25,6 +25,13 @@ fn relocated(scene: Sample) -> Sample { Sample { ..scene, heading: "EXT. PIER - 
 // A scene as it's typed, and the issued scene that it really is.
 data Typed { text: Text, truth: Text? = none }
 
+fn edited(wordings: [Wording]) -> List<Typed> {
+  List.filled_by(originals.size, at => Typed {
+    text: wordings[at].of(originals[at]).at("{at + 1}"),
+    truth: "{at + 1}",
+  })
+}
+
 fn text_of(draft: [Typed]) -> Text { draft.map(scene => scene.text).join("") }
 
 fn line_of(draft: [Typed], at: Int) -> Int { text_of(draft[..at]).count("\n") + 1 }
@@ -36,12 +43,12 @@ fn numbers_in(marked: Str) -> List<Text> {
 }
 
 // Answers each question that's raised, and expects each scene to have the number that it should.
-fn check_truthfully(draft: [Typed], answers: [Answer] = []) {
-  marked = revision.mark(white, text_of(draft), answers) catch Uncertain(e) {
+fn check_truthfully(draft: [Typed], summary: Str = "", answers: [Answer] = []) {
+  marked = revision.mark(white, text_of(draft) + summary, answers, again: true) catch Uncertain(e) {
     truth =
       List.filled_by(draft.size, at => Answer { line: line_of(draft, at), number: draft[at].truth })
     asked = truth.filter(answer => answer.line == e.questions[0].scene.position)
-    return check_truthfully(draft, answers + asked)
+    return check_truthfully(draft, summary, answers + asked)
   }
 
   for at, number in numbers_in(marked.text) {
@@ -70,11 +77,7 @@ test "whatever is pasted, a scene under its own heading and number keeps that nu
   wordings: [Wording; 4],
   pastes: Pastes,
 ) {
-  var draft = List.filled_by(originals.size, at => Typed {
-    text: wordings[at].of(originals[at]).at("{at + 1}"),
-    truth: "{at + 1}",
-  })
-
+  var draft = edited(wordings)
   for paste in pastes {
     for which, original in originals {
       if not paste.is_copied[which] { continue }
@@ -84,4 +87,37 @@ test "whatever is pasted, a scene under its own heading and number keeps that nu
   }
 
   check_truthfully(draft)
+}
+
+fn summary_in(marked: Str) -> Str { marked[marked.cut_text("[[revmark").0.size..] }
+
+fn renumber(edit draft: List<Typed>) {
+  for at in 0..draft.size {
+    heading = draft[at].text.lines()[0]
+    draft[at].text = "{heading.cut_text(" #").0} #{at + 1}#{draft[at].text[heading.size..]}"
+  }
+}
+
+// A scene that's both relocated and rewritten can't be recognized, so it isn't rewritten here.
+type Recognizable = Wording where it != :rewritten
+
+test "whatever comes to stand under a confirmed heading, the confirmed scene keeps its number" (
+  wording: Recognizable,
+  places: (u8, u8),
+  newcomer: Wording,
+  is_relocated: (Bool, Bool),
+  is_renumbered: Bool,
+) {
+  var draft = edited([Wording.untouched; 4])
+  which = places.0 % originals.size
+  (original, number) = (originals[which], "{which + 1}")
+  confirmed = if is_relocated.0 { relocated(original) } else { original }
+  draft[which].text = wording.of(confirmed).plain()
+  first = revision.mark(white, text_of(draft), [Answer { line: line_of(draft, which), number }])
+
+  draft[which].text = wording.of(if is_relocated.1 { confirmed } else { original }).plain()
+  at = if is_renumbered { which } else { places.1 % (draft.size + 1) }
+  draft.insert(at, Typed { text: newcomer.of(confirmed).at(number) })
+  if is_renumbered { renumber(edit draft) }
+  check_truthfully(draft, summary_in(first.text))
 }
