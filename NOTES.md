@@ -59,6 +59,10 @@ Matching
 - Headings are compared whole, so (FLASHBACK) makes one differ, and so does I/E for INT./EXT.
 - An unmatched scene is raised if it resembles a missing one, or has its number. Otherwise it's new, and
   any number that the writer gave it is replaced.
+- The summary lists a scene, as added or as confirmed, if it has the scene's number and its whole heading.
+  Only spacing may differ. An earlier answer goes to whichever scene is listed, so it can still go astray
+  if the one that it was given for no longer resembles the issued scene, or is matched to another.
+- When an earlier answer is asked again, its scene and each rival are raised, even if one is a sure match.
 - Scenes that share an issued number and resemble that scene are raised even in a renumbered draft.
 - A scene in the `/* boneyard */` is cut. Comments, sections, synopses and the title page aren't
   compared.

@@ -9,6 +9,12 @@ pub data Candidate { scene: Scene, score: Percent }
 pub data Question { scene: Scene, candidates: List<Candidate> }
 pub data Uncertain { questions: List<Question> }
 
+// What's known from an earlier marking of the same draft.
+pub data Earlier {
+  recalled: Set<Size> = Set(),  // the scenes whose answers come from its summary
+  added: Set<Size> = Set(),     // those that it lists as added
+}
+
 const sure_score = 65  // A match needs this score,
 const sure_lead = 15   // and this much more than any rival on either side.
 
@@ -28,6 +34,7 @@ type Matcher {
   draft: [Scene],
   likeness: [List<Likeness>],
   answers: [Decision?],
+  earlier: Earlier,
   trust: Trust,
   decisions: List<Decision?>,
   is_taken: List<Bool>,
@@ -49,7 +56,12 @@ pub spec fn is_one_to_one(decisions: [Decision?], issued_count: Int) -> Bool {
 }
 
 // Returns a decision for each of the draft's scenes. `answers` has those that a person has made.
-pub fn decide(issued: Script, draft: Script, answers: [Decision?]) -> List<Decision> {
+pub fn decide(
+  issued: Script,
+  draft: Script,
+  answers: [Decision?],
+  earlier: Earlier = Earlier {},
+) -> List<Decision> {
   require answers.size == draft.scenes.size
   proved require is_one_to_one(answers, issued.scenes.size)
   claim if succeeds { last Matcher.questions returned open and open.is_empty() }
@@ -87,6 +99,7 @@ pub fn decide(issued: Script, draft: Script, answers: [Decision?]) -> List<Decis
     draft: draft.scenes,
     likeness: scores,
     answers,
+    earlier,
     trust: :ignored,
     decisions: copy answers,
     is_taken: List.filled_by(issued.scenes.size, was => answers.has(:same_as(was))),
@@ -256,7 +269,7 @@ fn Matcher.questions(self) -> List<Question> {
     }
   }
 
-  (unmatched, disputes) = (@unmatched(), @shared_numbers())
+  (unmatched, disputes) = (@unmatched(), @shared_numbers() + @doubtful_recalls())
   var questions = List<Question>()
   for now, scene in @draft {
     var possible = Set.of(disputes.filter(each => each.rivals.has(now)).map(each => each.was))
@@ -289,6 +302,19 @@ fn Matcher.shared_numbers(self) -> List<Dispute> {
     if rivals.size > 1 and not @answers.has(:same_as(was)) {
       disputes.push(Dispute { was, rivals })
     }
+  }
+
+  disputes
+}
+
+// The summary knows a scene only by its number and heading, and another may now stand under those.
+fn Matcher.doubtful_recalls(self) -> List<Dispute> {
+  var disputes = List<Dispute>()
+  for now in @earlier.recalled {
+    some(:same_as(was)) = @answers[now] else continue
+    others =
+      @lookalikes(was).filter(other => @decisions[other] is none and not @earlier.added.has(other))
+    if not others.is_empty() { disputes.push(Dispute { was, rivals: [now] + others }) }
   }
 
   disputes

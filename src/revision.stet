@@ -6,7 +6,7 @@ import ./document { Document }
 import ./last_run { LastRun, Verb }
 import ./layout { Entry }
 import ./marking
-import ./matching { Decision }
+import ./matching { Decision, Earlier }
 import ./questions { Answer }
 import ./refusal { Refusal }
 import ./script { Scene, Script }
@@ -46,7 +46,7 @@ pub fn mark(
   }
 
   // A copy with no summary isn't marked against one that has a summary, unless that's asked for.
-  claim before matching.decide(_, _, _) {
+  claim before matching.decide(_, _, _, _) {
     last document.read_issued(first) returned was
       and last document.read(second, _) returned now
       and first == issued_text
@@ -87,8 +87,12 @@ pub fn mark(
   var settled = questions.resolve(answers, issued.script, draft.script)
   chosen = choices.resolve(numbers, edit settled, issued.script, draft.script)
   previous = last_run.read(earlier, draft.script)
-  recall_answers(edit settled, previous, issued.script, draft.script)
-  decisions = matching.decide(issued.script, draft.script, settled)
+  recalled = recall_answers(edit settled, previous, issued.script, draft.script)
+  decisions = matching.decide(issued.script, draft.script, settled, Earlier {
+    recalled,
+    added: previous.added,
+  })
+
   entries = layout.arrange(issued.script, draft.script, decisions, previous.lettered, chosen)
   report = Report(issued.script, draft.script, entries)
   items = report.items() + confirmations(settled, entries, draft.script)
@@ -144,13 +148,19 @@ fn confirmations(settled: [Decision?], entries: [Entry], draft: Script) -> List<
 }
 
 // A recorded answer stands while one scene has that number and heading, unless a new answer
-// differs.
-fn recall_answers(edit settled: List<Decision?>, previous: LastRun, issued: Script, draft: Script) {
+// differs. Returns the scenes whose answers were recalled.
+fn recall_answers(
+  edit settled: List<Decision?>,
+  previous: LastRun,
+  issued: Script,
+  draft: Script,
+) -> Set<Size> {
   proved require matching.is_one_to_one(settled, issued.scenes.size)
   claim matching.is_one_to_one(settled, issued.scenes.size)
   claim settled.size == (old settled).size
   claim every now, answer in old settled { answer is none or settled[now] == answer }
 
+  var recalled = Set<Size>()
   for now in previous.confirmed {
     number = draft.scenes[now].number
     if settled[now] is not none { continue }
@@ -159,7 +169,11 @@ fn recall_answers(edit settled: List<Decision?>, previous: LastRun, issued: Scri
       none => settled[now] = :new
       some(was) => if not settled.has(:same_as(was)) { settled[now] = :same_as(was) }
     }
+
+    if settled[now] is not none { recalled.add(now) }
   }
+
+  recalled
 }
 
 // All that changed: the lines to star, and what the summary has to say.
