@@ -945,3 +945,22 @@ test "an earlier answer doesn't go to another scene" with scenarios {
     expect added_by(run_on(issued, settled.replace("twice", "once"), "--again")) == "2A"
   })
 }
+
+test "a copied heading doesn't take a new scene's number" with scenarios {
+  with_tool(() => {
+    expect run_on(margate, one_added, "--number 18=2C").exit_code == 0
+    marked = read_file("draft") else panic("the draft is there")
+    overtyped = marked.replace("{attic.heading} #", "{dawn_pier.at("2C")}{attic.heading} #")
+    expect run_on(margate, overtyped, "--again").stdout
+      == attic_summary("2C").replace("Added", "Added A2C: EXT. PIER - DAWN\nAdded")
+
+    copied = overtyped.replace(dawn_pier.heading, attic.heading)
+    expect refusal_of(margate, copied, "--again")
+      == "revmark: lines 18 and 22 of the draft are new scenes with the number 2C; leave the number on only one, or choose with --number\n"
+    for choice in ["22=2C", "18=2A"] {
+      outcome = run_on(margate, copied, "--again --number {choice}")
+      expect outcome.stdout.ends_with("Confirmed by hand 2C: INT. ATTIC - NIGHT\n")
+      expect added_by(outcome).ends_with(" 2C") and not outcome.stdout.contains("by hand A2C")
+    }
+  })
+}
