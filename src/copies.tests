@@ -1,6 +1,8 @@
 // Pastes copies of scenes and headings into a draft, and sees that none takes another's number.
+import ./choices { Choice }
 import ./matching { Uncertain }
 import ./questions { Answer }
+import ./refusal { Refusal }
 import ./revision
 import ./samples { Sample, kitchen, numbered, roof, station, theatre }
 
@@ -120,4 +122,56 @@ test "whatever comes to stand under a confirmed heading, the confirmed scene kee
   draft.insert(at, Typed { text: newcomer.of(confirmed).at(number) })
   if is_renumbered { renumber(edit draft) }
   check_truthfully(draft, summary_in(first.text))
+}
+
+// One of the new scenes that carry 2A, and what --number says of it.
+data Carrier { heading: Heading, choice: Chosen }
+type Chosen = nothing | same | another
+type Carriers = List<Carrier> where 2 <= it.size <= 3
+
+table Heading | text: Str {
+  listed      | "INT. ATTIC - DUSK"
+  shortened   | "INT. ATTIC"
+  extended    | "INT. ATTIC - DUSK (LATER)"
+  overtyped   | "EXT. PIER - DAWN"
+}
+
+test "a number that a run gave isn't taken by a copy of its heading, wherever that stands" (
+  carriers: Carriers,
+  was_chosen: Bool,
+) {
+  attic = Sample { heading: Heading.listed.text, body: "MAID\nDust." }
+  top = [Typed { text: numbered(originals[..2]) }]
+  bottom = white[top[0].text.size..]
+  first_choices: List<Choice> = if was_chosen {
+    [Choice { line: line_of(top, 1), number: "2A" }]
+  } else {
+    []
+  }
+
+  first = revision.mark(white, text_of(top) + attic.plain() + bottom, numbers: first_choices)
+
+  var draft: List<Typed> = copy top, numbers = List<Choice>(), rivals = List<Int>()
+  for at, carrier in carriers {
+    line = line_of(draft, draft.size)
+    draft.push(Typed { text: Sample { ..attic, heading: carrier.heading.text }.at("2A") })
+    if carrier.choice == :same { numbers.push(Choice { line, number: "2A" }) }
+    if carrier.choice == :another {
+      numbers.push(Choice { line, number: "9{at}" })
+    } else {
+      rivals.push(at)
+    }
+  }
+
+  listed = rivals.filter(at => carriers[at].heading == :listed or rivals.size == 1)
+  chosen = rivals.filter(at => carriers[at].choice == :same)
+  owners = Set.of(if listed.size == 1 { listed + chosen } else { chosen }).keys()
+  text = text_of(draft) + bottom + summary_in(first.text)
+  marked = revision.mark(white, text, numbers: numbers, again: true) catch Refusal(e) {
+    expect owners.size != 1
+    expect e.message.contains("leave the number on only one") == owners.is_empty()
+    return
+  }
+
+  expect owners.size == 1 and numbers_in(marked.text)[2 + owners[0]] == "2A"
 }
