@@ -93,9 +93,12 @@ Numbers
   and A24F comes between 24C and 24F.
 - A chosen number is compared as text, so 04 isn't 4. Its LINE is digits alone.
 - `--number` can take the number that an earlier run gave to another new scene only if that scene has
-  gone, or gets another in the same run. So two can trade. If two headings carry the number, the first
-  keeps it. A number on a notice that the writer typed can't be chosen. These two refusals come after the
-  questions about matches, and the other refusals of `--number` come before them.
+  gone, or gets another in the same run. So two can trade. A number on a notice that the writer typed
+  can't be chosen. These two refusals come after the questions about matches, as does that of a number
+  that new scenes share. The other refusals of `--number` come before them.
+- Of new scenes that share a number, one that `--number` gives another is left out, even if it's the one
+  that the summary lists. If one remains, it keeps the number. `--number` can't take it from the only one
+  that's listed.
 
 Stars
 - Changed action earns no star. The summary names its scene.

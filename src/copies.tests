@@ -168,10 +168,11 @@ test "a number that a run gave isn't taken by a copy of its heading, wherever th
   owners = Set.of(if listed.size == 1 { listed + chosen } else { chosen }).keys()
   text = text_of(draft) + bottom + summary_in(first.text)
   marked = revision.mark(white, text, numbers: numbers, again: true) catch Refusal(e) {
-    expect owners.size != 1
+    expect owners.size != min(rivals.size, 1)
     expect e.message.contains("leave the number on only one") == owners.is_empty()
     return
   }
 
-  expect owners.size == 1 and numbers_in(marked.text)[2 + owners[0]] == "2A"
+  expect owners.size == min(rivals.size, 1)
+  expect numbers_in(marked.text)[2..].find("2A") == owners.first()
 }

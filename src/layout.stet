@@ -1,6 +1,7 @@
 // Works out the revised script's running order: its scenes and omitted notices, with their numbers.
 import diff
 import ./choices { Choice }
+import ./last_run { LastRun }
 import ./matching { Decision }
 import ./numbers
 import ./refusal { Refusal }
@@ -44,14 +45,14 @@ pub spec fn is_only_holder(now: Int, number: Text, entries: [Entry]) -> Bool {
   }
 }
 
-// `lettered` has the numbers that the last run gave to this draft's new scenes. Somebody may have
-// seen them, so this run gives them only to the headings that still carry them, or by choice.
+// Somebody may have seen the numbers that the previous run gave to this draft's new scenes, so this
+// run gives them only to headings that still carry them, or by choice.
 // `chosen` has the user's choices, by the index of the scene in the draft.
 pub fn arrange(
   issued: Script,
   draft: Script,
   decisions: [Decision],
-  lettered: [Text] = [],
+  previous: LastRun = LastRun {},
   chosen: Map<Size, Choice> = Map(),
 ) -> List<Entry> {
   proved require choices.are_unissued(chosen, issued.numbers())
@@ -85,11 +86,12 @@ pub fn arrange(
     }
   }
 
-  present = draft_slots(issued, draft, decisions, lettered, chosen)
+  kept = kept_numbers(issued, draft, decisions, previous, chosen)
+  present = draft_slots(issued, draft, decisions, kept, chosen)
   check_choices(present, chosen, draft)
   check_notices(present, draft)
   slots = with_missing_notices(present, issued, draft)
-  filled = numbers.fill(slots.map(slot => slot.number), issued.numbers() + lettered)
+  filled = numbers.fill(slots.map(slot => slot.number), issued.numbers() + previous.lettered)
   List.filled_by(slots.size, at => Entry {
     role: slots[at].role,
     line: slots[at].line,
@@ -105,9 +107,10 @@ fn draft_slots(
   issued: Script,
   draft: Script,
   decisions: [Decision],
-  lettered: [Text],
+  kept: Map<Size, Text>,
   chosen: Map<Size, Choice>,
 ) -> List<Slot> {
+  proved require every _, number in kept { not issued.numbers().has(number) }
   proved require choices.are_unissued(chosen, issued.numbers())
   claim draft.scenes.size <= decisions.size
   claim every now, scene in draft.scenes {
@@ -120,16 +123,15 @@ fn draft_slots(
   claim every slot in result { follows_choice(slot, chosen) }
 
   in_place = scenes_in_place(decisions)
-  var slots = List<Slot>(), unclaimed = Set.of(lettered).difference(Set.of(issued.numbers()))
+  var slots = List<Slot>()
   for now, scene in draft.scenes {
-    invariant every number in unclaimed { not issued.numbers().has(number) }
     invariant every slot in slots { may_have(slot.role, slot.number, issued, issued.numbers()) }
 
     slots.push(match decisions[now] {
       :new => Slot {
         role: :added(now),
         line: scene.start,
-        number: new_number(chosen.get(now), scene.number, edit unclaimed),
+        number: chosen.get(now)?.number else kept.get(now),
       }
       :same_as(was) => Slot {
         role: if in_place.has(was) { :kept(was, now) } else { :moved(was, now) },
@@ -150,19 +152,48 @@ fn draft_slots(
   slots.sorted_by(slot => slot.line)
 }
 
-// A choice leaves another heading's number unclaimed, so that the two clash and it's refused.
-fn new_number(choice: Choice?, carried: Text?, edit unclaimed: Set<Text>) -> Text? {
-  claim if choice is some(given) {
-    result == given.number
-  } else {
-    if result is some(number) { (old unclaimed).has(number) }
+// Returns the numbers that new scenes keep from the previous run. If one is also chosen for another
+// scene, the two clash and it's refused.
+fn kept_numbers(
+  issued: Script,
+  draft: Script,
+  decisions: [Decision],
+  previous: LastRun,
+  chosen: Map<Size, Choice>,
+) -> Map<Size, Text> {
+  claim if succeeds {
+    every _, number in result { not issued.numbers().has(number) }
   }
 
-  claim every number in unclaimed { (old unclaimed).has(number) }
+  var carriers = Map<Text, List<Size>>(), kept = Map<Size, Text>()
+  for now, scene in draft.scenes {
+    number = scene.number else continue
+    gets_another = chosen.get(now) is some(choice) and choice.number != number
+    if decisions[now] == :new and not gets_another { carriers.get_or_insert(number, []).push(now) }
+  }
 
-  if choice is some(given) and given.number != carried { return given.number }
-  was_unclaimed = unclaimed.swap_remove(try carried)
-  if was_unclaimed or choice is not none { carried } else { none }
+  for number in Set.of(previous.lettered).difference(Set.of(issued.numbers())) {
+    rivals = carriers.get(number) else continue
+    keeper = only(rivals)
+      else only(rivals.filter(now => previous.added.has(now)))
+      else only(rivals.filter(now => chosen.has(now)))
+      else fail shared_number(number, rivals.map(now => draft.scenes[now].position))
+    kept[keeper] = number
+  }
+
+  kept
+}
+
+fn only(scenes: [Size]) -> Size? {
+  if scenes is [one] { one } else { none }
+}
+
+fn shared_number(number: Str, positions: [Int]) -> Refusal {
+  lines = positions.map(position => "{position}").join(" and ")
+  Refusal {
+    message: "lines {lines} of the draft are new scenes with the number {number}; "
+      + "leave the number on only one, or choose with --number",
+  }
 }
 
 // Returns the most issued scenes that are still in their old order. The rest count as moved.

@@ -87,13 +87,13 @@ pub fn mark(
   var settled = questions.resolve(answers, issued.script, draft.script)
   chosen = choices.resolve(numbers, edit settled, issued.script, draft.script)
   previous = last_run.read(earlier, draft.script)
-  recalled = recall_answers(edit settled, previous, issued.script, draft.script)
+  recalled = recall_answers(edit settled, previous, chosen, issued.script, draft.script)
   decisions = matching.decide(issued.script, draft.script, settled, Earlier {
     recalled,
     added: previous.added,
   })
 
-  entries = layout.arrange(issued.script, draft.script, decisions, previous.lettered, chosen)
+  entries = layout.arrange(issued.script, draft.script, decisions, previous, chosen)
   report = Report(issued.script, draft.script, entries)
   items = report.items() + confirmations(settled, entries, draft.script)
 
@@ -147,11 +147,12 @@ fn confirmations(settled: [Decision?], entries: [Entry], draft: Script) -> List<
   items
 }
 
-// A recorded answer stands while one scene has that number and heading, unless a new answer
-// differs. Returns the scenes whose answers were recalled.
+// A recorded answer stands for a scene with that number and heading, unless a new answer differs or
+// it's an issued number that several scenes carry. Returns the scenes whose answers were recalled.
 fn recall_answers(
   edit settled: List<Decision?>,
   previous: LastRun,
+  chosen: Map<Size, Choice>,
   issued: Script,
   draft: Script,
 ) -> Set<Size> {
@@ -164,13 +165,19 @@ fn recall_answers(
   for now in previous.confirmed {
     number = draft.scenes[now].number
     if settled[now] is not none { continue }
-    if draft.scenes.count(each => each.number == number) > 1 { continue }
-    match issued.scenes.find_where(each => each.number == number) {
-      none => settled[now] = :new
-      some(was) => if not settled.has(:same_as(was)) { settled[now] = :same_as(was) }
+    if issued.scenes.find_where(each => each.number == number) is some(was) {
+      is_shared = draft.scenes.count(each => each.number == number) > 1
+      if is_shared or settled.has(:same_as(was)) { continue }
+      settled[now] = :same_as(was)
+    } else {
+      goes_to_copy = chosen.any(
+        (other, choice) => choice.number == number and draft.scenes[other].number == number
+      )
+      if goes_to_copy { continue }
+      settled[now] = :new
     }
 
-    if settled[now] is not none { recalled.add(now) }
+    recalled.add(now)
   }
 
   recalled
