@@ -964,3 +964,14 @@ test "a copied heading doesn't take a new scene's number" with scenarios {
     }
   })
 }
+
+test "a heading or a lyric that's indented by a Unicode space isn't missed" with scenarios {
+  with_tool(() => {
+    space = each("\u{a0}", "\u{3000}")
+    draft = before_office("{space}~Pack up the teapot\n\n{space}{dawn_pier.plain()}")
+    expect run_on(margate, draft).stdout
+      == "REVISION 1 SUMMARY\nChanged 2: EXT. ROOF - NIGHT (1 line starred)\nAdded 2A: EXT. PIER - DAWN\n"
+    expect starred_lines() == ["{space}~Pack up the teapot"]
+    expect read_file("draft") is some(text) and text.contains("\n{space}{dawn_pier.at("2A")}")
+  })
+}
