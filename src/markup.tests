@@ -1,4 +1,5 @@
 // Marks scripts that are made of odd fragments. A run that the audit stops would panic.
+import unicode
 import ./day_report
 import ./margin
 import ./matching { Uncertain }
@@ -234,4 +235,51 @@ test "a heading below a speech is refused, unless it's read out after a name or 
   } else {
     expect outcome == "accepted"
   }
+}
+
+table Indented | text: Str {
+  heading      | "EXT. YARD"
+  numbered     | ".DREAM #7#"
+  notice       | ".OMITTED #2#"
+  cut          | "2A OMITTED"
+  name         | "MARA"
+  forced_name  | "@McCoy"
+  aside        | "(beat)"
+  words        | "Mara waits."
+  lyric        | "~La la"
+  action       | "!BANG #4#"
+  emphasis     | "*Very* well."
+  centered     | "> INTERVAL <"
+  transition   | "FADE IN:"
+}
+
+const unicode_spaces =
+  "\u{a0}\u{1680}\u{2000}\u{2003}\u{2007}\u{200a}\u{202f}\u{205f}\u{3000}".char_list()
+
+data Row { line: Indented, space: u8, has_gap: Bool, has_note: Bool }
+
+fn indented(rows: [Row], spaces: [Char]) -> Text {
+  var text: Text = "INT. HALL #1#\n"
+  for row in rows {
+    if row.has_gap { text += "\n" }
+    if row.has_note { text += "[[a]]" }
+    text += "{spaces[row.space % spaces.size]}{row.line.text}\n"
+  }
+
+  text
+}
+
+// Returns the words of each line of the marked draft and its report, or else of the refusal.
+fn words_written(draft: Str) -> List<Text> {
+  issued = "INT. HALL #1#\n\nMARA\n~La la\n\n.OMITTED #2#\n"
+  marked = revision.mark(issued, draft, [Answer { line: 1, number: "1" }]) catch Refusal(e) {
+    return [e.message]
+  }
+
+  report = day_report.lines(schedule.read("Mon: 1"), issued, marked)
+  marked.text.lines().map(line => unicode.words(line).join(" ")) + report
+}
+
+test "any printed line reads the same whichever space indents it" (rows: List<Row>) {
+  expect words_written(indented(rows, unicode_spaces)) == words_written(indented(rows, [' ']))
 }
