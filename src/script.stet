@@ -50,7 +50,7 @@ pub fn parse(source: [(Int, Text)]) -> Script {
 
   var lines = List<Line>(), previous = Kind.blank, hides_gap = false
   for index, (position, line) in typed {
-    shown = visible[index].trim()
+    shown = trimmed(visible[index])
     kind = if index == 0 and starts_title_page(visible[0]) {
       Kind.title_page
     } else if is_swallowed[index] and line.is_blank() and previous is :cue | :speech {
@@ -151,6 +151,11 @@ pub fn Scene.setting(self) -> Text {
   unicode.split_where(spelled, c => unicode.is_punctuation_or_symbol(c)).join("")
 }
 
+// Any Unicode space may indent a line, as after pasting from mail or typing in Chinese.
+fn trimmed(line: Str) -> Str {
+  unicode.split_prefix_where(line, c => c.is_space()).1.trim_end()
+}
+
 fn classify(line: Str, printed: Str, previous: Kind, follows_gap: Bool) -> Kind {
   is_speaking = previous is :cue | :speech
   if line.is_blank() {
@@ -181,7 +186,7 @@ fn make_line(kind: Kind, line: Str, visible: Str, position: Int) -> Line {
       kind,
       text,
       rest: line[text.size..],
-      printed: visible.trim(),
+      printed: trimmed(visible),
       number: none,
       position,
     }
@@ -191,7 +196,7 @@ fn make_line(kind: Kind, line: Str, visible: Str, position: Int) -> Line {
   end = visible.trim_end().size
   (title, number) = cut_number(visible[..end])
   text = line[..title.size].trim_suffix(" ")
-  Line { kind, text, rest: line[end..], printed: title.trim().trim_prefix("."), number, position }
+  Line { kind, text, rest: line[end..], printed: trimmed(title).trim_prefix("."), number, position }
 }
 
 // Splits "INT. HALL #24a#" into "INT. HALL " and 24A.
@@ -279,7 +284,7 @@ fn close_up_comments(edit lines: List<Line>, printed: [Text]) {
       rest = text[tail.size..]
     }
 
-    lines[index].printed = rest.trim()
+    lines[index].printed = trimmed(rest)
     if text.trim_end() == text {
       unfinished = if rest.is_empty() { copy above } else { index }
     }

@@ -3,6 +3,7 @@
 // The parser can't vouch for its own idea of a number, a star or the summary. So this has its own,
 // and must not share code or constants with the rest of the program.
 import crc
+import unicode
 
 const byte_order_mark = "\u{feff}"
 const star = "\u{a0}*"
@@ -120,7 +121,7 @@ fn is_number(text: Str) -> Bool {
 // Does it begin as a heading or a notice does? A comment may come first.
 fn is_title(text: Str) -> Bool {
   text.replace("]]", "*/").split_text("*/").any(piece => {
-    title = piece.trim().upper_ascii()
+    title = unicode.trim(piece).upper_ascii()
     bare = title.trim_chars(".")
     (title.starts_with(".") and not title.starts_with(".."))
       or bare.starts_with("I/E")
