@@ -124,3 +124,10 @@ test "each spelling of a name is looked for" {
   expect casts_of(["JO ANN\nHi.", "Jo Ann waits."], ["JOANN\nHi.", "Joann waits."])
     == ("JO ANN|JO ANN", "JO ANN|JO ANN")
 }
+
+test "an apostrophe, a Turkish i or a Greek accent doesn't hide a part" {
+  (speeches, action) =
+    ("O'HARA\nHi.\n\nALİ\nHi.\n\nΜΑΡΙΑ\nHi.", "O’Hara sweeps. Ali and Μαρία wait.")
+  expect casts_of([action, speeches], [action]).1 == "ALİ+O'HARA+ΜΑΡΙΑ"
+  expect casts_of(["O’HARA\nHi."], ["O'HARA\nHi."]) == ("O’HARA", "O’HARA")
+}
