@@ -131,3 +131,44 @@ test "an apostrophe, a Turkish i or a Greek accent doesn't hide a part" {
   expect casts_of([action, speeches], [action]).1 == "ALİ+O'HARA+ΜΑΡΙΑ"
   expect casts_of(["O’HARA\nHi."], ["O'HARA\nHi."]) == ("O’HARA", "O’HARA")
 }
+
+// The ways to write one letter, parted by spaces. No two rows are the same letter.
+table Letter | capital: Str   | small: Str {
+  i          | "I İ I\u{307}" | "i ı i\u{307}"
+  acute_i    | "Í"            | "í i\u{301}"
+  z          | "Z"            | "z"
+  dotted_z   | "Ż"            | "ż z\u{307}"
+  o          | "O"            | "o"
+  irish      | "O'H O’H O‘H"  | "o'h o’h o‘h"
+  alpha      | "Α Ά Ἄ"        | "α ά α\u{301} ᾶ ὰ"
+  iota       | "Ι Ί Ϊ"        | "ι ί ϊ ΐ"
+  sigma      | "Σ"            | "σ ς"
+  cyrillic   | "И"            | "и"
+  short      | "Й"            | "й"
+}
+
+fn form_in(forms: Str, which: u8) -> Str {
+  all = forms.words().list()
+  all[which % all.size]
+}
+
+type Spelling = List<(Letter, u8, u8)> where 1 <= it.size <= 3
+
+test "action names just the parts that have its letters, however they're written" (
+  name: Spelling,
+  other: Spelling,
+) {
+  cues = [name, other].map(
+    each => each.map(((letter, form, _)) => form_in(letter.capital, form)).join("")
+  )
+  mention = form_in(name[0].0.capital, name[0].2)
+    + name[1..].map(((letter, _, form)) => form_in(letter.small, form)).join("")
+  expect is_named(cues[0], "Enter {mention}.")
+  expect is_named(cues[1], "Enter {mention}.")
+    == (name.map(each => each.0) == other.map(each => each.0))
+}
+
+test "parts that differ by a dot or an accent are two people, and action counts for both" {
+  bodies = ["ALİ & ALI\nHi.\n\nΜΑΡΙΑ & ΜΑΡΊΑ\nHi.", "Ali and Μαρία wait."]
+  expect casts_of(bodies, bodies).1 == "ALI+ALİ+ΜΑΡΊΑ+ΜΑΡΙΑ|ALI+ALİ+ΜΑΡΊΑ+ΜΑΡΙΑ"
+}
