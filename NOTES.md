@@ -163,8 +163,10 @@ Cast
   is in the scene with `MARA (V.O.) & JO`, and neither is with `JO & MARA (V.O.)`.
 - AND parts a shared name only with spaces around it. Emphasis or an asterisk around a name isn't part
   of it.
-- Names that differ only in spacing, such as MRS.ASH and MRS. ASH, are one person. The first spelling is
-  printed, and the issued copy's comes before the draft's.
+- Names that differ only in spacing, such as MRS.ASH and MRS. ASH, or among `'`, `’` and `‘`, are one person.
+  The first spelling is printed, and the issued copy's comes before the draft's.
+- ALİ and ALI are two people, and so are ΜΑΡΙΑ and ΜΑΡΊΑ, but action that names one counts for both. A Greek
+  breathing or diaeresis counts as an accent.
 - In action, a word ends at a space, a punctuation mark or a symbol, so `Jo-Ann` counts for JO. A name
   needs its punctuation, so `Mrs Ash` doesn't count for MRS. ASH. It can't run over a blank line.
 - A name can't begin with a capital if it begins with a digit, a mark, or a letter of an alphabet that gives

@@ -5,6 +5,8 @@ import ./script { Line, Script }
 import ./voices { Voice }
 import ./words
 
+const dot_above = '\u{307}'
+
 // Each scene's number, and the names of those who are in it.
 pub data Casts { issued: Map<Text, Set<Text>>, marked: Map<Text, Set<Text>> }
 
@@ -84,28 +86,49 @@ fn tokens(passage: [Text]) -> List<Text> {
 
 // Everyone who speaks or sings.
 type Company {
-  names: Map<Text, Text> = Map(),  // the first spelling of each name, by its unspaced form
-  by_tokens: Map<List<Text>, Text> = Map(),  // the same, by the tokens of any of its spellings
+  names: Map<Text, Text> = Map(),  // the first spelling of each name, by its identity
+  by_tokens: Map<List<Text>, List<Text>> = Map(),  // the same, by the folded tokens of any spelling
   sizes: Set<Int> = Set(),  // how many tokens a name may have
-  found_anywhere: Map<Text, Text> = Map(),  // the names that needn't be whole words, by spelling
+  found_anywhere: Map<Text, List<Text>> = Map(),  // the names that needn't be whole words
 }
 
 fn Company.new(heard: [Voice]) -> Company {
   var company = Company {}
   for spelling in Set.of(heard.map(voice => voice.name)) {
-    name = company.names.get_or_insert(unspaced(spelling), spelling)
-    spelled = tokens(words.split(spelling))
+    name = company.names.get_or_insert(identity(spelling), spelling)
+    spelled = tokens(words.split(spelling)).map(token => folded(token))
     company.sizes.add(spelled.size)
-    company.by_tokens[spelled] = name
+    company.by_tokens.get_or_insert(spelled, []).push(name)
     if not can_begin_with_capital(spelling) and is_in_unspaced_language(spelling) {
-      company.found_anywhere[spelled.join("")] = name
+      company.found_anywhere.get_or_insert(spelled.join(""), []).push(name)
     }
   }
 
   company
 }
 
-fn unspaced(name: Str) -> Text { name.replace(" ", "") }
+// Names with the same identity are one person.
+fn identity(name: Str) -> Text { straightened(name).replace(" ", "") }
+
+fn straightened(text: Str) -> Text { text.replace("’", "'").replace("‘", "'") }
+
+// Returns a token as it's compared in action. Capitals alone won't do, since Turkish makes İ of i,
+// and Greek drops its accents.
+fn folded(token: Str) -> Text {
+  if token.is_ascii() { return token.upper_ascii() }
+  var kept = "", letter: Char = ' '
+  for c in unicode.nfd(unicode.upper(straightened(token))).char_list() {
+    if unicode.category(c) != :nonspacing_mark {
+      letter = c
+    } else if unicode.script(letter) == :greek or (letter == 'I' and c == dot_above) {
+      continue
+    }
+
+    kept.push_char(c)
+  }
+
+  unicode.nfc(kept)
+}
 
 // Georgian has capitals, but never begins a word with one. So this goes by title case.
 fn can_begin_with_capital(name: Str) -> Bool {
@@ -120,7 +143,7 @@ fn is_in_unspaced_language(name: Str) -> Bool {
 }
 
 fn Company.name_of(self, voice: Voice) -> Text {
-  @names.get(unspaced(voice.name)) else panic("every voice is in the company")
+  @names.get(identity(voice.name)) else panic("every voice is in the company")
 }
 
 fn Company.present_in(self, scene: Evidence) -> Set<Text> {
@@ -129,18 +152,18 @@ fn Company.present_in(self, scene: Evidence) -> Set<Text> {
 }
 
 fn Company.named_in(self, action: [Text]) -> List<Text> {
-  capitals = action.map(token => unicode.nfc(unicode.upper(token)))
+  capitals = action.map(token => folded(token))
   joined = capitals.join("")
   var found = List<Text>()
-  for spelling, name in @found_anywhere {
-    if joined.contains(spelling) { found.push(name) }
+  for spelling, names in @found_anywhere {
+    if joined.contains(spelling) { found.extend(names) }
   }
 
   for at, token in action {
     has_capital = token.char_list().first() is some(c) and unicode.is_upper(c)
     if not has_capital and can_begin_with_capital(capitals[at]) { continue }
     for size in @sizes {
-      if @by_tokens.get(capitals[at..].first_items(size)) is some(name) { found.push(name) }
+      if @by_tokens.get(capitals[at..].first_items(size)) is some(names) { found.extend(names) }
     }
   }
 

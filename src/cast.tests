@@ -139,7 +139,7 @@ table Letter | capital: Str   | small: Str {
   z          | "Z"            | "z"
   dotted_z   | "Ż"            | "ż z\u{307}"
   o          | "O"            | "o"
-  irish      | "O'H O’H O‘H"  | "o'h o’h o‘h"
+  elided     | "D'H D’H D‘H"  | "d'h d’h d‘h"
   alpha      | "Α Ά Ἄ"        | "α ά α\u{301} ᾶ ὰ"
   iota       | "Ι Ί Ϊ"        | "ι ί ϊ ΐ"
   sigma      | "Σ"            | "σ ς"
