@@ -172,3 +172,9 @@ test "parts that differ by a dot or an accent are two people, and action counts 
   bodies = ["ALİ & ALI\nHi.\n\nΜΑΡΙΑ & ΜΑΡΊΑ\nHi.", "Ali and Μαρία wait."]
   expect casts_of(bodies, bodies).1 == "ALI+ALİ+ΜΑΡΊΑ+ΜΑΡΙΑ|ALI+ALİ+ΜΑΡΊΑ+ΜΑΡΙΑ"
 }
+
+test "a part isn't called by Don't, or by a longer part's name" {
+  heard = "DON, MARA & YOUNG MARA (V.O.)\nHi.\n\n"
+  expect cast_of("{heard}Don't look down. YOUNG MARA runs.") == "YOUNG MARA"
+  expect cast_of("{heard}Young Mara hands Mara the key to Don's trunk.") == "DON+MARA+YOUNG MARA"
+}
