@@ -178,3 +178,32 @@ test "a part isn't called by Don't, or by a longer part's name" {
   expect cast_of("{heard}Don't look down. YOUNG MARA runs.") == "YOUNG MARA"
   expect cast_of("{heard}Young Mara hands Mara the key to Don's trunk.") == "DON+MARA+YOUNG MARA"
 }
+
+const parts = "DON, MARA, YOUNG MARA, YOUNG DON, MARA'S AUNT, MARA DON, VAN'T HOFF, 小明, 王小明, 2号, 12号, A, 路人A"
+
+table Phrase   | text: Str           | called: Str {
+  alone        | "Mara"              | "MARA"
+  owning       | "Don’s"             | "DON"
+  negative     | "Don't"             | ""
+  shouted      | "*DON’T*!"          | ""
+  quoted       | "Don 'T' Smith"     | "DON"
+  archaic      | "Don'tis"           | "DON"
+  dutch        | "Van’t Hoff"        | "VAN'T HOFF"
+  younger      | "Young\nMara's"     | "YOUNG MARA"
+  described    | "young Mara"        | "MARA"
+  relative     | "Mara's aunt"       | "MARA'S AUNT"
+  overlapping  | "Young Mara's Aunt" | "YOUNG MARA+MARA'S AUNT"
+  both_negated | "Young Don't"       | ""
+  one_negated  | "Mara don't"        | "MARA"
+  given        | "这时小明走"        | "小明"
+  surnamed     | "这时王小明走"      | "王小明"
+  numbered     | "12号"              | "12号"
+  lettered     | "路人A"             | "路人A"
+}
+
+test "a paragraph calls just those whom its phrases call" (phrases: List<Phrase>) {
+  action = phrases.map(phrase => phrase.text).join(", then ")
+  called = Set.of(phrases.flat_map(phrase => phrase.called.split('+').list())).keys()
+  expect cast_of("@{parts} (V.O.)\nHi.\n\n!{action}")
+    == called.filter(name => not name.is_empty()).sorted().join("+")
+}
