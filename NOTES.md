@@ -172,4 +172,6 @@ Cast
 - A name can't begin with a capital if it begins with a digit, a mark, or a letter of an alphabet that gives
   names none, such as Hebrew or Georgian. It counts in action as whole words, in either case.
 - If such a name has any Chinese, Japanese, Thai, Lao, Khmer, Burmese or Tibetan in it, it counts wherever it
-  appears, so `12号` counts for 2号. A Korean name counts within a word too, since particles are joined to it.
+  appears, so `12号` counts for 2号, unless 12号 is a part. A Korean name counts within a word too, since
+  particles are joined to it.
+- Names that only overlap both count, as MRS. ASH and ASH TREE do in `Mrs. Ash Tree`.

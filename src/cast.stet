@@ -20,8 +20,8 @@ pub fn find(issued: Script, marked: Script) -> Casts {
   }
 }
 
-// All that shows who is in a scene. `action` has the tokens of each paragraph of action.
-data Evidence { number: Text, voices: List<Voice>, action: List<List<Text>> }
+// All that shows who is in a scene.
+data Evidence { number: Text, voices: List<Voice>, action: List<Action> }
 
 // Each scene is read beside its other copy, as it is for stars, so that rewrapped action isn't
 // taken for a speech.
@@ -58,29 +58,49 @@ fn cues(lines: [Line], scene: [Word]) -> List<Text> {
 }
 
 // A song is one paragraph, which may have action above each verse.
-fn action_in(paragraph: [Word]) -> List<List<Text>> {
+fn action_in(paragraph: [Word]) -> List<Action> {
   action = paragraph.filter(word => word.kind == :action)
-  action.chunks_by(word => word.verse).map(block => tokens(passages.texts(block)))
+  action.chunks_by(word => word.verse).map(block => Action(passages.texts(block)))
+}
+
+// A paragraph of action, in tokens. An offset counts the bytes of the folded ones.
+data Action {
+  typed: List<Text> = [],
+  folded: List<Text> = [],
+  negations: Set<Int> = Set(),  // the offset of each ending 't
+}
+
+fn Action.new(passage: [Text]) -> Action {
+  var action = Action {}, offset = 0
+  for word in passage {
+    typed = tokens(word)
+    pieces = typed.map(token => folded(token))
+    for at, piece in pieces {
+      if at > 0 and piece == "'" and pieces.get(at + 1) == "T" { action.negations.add(offset) }
+      offset += piece.size
+    }
+
+    action.typed.append(typed)
+    action.folded.append(pieces)
+  }
+
+  action
 }
 
 // Parts each mark from the letters beside it, so that "Jo's" has "Jo". Emphasis is left out.
-fn tokens(passage: [Text]) -> List<Text> {
-  var found = List<Text>()
-  for word in passage {
-    var run = ""
-    for c in word.chars {
-      if not unicode.is_punctuation_or_symbol(c) {
-        run.push_char(c)
-        continue
-      }
-
-      if not run.is_empty() { found.push(replace(edit run, "")) }
-      if c is not ('*' | '_') { found.push("{c}") }
+fn tokens(word: Str) -> List<Text> {
+  var found = List<Text>(), run = ""
+  for c in word.chars {
+    if not unicode.is_punctuation_or_symbol(c) {
+      run.push_char(c)
+      continue
     }
 
-    if not run.is_empty() { found.push(run) }
+    if not run.is_empty() { found.push(replace(edit run, "")) }
+    if c is not ('*' | '_') { found.push("{c}") }
   }
 
+  if not run.is_empty() { found.push(run) }
   found
 }
 
@@ -96,7 +116,7 @@ fn Company.new(heard: [Voice]) -> Company {
   var company = Company {}
   for spelling in Set.of(heard.map(voice => voice.name)) {
     name = company.names.get_or_insert(identity(spelling), spelling)
-    spelled = tokens(words.split(spelling)).map(token => folded(token))
+    spelled = words.split(spelling).flat_map(word => tokens(word)).map(token => folded(token))
     company.sizes.add(spelled.size)
     company.by_tokens.get_or_insert(spelled, []).push(name)
     if not can_begin_with_capital(spelling) and is_in_unspaced_language(spelling) {
@@ -151,21 +171,57 @@ fn Company.present_in(self, scene: Evidence) -> Set<Text> {
   Set.of(speakers + scene.action.flat_map(paragraph => @named_in(paragraph)))
 }
 
-fn Company.named_in(self, action: [Text]) -> List<Text> {
-  capitals = action.map(token => folded(token))
-  joined = capitals.join("")
-  var found = List<Text>()
-  for spelling, names in @found_anywhere {
-    if joined.contains(spelling) { found.extend(names) }
+// The offsets of a name in a paragraph of action, and whose it is.
+data Mention { start: Int, end: Int, names: List<Text> }
+
+fn Company.named_in(self, action: Action) -> List<Text> {
+  mentions = @find_whole_words(action) + @find_anywhere(action)
+  counted = outermost(mentions.filter(each => not action.negations.has(each.end)))
+  counted.flat_map(each => each.names)
+}
+
+fn Company.find_whole_words(self, action: Action) -> List<Mention> {
+  var found = List<Mention>(), start = 0
+  for at, token in action.folded {
+    has_capital = action.typed[at].char_list().first() is some(c) and unicode.is_upper(c)
+    if has_capital or not can_begin_with_capital(token) {
+      for size in @sizes {
+        spelled = action.folded[at..].first_items(size)
+        names = @by_tokens.get(spelled) else continue
+        found.push(Mention { start, end: start + spelled.sum(each => each.size), names })
+      }
+    }
+
+    start += token.size
   }
 
-  for at, token in action {
-    has_capital = token.char_list().first() is some(c) and unicode.is_upper(c)
-    if not has_capital and can_begin_with_capital(capitals[at]) { continue }
-    for size in @sizes {
-      if @by_tokens.get(capitals[at..].first_items(size)) is some(names) { found.extend(names) }
+  found
+}
+
+fn Company.find_anywhere(self, action: Action) -> List<Mention> {
+  joined = action.folded.join("")
+  var found = List<Mention>()
+  for spelling, names in @found_anywhere {
+    var from = 0
+    while joined.bytes[from..].find_bytes(spelling) is some(ahead) {
+      start = from + ahead
+      found.push(Mention { start, end: start + spelling.size, names })
+      from = start + 1
     }
   }
 
   found
+}
+
+// Leaves out each mention that lies within a longer one.
+fn outermost(mentions: [Mention]) -> List<Mention> {
+  var kept = List<Mention>()
+  for mention in mentions.sorted_by(each => (each.start, -each.end)) {
+    is_within = kept.last() is some(last)
+      and mention.end <= last.end
+      and mention.end - mention.start < last.end - last.start
+    if not is_within { kept.push(mention) }
+  }
+
+  kept
 }
