@@ -975,3 +975,22 @@ test "a heading or a lyric that's indented by a Unicode space isn't missed" with
     expect read_file("draft") is some(text) and text.contains("\n{space}{dawn_pier.at("2A")}")
   })
 }
+
+test "a cut last scene's notice goes above THE END, and the scene above is unchanged"
+    with scenarios {
+  with_tool(() => {
+    ending = "FADE OUT.\n\n> THE END <\n"
+    standing = margate.replace(platform_two.at("4"), "")
+    expect report_of(margate + ending, standing + ending, "Mon: 3\nTue: 4\n") == """
+      Tue:
+        Omitted 4: EXT. PLATFORM TWO - DAY
+        Nothing left to shoot.
+        Cast dropped: COMPANY
+
+      """
+    expect read_file("draft") is some(text)
+      and text.starts_with("{standing}.OMITTED #4#\n\n{ending}")
+    expect run_on(margate + ending, margate + dawn_pier.plain() + ending).stdout
+      == "REVISION 1 SUMMARY\nAdded 4A: EXT. PIER - DAWN\n"
+  })
+}
