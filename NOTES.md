@@ -141,6 +141,13 @@ Stars
 - Action that moves past a lyric has changed, unless that lyric was mostly rewritten. If two verses swap
   around a line of action, one is taken to have stayed, so the other is starred and the action has changed.
 
+Closing paragraphs
+- They're compared from the last one back, up to the first that differs. Case and punctuation count, but
+  spacing, wrapping and comments don't. So `The End` and `**THE END**` aren't closing paragraphs, and nor is
+  one that a comment joins to the words above it.
+- Those that both copies share don't count toward likeness. A name in one counts for cast only in a scene
+  that has that paragraph in both copies.
+
 The summary
 - It covers one revision, and replaces the one before. Its number is the issued copy's plus one.
 - A verse or speech isn't cut if its scene gains it elsewhere, word for word and from the same speaker,

@@ -2,6 +2,7 @@
 // and uses nothing that numbered or marked it. From the matcher, it takes only the decisions.
 import ./choices { Choice }
 import ./document
+import ./endings
 import ./matching { Decision }
 import ./script { Line, Script }
 import ./star_audit
@@ -14,11 +15,12 @@ pub fn passes(
   marked_text: Str,
   numbers: [Choice] = [],
 ) -> Bool {
-  issued = document.read_issued(issued_text) catch _ { return false }
+  var issued = document.read_issued(issued_text) catch _ { return false }
   draft = document.read(draft_text, "the draft") catch _ { return false }
 
   // This fails if any number is missing or repeated.
-  marked = document.read_issued(marked_text) catch _ { return false }
+  var marked = document.read_issued(marked_text) catch _ { return false }
+  endings.set_aside(edit issued.script, edit marked.script)
   numbers_scenes(issued.script, decisions, marked.script)
     and numbers.all(choice => has_chosen_number(draft.script, choice, marked.script))
     and omits_the_rest(issued.script, draft.script, marked.script)
@@ -56,10 +58,9 @@ fn omitted(whole: Script) -> Set<Text> {
 
 fn stars_scenes(issued: Script, decisions: [Decision], marked: Script, starred: Set<Int>) -> Bool {
   for now, scene in marked.scenes {
-    original = if decisions[now] is :same_as(was) { issued.body(issued.scenes[was]) } else { [] }
-    if starred.has(scene.position) or not star_audit.passes(original, marked.body(scene), starred) {
-      return false
-    }
+    original = if decisions[now] is :same_as(was) { some(issued.scenes[was]) } else { none }
+    (after, before) = endings.bodies(marked, scene, issued, original)
+    if starred.has(scene.position) or not star_audit.passes(before, after, starred) { return false }
   }
 
   star_audit.passes(issued.opening(), marked.opening(), starred)

@@ -1,5 +1,6 @@
 // Finds who is in each scene: those who speak or sing in it, and those whom its action names.
 import unicode
+import ./endings
 import ./passages { Word }
 import ./script { Line, Script }
 import ./voices { Voice }
@@ -28,8 +29,7 @@ data Evidence { number: Text, voices: List<Voice>, action: List<Action> }
 fn read_scenes(own: Script, other: Script) -> List<Evidence> {
   counterparts = Map.of(other.scenes, scene => (scene.number, scene))
   own.scenes.map(scene => {
-    lines = own.body(scene)
-    beside = if counterparts.get(scene.number) is some(found) { other.body(found) } else { [] }
+    (lines, beside) = endings.bodies(own, scene, other, counterparts.get(scene.number))
     paragraphs = passages.read_both(lines, beside).0
     Evidence {
       number: scene.number else panic("the scenes are numbered"),

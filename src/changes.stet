@@ -4,6 +4,7 @@
 // unchanged lines are found, however they're wrapped, and then the words between them are compared.
 import diff
 import ./alignment { Cost, Start }
+import ./endings
 import ./moves { Cut, Ledger }
 import ./pairing
 import ./passages {
@@ -27,7 +28,8 @@ pub fn Changes.is_empty(self) -> Bool { self == Changes {} }
 data Hunk { was_start: Int, was_end: Int, now_start: Int, now_end: Int }
 
 pub fn compare_scenes(issued: Script, was: Scene, draft: Script, now: Scene) -> Changes {
-  var changes = between(issued.body(was), draft.body(now))
+  (before, after) = endings.bodies(issued, was, draft, now)
+  var changes = between(before, after)
   if words.split(was.heading) != words.split(now.heading) { changes.former_heading = was.heading }
   changes
 }

@@ -1,6 +1,7 @@
 // Reports what a revision does to each day of the schedule.
 import ./cast { Casts }
 import ./document
+import ./endings
 import ./revision { News, Revision }
 import ./schedule { Day }
 
@@ -19,10 +20,12 @@ data Report { blocks: List<Block>, on_no_day: List<News> }
 
 // Returns what's printed below the summary. It refuses a number that the marked draft doesn't have.
 pub fn lines(days: [Day], issued_text: Str, marked: Revision) -> List<Text> {
-  script = document.read(marked.text, "the marked draft").script
+  var script = document.read(marked.text, "the marked draft").script
+  var issued = document.read_issued(issued_text).script
+  endings.set_aside(edit issued, edit script)
   schedule.check_numbers(days, Set.of(script.numbers()))
   notices = script.lines.filter(line => line.kind == :notice).filter_map(line => line.number)
-  casts = cast.find(document.read_issued(issued_text).script, script)
+  casts = cast.find(issued, script)
   Report(days, marked.news, Set.of(notices), casts).lines()
 }
 

@@ -49,3 +49,48 @@ test "a draft is marked and reported just as it would be if neither copy had its
   expect ended.items == bare.items and report(issued + ending, ended) == report(issued, bare)
   expect above_summary(ended) == above_summary(bare) + ending
 }
+
+const the_end = "THE END\n\n"
+
+test "a notice that's below the ending stays put, and a new one goes above" {
+  (typed, missing) = each(("2", "3"), ("3", "2"))
+  ending = "{the_end}.OMITTED #{typed}#\n\n"
+  marked = revision.mark(numbered([kitchen, roof, pier]) + the_end, kitchen.at("1") + ending)
+  expect above_summary(marked) == kitchen.at("1") + ".OMITTED #{missing}#\n\n" + ending
+  expect marked.items == ["Omitted 2: {roof.heading}", "Omitted 3: {pier.heading}"]
+
+  longer = marked.text.replace(the_end, theatre.plain() + the_end)
+  expect revision.mark(marked.text, longer).items.map(item => item.cut(' ').0) == ["Added"]
+}
+
+test "an ending that differs, or isn't a closing paragraph, is the last scene's action" {
+  (was, now) = each(
+    ("THE END", "THE END."),
+    ("THE END", ""),
+    ("THE END", "THE END\n\nTHE END"),
+    ("FADE OUT.\n\nTHE END", "FADE TO BLACK.\n\nTHE END"),
+    ("THE END\n\nCurtain.", "THE END\n\nCurtain."),
+    ("The End", "The End"),
+    ("FADE OUT...", "FADE OUT..."),
+  )
+  issued = numbered([roof, kitchen]) + was
+  expect revision.mark(issued, roof.at("1") + now).items
+      .has("Changed 1: {roof.heading} (action changed)")
+    != now.is_empty()
+  expect revision.mark(issued, numbered([roof, kitchen]) + now).items
+    == [if was == now { "No changes." } else { "Changed 2: INT. KITCHEN - DAY (action changed)" }]
+}
+
+test "a scene that fades out by itself is unchanged when it becomes the last, or stops being so" {
+  (fade, ending) = ("FADE OUT.\n\n", each("", the_end))
+  short = kitchen.at("1") + fade + ending
+  long = kitchen.at("1") + fade + pier.at("2") + fade + ending
+  expect revision.mark(long, short).items == ["Omitted 2: {pier.heading}"]
+  expect revision.mark(short, long).items == ["Added 1A: {pier.heading}"]
+}
+
+test "the ending is no change even if every scene is cut" {
+  marked = revision.mark(numbered([kitchen, pier]) + the_end, ".OMITTED #1#\n\n{the_end}")
+  expect above_summary(marked) == ".OMITTED #1#\n\n.OMITTED #2#\n\n{the_end}"
+  expect marked.items.all(item => item.starts_with("Omitted"))
+}

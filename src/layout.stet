@@ -250,6 +250,7 @@ spec fn is_missing_notice(slot: Slot, issued_numbers: [Text]) -> Bool {
 
 // A missing notice goes straight after whatever it followed in the issued copy, leaving aside
 // scenes that have moved away. So a new scene in its place comes after it, and is lettered from it.
+// But its line is never below the closing paragraphs, even if it follows a notice that is.
 fn with_missing_notices(slots: [Slot], issued: Script, draft: Script) -> List<Slot> {
   claim if succeeds {
     every slot in slots { result.has(slot) }
@@ -289,7 +290,7 @@ fn with_missing_notices(slots: [Slot], issued: Script, draft: Script) -> List<Sl
       }
     }
 
-    line = above_outline(draft.lines, slots.get(at)?.line else draft.lines.size)
+    line = above_outline(draft.lines, min(slots.get(at)?.line else draft.end, draft.end))
     if not cut.is_empty() and draft.lines.get(line) is some(next) and next.starts_in_comment {
       fail Refusal {
         message: "a comment ends on line {next.position} of the draft, where it would hide an "

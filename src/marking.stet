@@ -4,10 +4,11 @@ import ./layout { Entry }
 import ./margin
 import ./script
 
-// `entries` are in script order, and `starred` holds lines' positions.
+// `entries` are in running order, and `starred` holds lines' positions.
 pub fn render(draft: Document, entries: [Entry], starred: Set<Int>, summary: [Text]) -> Text {
   lines = draft.script.lines
-  var out = "", remaining = entries
+  by_line = entries.sorted_by(entry => entry.line)
+  var out = "", remaining = by_line[..]
   for index in 0..=lines.size {
     var mark = ""
     while remaining.first() is some(entry) and entry.line == index {

@@ -34,6 +34,8 @@ table Fragment   | text: Str {
   asterisk       | " *"
   no_break       | "\u{a0}"
   tab            | "\t"
+  the_end        | "\n\nTHE END"
+  centered       | "> "
 }
 
 fn is_about_markup(refused: Refusal) -> Bool {

@@ -3,6 +3,7 @@ import ./audit
 import ./changes { Changes }
 import ./choices { Choice }
 import ./document { Document }
+import ./endings
 import ./last_run { LastRun, Verb }
 import ./layout { Entry }
 import ./marking
@@ -64,8 +65,8 @@ pub fn mark(
     }
   }
 
-  issued = document.read_issued(issued_text)
-  draft = document.read(draft_text, "the draft")
+  var issued = document.read_issued(issued_text), draft = document.read(draft_text, "the draft")
+  endings.set_aside(edit issued.script, edit draft.script)
   if issued.summary is not none and draft.summary is none and not clean {
     fail Refusal {
       message: "the issued copy has a revision summary and the draft has none, so the files may be "
@@ -201,7 +202,8 @@ fn Report.items(self) -> List<Text> {
 fn Report.add_entry(edit self, entry: Entry, issued: Script, draft: Script) {
   // A scene that was only rewrapped earns no star, even if it moved or its heading changed.
   claim if entry.role is :kept(was, now) | :moved(was, now)
-      and wrapping.is_only_change(issued.body(issued.scenes[was]), draft.body(draft.scenes[now])) {
+      and endings.bodies(issued, issued.scenes[was], draft, draft.scenes[now]) is (first, second)
+      and wrapping.is_only_change(first, second) {
     @starred == old @starred
   }
 
