@@ -230,3 +230,9 @@ test "a heading can't become one of the summary's fences by gaining a number" {
   draft = white + "EXT. YARD [[revmark: {each("end", "revision")}\n"
   expect refusal_of(white, draft).contains("is damaged")
 }
+
+test "an unchanged draft isn't asked about a reprise that the last run lettered" {
+  issued = numbered([kitchen, roof, station])
+  first = mark(issued, issued.replace("Morning", "Monday") + roof.plain()).text
+  expect mark(issued, first, again: true).text == first
+}
