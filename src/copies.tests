@@ -56,6 +56,8 @@ fn check_truthfully(draft: [Typed], summary: Str = "", answers: [Answer] = []) {
   for at, number in numbers_in(marked.text) {
     expect draft[at].truth == if numbers_in(white).has(number) { some(number) } else { none }
   }
+
+  expect revision.mark(white, marked.text, again: true).text == marked.text
 }
 
 // A copy may have no number, its original's, another scene's, or one that was never issued.

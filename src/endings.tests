@@ -48,6 +48,7 @@ test "a draft is marked and reported just as it would be if neither copy had its
   (bare, ended) = (revision.mark(issued, draft), revision.mark(issued + ending, draft + ending))
   expect ended.items == bare.items and report(issued + ending, ended) == report(issued, bare)
   expect above_summary(ended) == above_summary(bare) + ending
+  expect revision.mark(issued + ending, ended.text, again: true).text == ended.text
 }
 
 const the_end = "THE END\n\n"

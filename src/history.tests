@@ -173,23 +173,6 @@ fn mark_truthfully(issued: Str, draft: Str, truth: [Answer], given: [Answer] = [
   marked.text
 }
 
-// A twin that's in doubt may be raised, even though it now has a number.
-fn History.check_second_run(self, marked: Str) {
-  if not @are_twins_in_doubt or not @scenes.any(scene => scene.sort == :twin) {
-    expect revision.mark(@issued, marked, again: true).text == marked
-    return
-  }
-
-  var truth = List<Answer>()
-  for index, line in marked.lines() {
-    number = scene_numbers(line).first() else continue
-    is_issued = scene_numbers(@issued).has(number)
-    truth.push(Answer { line: index + 1, number: if is_issued { number } else { none } })
-  }
-
-  expect above_summary(mark_truthfully(@issued, marked, truth)) == above_summary(marked)
-}
-
 fn above_summary(text: Str) -> Text { text.cut_text("[[revmark").0 }
 
 fn notice(number: Str) -> Text { ".OMITTED #{number}#\n\n" }
@@ -252,7 +235,7 @@ fn History.issue(edit self, style: Style) {
   var script = decode(above_summary(marked))
   for number in omitted { script = script.replace(notice(number), "") }
   expect script == expected and marked == style.encode(decode(marked))
-  @check_second_run(marked)
+  expect revision.mark(@issued, marked, again: true).text == marked
   self = History { issued: marked, scenes: @scenes }
 }
 

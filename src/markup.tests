@@ -101,6 +101,7 @@ test "odd markup passes the audit in both copies, and isn't a change once it's i
 
   for draft in [first, second] {
     marked = mark_anyway(issued, draft, [Answer { line: 1, number: "1" }]) else return
+    expect revision.mark(issued, marked.text, again: true).text == marked.text
     days = schedule.read("Mon: 1")
     expect day_report.lines(days, issued, marked).has("SCHEDULE")
     issued = marked.text
