@@ -42,6 +42,7 @@
     summary and in the schedule's report.
 16. A scene under its issued heading and number never loses that number to another, unless the user says
     so or the draft was renumbered.
+17. Marking an unchanged, marked draft with `--again` and the same label asks nothing and changes nothing.
 
 ## Other rules
 Matching
@@ -59,6 +60,8 @@ Matching
 - Headings are compared whole, so (FLASHBACK) makes one differ, and so does I/E for INT./EXT.
 - An unmatched scene is raised if it resembles a missing one, or has its number. Otherwise it's new, and
   any number that the writer gave it is replaced.
+- A marked draft counts as unchanged if going by its numbers would give it back byte for byte. A match then
+  needs no lead over its rivals. After any other edit, a reprise that the last run lettered may be raised.
 - The summary lists a scene, as added or as confirmed, if it has the scene's number and its whole heading.
   Only spacing may differ. An earlier answer goes to whichever scene is listed, so it can still go astray
   if the one that it was given for no longer resembles the issued scene, or is matched to another.

@@ -13,6 +13,7 @@ pub data Uncertain { questions: List<Question> }
 pub data Earlier {
   recalled: Set<Size> = Set(),  // the scenes whose answers come from its summary
   added: Set<Size> = Set(),     // those that it lists as added
+  is_unchanged: Bool = false,   // Going by its numbers, marking it would change nothing.
 }
 
 const sure_score = 65  // A match needs this score,
@@ -105,8 +106,13 @@ pub fn decide(
     is_taken: List.filled_by(issued.scenes.size, was => answers.has(:same_as(was))),
   }
 
-  matcher.trust = judge_numbers(matcher)
-  matcher.match_sure_scenes()
+  if earlier.is_unchanged {
+    matcher.trust = :believed
+    matcher.match_by_number()
+  } else {
+    matcher.trust = judge_numbers(matcher)
+    matcher.match_sure_scenes()
+  }
 
   questions = matcher.questions()
   if not questions.is_empty() { fail Uncertain { questions } }
@@ -141,6 +147,15 @@ fn Matcher.could_be_copy(self, now: Size, was: Size) -> Bool {
     @decisions[original] is none
       and @has_same_number(original, was)
       and @likeness[original][was].shares_setting
+  }
+}
+
+// The last run weighed each scene against its rivals. But action can be rewritten with no change to
+// the marks, so a scene still has to be like its issued one.
+fn Matcher.match_by_number(edit self) {
+  for now in 0..@draft.size {
+    was = @unmatched().first_where(each => @has_same_number(now, each)) else continue
+    if @decisions[now] is none and @score(now, was) >= sure_score { @pair(now, was) }
   }
 }
 

@@ -18,8 +18,8 @@ pub data Revision {
   text: Text,  // the marked draft
   title: Text,
   items: List<Text>,
-  news: List<News>,  // the items that begin with Changed, Moved, Added or Omitted
-  is_repeat: Bool,   // The draft had already been marked as this revision.
+  news: List<News>,         // the items that begin with Changed, Moved, Added or Omitted
+  is_repeat: Bool = false,  // The draft had already been marked as this revision.
 }
 
 // A line of the summary, and its scene's number. The text before the first scene has none.
@@ -89,22 +89,53 @@ pub fn mark(
   chosen = choices.resolve(numbers, edit settled, issued.script, draft.script)
   previous = last_run.read(earlier, draft.script)
   recalled = recall_answers(edit settled, previous, chosen, issued.script, draft.script)
+  job = Job { issued: issued.script, draft, number, label, settled, chosen, previous }
+  is_repeat = not earlier.is_empty()
   decisions = matching.decide(issued.script, draft.script, settled, Earlier {
     recalled,
     added: previous.added,
+    is_unchanged: is_repeat and job.is_already_done(draft_text),
   })
 
-  entries = layout.arrange(issued.script, draft.script, decisions, previous, chosen)
-  report = Report(issued.script, draft.script, entries)
-  items = report.items() + confirmations(settled, entries, draft.script)
-
-  title = "REVISION {number} SUMMARY" + (label.map(name => ": {name}") else "")
-  text = marking.render(draft, entries, report.starred, summary.block(number, title, items))
-  if not audit.passes(issued_text, draft_text, decisions, text, numbers) {
+  marked = job.finish(decisions)
+  if not audit.passes(issued_text, draft_text, decisions, marked.text, numbers) {
     panic("marking this draft would damage its words or its numbers, so nothing was written")
   }
 
-  Revision { text, title, items, news: report.news, is_repeat: not earlier.is_empty() }
+  Revision { ..marked, is_repeat }
+}
+
+// All that the marked draft depends on, apart from the matches.
+data Job {
+  issued: read Script,
+  draft: read Document,
+  number: Int,
+  label: Str?,
+  settled: [Decision?],
+  chosen: read Map<Size, Choice>,
+  previous: read LastRun,
+}
+
+fn Job.finish(self, decisions: [Decision]) -> Revision {
+  entries = layout.arrange(@issued, @draft.script, decisions, @previous, @chosen)
+  report = Report(@issued, @draft.script, entries)
+  items = report.items() + confirmations(@settled, entries, @draft.script)
+  title = "REVISION {@number} SUMMARY" + (@label.map(name => ": {name}") else "")
+  text = marking.render(@draft, entries, report.starred, summary.block(@number, title, items))
+  Revision { text, title, items, news: report.news }
+}
+
+// Would the draft come out just as it is, if each scene were the one that its number says?
+fn Job.is_already_done(self, draft_text: Str) -> Bool {
+  scenes = @draft.script.scenes
+  decisions = List.filled_by(scenes.size, now => @settled[now] else by_number(scenes[now], @issued))
+  marked = @finish(decisions) catch Refusal(_) { return false }
+  marked.text == draft_text
+}
+
+fn by_number(scene: Scene, issued: Script) -> Decision {
+  was = issued.scenes.find_where(each => each.number == scene.number) else return :new
+  :same_as(was)
 }
 
 // Returns what the draft's summary says, if the draft has already been marked as this revision.

@@ -236,3 +236,13 @@ test "an unchanged draft isn't asked about a reprise that the last run lettered"
   first = mark(issued, issued.replace("Morning", "Monday") + roof.plain()).text
   expect mark(issued, first, again: true).text == first
 }
+
+test "a scene that's rewritten between two runs is raised, even if its marks would stay the same" {
+  issued = numbered([kitchen, theatre])
+  first = mark(issued, issued.replace("Rain", "Snow")).text
+  expect mark(
+    issued,
+    first.replace("Snow on the marquee", "A dog barks"),
+    again: true,
+  ) fails matching.Uncertain { .. }
+}
