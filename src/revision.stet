@@ -106,7 +106,7 @@ pub fn mark(
 }
 
 // All that the marked draft depends on, apart from the matches.
-data Job {
+type Job {
   issued: read Script,
   draft: read Document,
   number: Int,
@@ -115,6 +115,7 @@ data Job {
   chosen: read Map<Size, Choice>,
   previous: read LastRun,
 }
+  claim choices.are_unissued(@chosen, @issued.numbers())
 
 fn Job.finish(self, decisions: [Decision]) -> Revision {
   entries = layout.arrange(@issued, @draft.script, decisions, @previous, @chosen)
