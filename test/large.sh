@@ -106,3 +106,22 @@ write_crowd 1 @歌手 歌手 > draft
 "$PROGRAM" white draft --schedule days --match 15003=2 > summary
 
 [ "$(grep '^  Cast added: ' summary | tr ',' '\n' | grep -c 歌手)" = 5000 ]
+
+# The script is pasted below itself, so that each number is on two scenes.
+write_script 0 > white
+cat white white > draft
+"$PROGRAM" white draft 2> questions && exit 1
+
+grep -q '^revmark: 4,*000 scenes are uncertain' questions
+
+# The last scene is cut from above 20,000 closing paragraphs, and the draft is then marked again.
+seq 20000 | sed 's/.*/> Credit & <\n/' > credits
+{ write_script 0; cat credits; } > white
+{ write_script 0 | sed '/#2000#$/,$d'; cat credits; } > draft
+"$PROGRAM" white draft > summary
+
+[ "$(sed 1d summary)" = 'Omitted 2000: INT. ROOM 20 - DAY' ]
+grep -A2 '^\.OMITTED #2000#$' draft | grep -q '^> Credit 1 <$'
+cp draft marked
+"$PROGRAM" white draft --again > summary 2> warning
+cmp draft marked
