@@ -1,37 +1,42 @@
 # Notes
 
 ## Open questions
-- Should `--number` take a cut scene's number? The ticket says that any number that no other scene has
-  will do, but SPEC.md and rule 2 say that an issued number is never reused, even after a cut. So for now
-  it's refused, whether this revision cuts the scene or an earlier one did.
+- Should a lone asterisk that's indented by a no-break space be kept? Indents are left as typed, but this is
+  just what a star looks like once rewrapping has carried it to the start of a line. For now it's cleared.
 
 ## Rules that must always hold
 1. A scene keeps the number that it was issued with, and no two scenes get the same one. But a scene
    that comes back after an issue omitted it gets a new number, and so does one whose unnumbered heading
-   is read as speech. Without numbers, like scenes under one heading may trade theirs.
-2. An issued number is never given to another scene, even after a cut. A scene under a different
-   heading gets one only if the writer left that number on it, or somebody confirmed the match. But
-   without numbers, a new reprise under a cut song's heading is read as that scene.
+   is read as speech. Without numbers, like scenes under one heading may trade theirs, and a split
+   scene's may go to its second half.
+2. An issued number is never given to another scene, even after a cut, and even by `--number`. A scene
+   under a different heading gets one only if the writer left that number on it, or somebody confirmed the
+   match. But without numbers, a new reprise under a cut song's heading is read as that scene.
 3. Every issued number is still in the script, once: on its scene or on an omitted notice. This rule and
    the last cover the numbers on the headings and notices of the copy that's named as ISSUED. They don't
    cover those within a range, in the boneyard, or in a cut recorded by hand that isn't refused. An old
-   issued copy can't be told if the draft is clean, or was made from that copy.
-4. Nothing is written while a scene's match is uncertain. A move among like scenes under one heading,
-   as in rules 1 and 2, doesn't count as uncertain.
+   issued copy can't be told if the draft is clean, or was made from that copy. A notice with anything but a
+   comment after its number is read as a new scene, so that number is then printed twice.
+4. Nothing is written while a scene's match is uncertain. A split, or a move among like scenes under one
+   heading, as in rules 1 and 2, doesn't count as uncertain.
 5. Every line with new words in dialogue or lyrics is starred, and adding or rewording a line stars no
    other, apart from README.md's limit on a replaced word that wraps, and the limits under Stars on
    equal lines, traded speeches and very long ones. Rewrapping alone, verse breaks included, never earns
-   a star, unless Fountain then reads a line differently, as README.md lists.
+   a star, unless Fountain then reads a line differently, as README.md lists, or the break is in Tibetan or
+   between two quotations in Chinese. Here and in rule 8, what's spoken below a name with small letters is
+   dialogue only if the name has `@`. A reworded speech is starred whole if its name differs by an asterisk,
+   a no-break space or the encoding of an accent.
 6. The writer's words stay exactly as typed. But an editor's save in the last instant before the draft
-   is replaced can be lost.
+   is replaced can be lost, and a lone asterisk that's set off by a no-break space is taken for a star.
 7. The issued copy is never changed, and the draft is never left half marked. But swapped files can't be
    told if both have the same revision's summary, or neither has one.
 8. A line of dialogue or lyrics that's shortened by a cut is starred, whatever happens to its neighbors,
    unless one gains the very words that were cut. If the line also took in words that wrapped, it doesn't
    count as shortened, and new words beside the cut can take its star.
 9. Rewrapping a song, or changing only the action within it, never stars a lyric, apart from rule 5's
-   limit on a line that Fountain reads differently.
-10. The summary calls nothing cut that only moved within its scene.
+   limits on rewrapping.
+10. The summary calls nothing cut that only moved within its scene. A speech that's also reworded may be
+    called cut.
 11. A revision's summary is never replaced by another of the same number without `--again`.
 12. A refused run changes neither file.
 13. With a schedule, each Changed, Moved, Added and Omitted line is reported under every day that lists
@@ -39,7 +44,8 @@
 14. The schedule is never changed, and a draft that's marked with one is byte for byte what it would be
     without.
 15. In a run that succeeds, each scene named by `--number` has exactly that number, on its heading, in the
-    summary and in the schedule's report.
+    summary and in the schedule's report. A later run keeps it only while the heading and the summary have
+    it, so renumbering loses it.
 16. A scene under its issued heading and number never loses that number to another, unless the user says
     so or the draft was renumbered.
 17. Marking an unchanged, marked draft with `--again` and the same label asks nothing and changes nothing.
@@ -90,7 +96,7 @@ Numbers
 - A notice in the draft is refused if it's repeated, has no number or names a scene that's still
   there. Text below a notice belongs to the scene above it.
 - A heading on the line where a comment ends is refused if a notice has to go above it.
-- When a draft is marked again, its new scenes keep the letters that they were given. If one is
+- When a draft is marked again, its new scenes keep the letters that their headings still carry. If one is
   deleted before the issue, its letter is free again after the next run, or at once for `--number`.
 - New scenes are lettered around a chosen number as around an issued one. So 101A follows a chosen 101,
   and A24F comes between 24C and 24F.
@@ -106,14 +112,16 @@ Numbers
 Stars
 - Changed action earns no star. The summary names its scene.
 - A star stands in column 64, after a no-break space. Only such stars are cleared for the next
-  revision. An asterisk typed by hand stays, and isn't compared if it stands alone.
+  revision, and only while they stand alone. An asterisk typed by hand stays, and isn't compared if it
+  stands alone, apart from rule 5's limit on one beside a name.
 - On a line that ends inside a comment, the star goes before the comment.
 - A comment doesn't part a word. A blank line in one ends a speech only if the comment has its lines to
   itself, or a heading comes next.
 - Case, punctuation, parentheticals, the speaker, and spoken against sung all count as changes.
-  Spacing and (CONT'D) don't.
+  Spacing doesn't, and nor does (CONT'D) if it has its parentheses to itself.
 - A line may be rewrapped at a space, a dash or a slash, after an ellipsis, or anywhere in a language
-  that's written without spaces. A break or a space within any other word changes it.
+  that's written without spaces, apart from rule 5's limits. A break or a space within any other word
+  changes it.
 - All of a new scene's speeches are starred. A scene that only moved gets no stars.
 - A new speech is starred whole, with its name. A reworded one has no star on its name. Of a
   character's speeches, the one most like the issued one is the reworded one, or else the first. If the
@@ -157,7 +165,7 @@ The summary
   even joined to another speech, but not on a line that has new words. Each gained copy accounts for one
   that's lost. If it took the place of another, that one is reported as cut.
 - A draft is refused if its summary has been typed in, or is from any revision but this one or the
-  issued one.
+  issued one. Indenting it with anything but ASCII white space counts as typing.
 
 The schedule
 - Days' names are compared exactly once they're trimmed, so `Mon` and `MON` are two days.
@@ -169,8 +177,8 @@ Cast
   and action that rewrapping has left looking like a speech is still action.
 - A name with only a parenthetical below it counts as speaking. Speaking before the first scene doesn't.
 - (V.O.) may be in either case, lack its periods, share its parentheses as in (V.O., CONT'D), or open the
-  line below the name. In a shared name it covers those before it, back to any other parentheses. So JO
-  is in the scene with `MARA (V.O.) & JO`, and neither is with `JO & MARA (V.O.)`.
+  line below the name, if there's no space in its parentheses. In a shared name it covers those before it, back
+  to any other parentheses. So JO is in the scene with `MARA (V.O.) & JO`, and neither is with `JO & MARA (V.O.)`.
 - AND parts a shared name only with spaces around it. Emphasis or an asterisk around a name isn't part
   of it.
 - Names that differ only in spacing, such as MRS.ASH and MRS. ASH, or among `'`, `’` and `‘`, are one person.

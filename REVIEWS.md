@@ -1,5 +1,8 @@
 # Reviews
 
+Bugs 1, 2, 3, 5 and 7 below have been fixed. The owner has let the other bugs and the questions stand, and
+README.md gives them as limits.
+
 ## 8 January 2027, at 2e143f0
 
 I tried the built program on `--number` and its refusals, edits and renumbering between two markings, names
