@@ -1,9 +1,5 @@
 # Notes
 
-## Open questions
-- Should a lone asterisk that's indented by a no-break space be kept? Indents are left as typed, but this is
-  just what a star looks like once rewrapping has carried it to the start of a line. For now it's cleared.
-
 ## Rules that must always hold
 1. A scene keeps the number that it was issued with, and no two scenes get the same one. But a scene
    that comes back after an issue omitted it gets a new number, and so does one whose unnumbered heading
