@@ -994,3 +994,108 @@ test "a cut last scene's notice goes above THE END, and the scene above is uncha
       == "REVISION 1 SUMMARY\nAdded 4A: EXT. PIER - DAWN\n"
   })
 }
+
+test "a draft with no numbers gets them back, through a move and two new scenes" with scenarios {
+  with_tool(() => {
+    draft = unnumbered([dawn_pier, margate_kitchen, office, platform_two, roof, ash_attic])
+    expect run_on(margate, draft, "--label 'Blue, 7 January'") == CommandResult {
+      stdout: """
+        REVISION 1 SUMMARY: Blue, 7 January
+        Added A1: EXT. PIER - DAWN
+        Moved 2: EXT. ROOF - NIGHT
+        Added 2A: INT. ATTIC - NIGHT (2 lines starred)
+
+        """,
+    }
+  })
+}
+
+test "a draft that was renumbered gets its issued numbers back" with scenarios {
+  with_tool(() => {
+    expect run_on(margate, numbered([margate_kitchen, ash_attic, roof, office, platform_two]))
+      == CommandResult {
+        stdout: "REVISION 1 SUMMARY\nAdded 1A: INT. ATTIC - NIGHT (2 lines starred)\n",
+      }
+  })
+}
+
+test "a reprise of an edited song is lettered, and a second run says the same" with scenarios {
+  with_tool(() => {
+    first = run_on(margate, margate.replace("Morning", "Monday") + roof.plain())
+    expect first == CommandResult {
+      stdout: """
+        REVISION 1 SUMMARY
+        Changed 2: EXT. ROOF - NIGHT (1 line starred)
+        Added 4A: EXT. ROOF - NIGHT (3 lines starred)
+
+        """,
+    }
+
+    second = run_command("white draft --again")
+    expect second.exit_code == 0 and second.stdout == first.stdout
+    expect second.stderr.contains("had already been marked as this revision")
+  })
+}
+
+test "an answer and a letter are recalled from a summary that was rewrapped" with scenarios {
+  with_tool(() => {
+    retimed = one_added.replace("ROOF - NIGHT #2#", "ROOF - DAWN")
+    expect run_on(margate, retimed, "--match 12=2").exit_code == 0
+    marked = read_file("draft") else panic("the draft is there")
+    draft = marked
+      .replace("{ash_attic.heading} #", "{dawn_pier.plain()}{ash_attic.heading} #")
+      .replace("\nAdded ", " Added\n")
+      .replace("by hand", "by\nhand")
+    outcome = run_on(margate, draft, "--again")
+    expect outcome.exit_code == 0 and outcome.stdout == """
+      REVISION 1 SUMMARY
+      Changed 2: EXT. ROOF - DAWN (was EXT. ROOF - NIGHT)
+      Added A2A: EXT. PIER - DAWN
+      Added 2A: INT. ATTIC - NIGHT (2 lines starred)
+      Confirmed by hand 2: EXT. ROOF - DAWN
+
+      """
+  })
+}
+
+test "a lettered heading that's copied with its number is refused" with scenarios {
+  with_tool(() => {
+    heading = "{ash_attic.heading} #2A#"
+    copied = revision.mark(margate, one_added).text
+      .replace(heading, "{heading}\n\nA mouse crosses the beams.\n\n{heading}")
+    expect refusal_of(margate, copied, "--again").contains("only one")
+  })
+}
+
+test "a scene that becomes the last keeps its FADE OUT, and gains no cast" with scenarios {
+  with_tool(() => {
+    ending = "FADE OUT.\n\n> Mara will return <\n"
+    issued = margate.replace(platform_two.heading, "FADE OUT.\n\n{platform_two.heading}") + ending
+    draft = margate.replace(platform_two.at("4"), ending)
+    expect report_of(issued, draft, "Tue: 3\nWed: 4\n") == """
+      Wed:
+        Omitted 4: EXT. PLATFORM TWO - DAY
+        Nothing left to shoot.
+        Cast dropped: COMPANY
+
+      """
+  })
+}
+
+test "a scene in the boneyard is cut, and a note, a wrap or CR LF is no change" with scenarios {
+  with_tool(() => {
+    draft = margate
+      .replace(" and\nnobody", "\nand nobody")
+      .replace("station.", "station[[or the pier?]].")
+      .replace(office.at("3"), "/*\n{office.at("3")}*/\n\n")
+      .replace("can't", "can")
+    expect run_on(margate, draft.replace("\n", "\r\n")) == CommandResult {
+      stdout: """
+        REVISION 1 SUMMARY
+        Omitted 3: INT. TICKET OFFICE - DAY
+        Changed 4: EXT. PLATFORM TWO - DAY (1 line starred)
+
+        """,
+    }
+  })
+}
