@@ -70,3 +70,15 @@ pub fn read_issued(source: Str) -> Document {
 
   issued
 }
+
+// The number of the revision that follows this copy. One with no summary is unrevised.
+pub fn Document.next_revision(self) -> Int { Int(@summary?.revision else 0) + 1 }
+
+// Refuses a draft in which a missing blank line would hide a scene.
+pub fn check_for_buried_heading(draft: Document) {
+  line = draft.script.buried_heading() else return
+  fail Refusal {
+    message: "line {line.position} of the draft looks like a heading, but is part of a speech; "
+      + "put a blank line above it, or join it to the line above if it's spoken",
+  }
+}

@@ -1,5 +1,4 @@
 // Names the wrong files, as somebody might who has every issued copy in one folder.
-import ./refusal { Refusal }
 import ./revision
 
 type Edit = insert(u8) | cut(u8)

@@ -8,6 +8,7 @@ import ./last_run { LastRun, Verb }
 import ./layout { Entry }
 import ./marking
 import ./matching { Decision, Earlier }
+import ./mixups
 import ./questions { Answer }
 import ./refusal { Refusal }
 import ./script { Scene, Script }
@@ -67,24 +68,13 @@ pub fn mark(
 
   var issued = document.read_issued(issued_text), draft = document.read(draft_text, "the draft")
   endings.set_aside(edit issued.script, edit draft.script)
-  if issued.summary is not none and draft.summary is none and not clean {
-    fail Refusal {
-      message: "the issued copy has a revision summary and the draft has none, so the files may be "
-        + "swapped; name the issued copy first, or add --clean if the draft was written in a clean copy",
-    }
-  }
-
-  number = Int(issued.summary?.revision else 0) + 1
-  earlier = earlier_items(draft, number, again)
+  mixups.check(issued, draft, again, clean)
 
   // This waits until the files seem to be the right ones, so that nobody mends a locked copy.
-  if draft.script.buried_heading() is some(line) {
-    fail Refusal {
-      message: "line {line.position} of the draft looks like a heading, but is part of a speech; "
-        + "put a blank line above it, or join it to the line above if it's spoken",
-    }
-  }
+  document.check_for_buried_heading(draft)
 
+  number = issued.next_revision()
+  earlier = earlier_items(draft, number)
   var settled = questions.resolve(answers, issued.script, draft.script)
   chosen = choices.resolve(numbers, edit settled, issued.script, draft.script)
   previous = last_run.read(earlier, draft.script)
@@ -140,32 +130,8 @@ fn by_number(scene: Scene, issued: Script) -> Decision {
 }
 
 // Returns what the draft's summary says, if the draft has already been marked as this revision.
-fn earlier_items(draft: Document, number: Int, again: Bool) -> List<Text> {
-  found = draft.summary else return []
-  if found.revision != number and found.revision != number - 1 {
-    fail Refusal {
-      message: "the draft comes from revision {found.revision}, but the issued copy is "
-        + (if number == 1 { "unrevised" } else { "revision {number - 1}" })
-        + "; name the last issued copy first, and then a draft that was made from it",
-    }
-  }
-
-  // This comes first, since the next refusal says to delete the summary that shows it.
-  if found.revision == number and not again {
-    fail Refusal {
-      message: "the draft is already marked as revision {number}; if that revision went out, "
-        + "name its copy as ISSUED, and if not, add --again",
-    }
-  }
-
-  if not found.is_intact {
-    fail Refusal {
-      message: "the draft's revision summary has been typed in, and replacing it would lose those words; "
-        + "move out any that matter, and delete it along with its two [[revmark]] lines",
-    }
-  }
-
-  if found.revision == number { found.items } else { [] }
+fn earlier_items(draft: Document, number: Int) -> List<Text> {
+  if draft.summary is some(found) and found.revision == number { found.items } else { [] }
 }
 
 // The summary records each answer, so that marking the same draft again doesn't ask again.
