@@ -2,7 +2,8 @@
 import ./cast { Casts }
 import ./document
 import ./endings
-import ./revision { News, Revision }
+import ./findings { News }
+import ./revision { Revision }
 import ./schedule { Day }
 
 // What there is to say about one day.

@@ -1,11 +1,11 @@
 // Marks a draft against the last issued copy. This is the whole job, apart from the files.
 import ./audit
-import ./changes { Changes }
 import ./choices { Choice }
 import ./document { Document }
 import ./endings
-import ./last_run { LastRun, Verb }
-import ./layout { Entry }
+import ./findings { Findings, News }
+import ./last_run { LastRun }
+import ./layout
 import ./marking
 import ./matching { Decision, Earlier }
 import ./mixups
@@ -13,7 +13,7 @@ import ./questions { Answer }
 import ./refusal { Refusal }
 import ./script { Scene, Script }
 import ./summary
-import ./wrapping
+import ./summary_items
 
 pub data Revision {
   text: Text,  // the marked draft
@@ -22,9 +22,6 @@ pub data Revision {
   news: List<News>,         // the items that begin with Changed, Moved, Added or Omitted
   is_repeat: Bool = false,  // The draft had already been marked as this revision.
 }
-
-// A line of the summary, and its scene's number. The text before the first scene has none.
-pub data News { number: Text?, text: Text }
 
 pub fn mark(
   issued_text: Str,
@@ -109,11 +106,11 @@ type Job {
 
 fn Job.finish(self, decisions: [Decision]) -> Revision {
   entries = layout.arrange(@issued, @draft.script, decisions, @previous, @chosen)
-  report = Report(@issued, @draft.script, entries)
-  items = report.items() + confirmations(@settled, entries, @draft.script)
-  title = "REVISION {@number} SUMMARY" + (@label.map(name => ": {name}") else "")
-  text = marking.render(@draft, entries, report.starred, summary.block(@number, title, items))
-  Revision { text, title, items, news: report.news }
+  found = Findings(@issued, @draft.script, entries)
+  items = found.items() + findings.confirmations(@settled, entries, @draft.script)
+  title = summary_items.title(@number, @label)
+  text = marking.render(@draft, entries, found.starred, summary.block(@number, title, items))
+  Revision { text, title, items, news: found.news }
 }
 
 // Would the draft come out just as it is, if each scene were the one that its number says?
@@ -132,18 +129,6 @@ fn by_number(scene: Scene, issued: Script) -> Decision {
 // Returns what the draft's summary says, if the draft has already been marked as this revision.
 fn earlier_items(draft: Document, number: Int) -> List<Text> {
   if draft.summary is some(found) and found.revision == number { found.items } else { [] }
-}
-
-// The summary records each answer, so that marking the same draft again doesn't ask again.
-fn confirmations(settled: [Decision?], entries: [Entry], draft: Script) -> List<Text> {
-  var items = List<Text>()
-  for entry in entries {
-    if entry.role is :kept(_, now) | :moved(_, now) | :added(now) and settled[now] is not none {
-      items.push(item(:confirmed, entry.number, draft.scenes[now]))
-    }
-  }
-
-  items
 }
 
 // A recorded answer stands for a scene with that number and heading, unless a new answer differs or
@@ -180,76 +165,4 @@ fn recall_answers(
   }
 
   recalled
-}
-
-// All that changed: the lines to star, and what the summary has to say.
-type Report { starred: Set<Int> = Set(), news: List<News> = [] }
-
-fn Report.new(issued: Script, draft: Script, entries: [Entry]) -> Report {
-  var report = Report {}
-  opening = changes.between(issued.opening(), draft.opening())
-  if not opening.is_empty() { report.add(none, "Changed before the first scene", opening) }
-  for entry in entries { report.add_entry(entry, issued, draft) }
-  report
-}
-
-fn Report.items(self) -> List<Text> {
-  if @news.is_empty() { ["No changes."] } else { @news.map(each => each.text) }
-}
-
-fn Report.add_entry(edit self, entry: Entry, issued: Script, draft: Script) {
-  // A scene that was only rewrapped earns no star, even if it moved or its heading changed.
-  claim if entry.role is :kept(was, now) | :moved(was, now)
-      and endings.bodies(issued, issued.scenes[was], draft, draft.scenes[now]) is (first, second)
-      and wrapping.is_only_change(first, second) {
-    @starred == old @starred
-  }
-
-  match entry.role {
-    :added(now) => {
-      scene = draft.scenes[now]
-      @add(entry.number, item(:added, entry.number, scene), Changes {
-        starred: changes.compare([], draft.body(scene)).starred,
-      })
-    }
-    :kept(was, now) | :moved(was, now) => {
-      (before, after) = (issued.scenes[was], draft.scenes[now])
-      found = changes.compare_scenes(issued, before, draft, after)
-      if entry.role is :moved(_, _) {
-        @add(entry.number, item(:moved, entry.number, after), found)
-      } else if not found.is_empty() {
-        @add(entry.number, item(:changed, entry.number, after), found)
-      }
-    }
-    :notice | :missing_notice => {
-      // A scene that an earlier revision omitted isn't news.
-      scene = issued.scenes.first_where(each => each.number == entry.number) else return
-      @add(entry.number, item(:omitted, entry.number, scene), Changes {})
-    }
-  }
-}
-
-fn item(verb: Verb, number: Str, scene: Scene) -> Text { "{verb.text} {number}: {scene.heading}" }
-
-fn Report.add(edit self, number: Str?, subject: Str, found: Changes) {
-  @starred.add_all(found.starred)
-  var details = List<Text>()
-  if found.former_heading is some(heading) { details.push("was {heading}") }
-  if not found.starred.is_empty() {
-    details.push("{found.starred.size.with_noun("line", "lines")} starred")
-  }
-
-  for speaker, cuts in found.cut_speeches.group_by(name => name) {
-    details.push(
-      if speaker.is_empty() {
-        "{cuts.size.with_noun("verse", "verses")} cut"
-      } else {
-        "{cuts.size.with_noun("speech", "speeches")} of {speaker} cut"
-      }
-    )
-  }
-
-  if found.is_action_changed { details.push("action changed") }
-  text: Text = if details.is_empty() { subject } else { "{subject} ({details.join("; ")})" }
-  @news.push(News { number, text })
 }

@@ -10,7 +10,8 @@ test "a scene is listed only by its whole heading" {
   (listed, typed) = (each(Heading.all), each(Heading.all))
   rest = each("", " (1 line starred)") + each("", " Omitted 3: INT. BARN")
   draft = script.parse(script.split_lines("{typed.text} #2A#\n\n{typed.text} #2B#\n"))
-  found = read(["Added 2A: {listed.text}{rest}"], draft)
-  expect found.added.has(0) == (listed == typed) and not found.added.has(1)
-  expect found.confirmed.is_empty()
+  items: List<Text> = ["Added 2A: {listed.text}{rest}"]
+  added = listed_as(:added, items, draft).scenes
+  expect added.has(0) == (listed == typed) and not added.has(1)
+  expect listed_as(:confirmed, items, draft).scenes.is_empty()
 }
