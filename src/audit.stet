@@ -1,9 +1,9 @@
 // The last check before a draft is saved. It reads the marked text back as the next revision will,
 // and uses nothing that numbered or marked it. From the matcher, it takes only the decisions.
 import ./choices { Choice }
+import ./decision { Decision }
 import ./document
 import ./endings
-import ./matching { Decision }
 import ./script { Line, Script }
 import ./star_audit
 import ./verbatim

@@ -1,5 +1,5 @@
 // Takes the numbers that the user chooses for new scenes.
-import ./matching { Decision }
+import ./decision { Decision, is_one_to_one }
 import ./refusal { Refusal }
 import ./script { Script }
 
@@ -26,8 +26,8 @@ pub fn resolve(
   issued: Script,
   draft: Script,
 ) -> Map<Size, Choice> {
-  proved require matching.is_one_to_one(settled, issued.scenes.size)
-  claim matching.is_one_to_one(settled, issued.scenes.size)
+  proved require is_one_to_one(settled, issued.scenes.size)
+  claim is_one_to_one(settled, issued.scenes.size)
 
   // Each choice goes to the scene on its line, which is then new.
   claim if succeeds {

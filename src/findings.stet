@@ -1,8 +1,8 @@
 // Goes through the running order, and gathers the lines to star and what the summary has to say.
 import ./changes { Changes }
+import ./decision { Decision }
 import ./endings
 import ./layout { Entry }
-import ./matching { Decision }
 import ./script { Scene, Script }
 import ./summary_items { Verb }
 import ./wrapping

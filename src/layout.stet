@@ -1,8 +1,8 @@
 // Works out the revised script's running order: its scenes and omitted notices, with their numbers.
 import diff
 import ./choices { Choice }
+import ./decision { Decision }
 import ./last_run { LastRun }
-import ./matching { Decision }
 import ./numbers
 import ./refusal { Refusal }
 import ./script { Line, Script }

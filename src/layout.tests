@@ -1,3 +1,4 @@
+import ./matching
 import ./samples { barn, kitchen, numbered, roof, station, theatre, unnumbered }
 
 fn order(issued_text: Str, draft_text: Str) -> Text {

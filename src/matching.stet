@@ -1,20 +1,12 @@
 // Decides which issued scene each of the draft's scenes is, or says that it can't tell.
+import ./decision { Decision, is_one_to_one }
+import ./last_run { LastRun }
 import ./likeness { Likeness, Percent }
 import ./script { Scene, Script }
-
-// `same_as` holds an index into the issued copy's scenes.
-pub type Decision = new | same_as(Size)
 
 pub data Candidate { scene: Scene, score: Percent }
 pub data Question { scene: Scene, candidates: List<Candidate> }
 pub data Uncertain { questions: List<Question> }
-
-// What's known from an earlier marking of the same draft.
-pub data Earlier {
-  recalled: Set<Size> = Set(),  // the scenes whose answers come from its summary
-  added: Set<Size> = Set(),     // those that it lists as added
-  is_unchanged: Bool = false,   // Going by its numbers, marking it would change nothing.
-}
 
 const sure_score = 65  // A match needs this score,
 const sure_lead = 15   // and this much more than any rival on either side.
@@ -35,7 +27,7 @@ type Matcher {
   draft: [Scene],
   likeness: [List<Likeness>],
   answers: [Decision?],
-  earlier: Earlier,
+  previous: read LastRun,
   trust: Trust,
   decisions: List<Decision?>,
   is_taken: List<Bool>,
@@ -47,21 +39,13 @@ type Matcher {
   }
   claim every now, answer in @answers { answer is none or @decisions[now] == answer }
 
-// Each match is to one of the issued scenes, and no two are to the same one.
-pub spec fn is_one_to_one(decisions: [Decision?], issued_count: Int) -> Bool {
-  every now, decision in decisions {
-    if decision is some(:same_as(was)) {
-      was < issued_count and every other in 0..now { decisions[other] != decision }
-    }
-  }
-}
-
 // Returns a decision for each of the draft's scenes. `answers` has those that a person has made.
 pub fn decide(
   issued: Script,
   draft: Script,
   answers: [Decision?],
-  earlier: Earlier = Earlier {},
+  previous: LastRun = LastRun {},
+  is_draft_unchanged: Bool = false,  // Going by its numbers, marking it would change nothing.
 ) -> List<Decision> {
   require answers.size == draft.scenes.size
   proved require is_one_to_one(answers, issued.scenes.size)
@@ -100,13 +84,13 @@ pub fn decide(
     draft: draft.scenes,
     likeness: scores,
     answers,
-    earlier,
+    previous,
     trust: :ignored,
     decisions: copy answers,
     is_taken: List.filled_by(issued.scenes.size, was => answers.has(:same_as(was))),
   }
 
-  if earlier.is_unchanged {
+  if is_draft_unchanged {
     matcher.trust = :believed
     matcher.match_by_number()
   } else {
@@ -325,10 +309,10 @@ fn Matcher.shared_numbers(self) -> List<Dispute> {
 // The summary knows a scene only by its number and heading, and another may now stand under those.
 fn Matcher.doubtful_recalls(self) -> List<Dispute> {
   var disputes = List<Dispute>()
-  for now in @earlier.recalled {
+  for now in @previous.recalled {
     some(:same_as(was)) = @answers[now] else continue
     others =
-      @lookalikes(was).filter(other => @decisions[other] is none and not @earlier.added.has(other))
+      @lookalikes(was).filter(other => @decisions[other] is none and not @previous.added.has(other))
     if not others.is_empty() { disputes.push(Dispute { was, rivals: [now] + others }) }
   }
 

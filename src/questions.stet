@@ -1,6 +1,7 @@
 // Puts uncertain matches to the user, and takes their answers.
 import printf
-import ./matching { Decision, Question }
+import ./decision { Decision, is_one_to_one }
+import ./matching { Question }
 import ./refusal { Refusal }
 import ./script { Script }
 
@@ -19,7 +20,7 @@ pub fn parse_answer(text: Str) -> Answer? {
 
 // Returns what the answers say about each of the draft's scenes.
 pub fn resolve(answers: [Answer], issued: Script, draft: Script) -> List<Decision?> {
-  claim if succeeds { matching.is_one_to_one(result, issued.scenes.size) }
+  claim if succeeds { is_one_to_one(result, issued.scenes.size) }
 
   undecided: Decision? = none
   var decisions = List.filled(draft.scenes.size, undecided)

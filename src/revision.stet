@@ -1,13 +1,14 @@
 // Marks a draft against the last issued copy. This is the whole job, apart from the files.
 import ./audit
 import ./choices { Choice }
+import ./decision { Decision }
 import ./document { Document }
 import ./endings
 import ./findings { Findings, News }
 import ./last_run { LastRun }
 import ./layout
 import ./marking
-import ./matching { Decision, Earlier }
+import ./matching
 import ./mixups
 import ./questions { Answer }
 import ./refusal { Refusal }
@@ -19,8 +20,8 @@ pub data Revision {
   text: Text,  // the marked draft
   title: Text,
   items: List<Text>,
-  news: List<News>,         // the items that begin with Changed, Moved, Added or Omitted
-  is_repeat: Bool = false,  // The draft had already been marked as this revision.
+  news: List<News>,  // the items that begin with Changed, Moved, Added or Omitted
+  is_repeat: Bool,   // The draft had already been marked as this revision.
 }
 
 pub fn mark(
@@ -45,7 +46,7 @@ pub fn mark(
   }
 
   // A copy with no summary isn't marked against one that has a summary, unless that's asked for.
-  claim before matching.decide(_, _, _, _) {
+  claim before matching.decide {
     last document.read_issued(first) returned was
       and last document.read(second, _) returned now
       and first == issued_text
@@ -70,33 +71,27 @@ pub fn mark(
   // This waits until the files seem to be the right ones, so that nobody mends a locked copy.
   document.check_for_buried_heading(draft)
 
-  number = issued.next_revision()
-  earlier = earlier_items(draft, number)
   var settled = questions.resolve(answers, issued.script, draft.script)
   chosen = choices.resolve(numbers, edit settled, issued.script, draft.script)
-  previous = last_run.read(earlier, draft.script)
-  recalled = recall_answers(edit settled, previous, chosen, issued.script, draft.script)
-  job = Job { issued: issued.script, draft, number, label, settled, chosen, previous }
-  is_repeat = not earlier.is_empty()
-  decisions = matching.decide(issued.script, draft.script, settled, Earlier {
-    recalled,
-    added: previous.added,
-    is_unchanged: is_repeat and job.is_already_done(draft_text),
-  })
-
-  marked = job.finish(decisions)
+  previous = last_run.recall(edit settled, chosen, issued, draft)
+  revision = issued.next_revision()
+  marker = Marker { issued: issued.script, draft, revision, label, settled, chosen, previous }
+  is_draft_unchanged = previous.happened and marker.is_already_done(draft_text)
+  decisions = matching.decide(issued.script, draft.script, settled, previous, is_draft_unchanged)
+  marked = marker.mark_with(decisions)
   if not audit.passes(issued_text, draft_text, decisions, marked.text, numbers) {
     panic("marking this draft would damage its words or its numbers, so nothing was written")
   }
 
-  Revision { ..marked, is_repeat }
+  marked
 }
 
-// All that the marked draft depends on, apart from the matches.
-type Job {
+// Marks the draft for any given matches, and holds all else that the result depends on. So a draft
+// can be marked on trial, to see whether it has changed since the last run, before it's matched.
+type Marker {
   issued: read Script,
   draft: read Document,
-  number: Int,
+  revision: Int,
   label: Str?,
   settled: [Decision?],
   chosen: read Map<Size, Choice>,
@@ -104,65 +99,24 @@ type Job {
 }
   claim choices.are_unissued(@chosen, @issued.numbers())
 
-fn Job.finish(self, decisions: [Decision]) -> Revision {
+fn Marker.mark_with(self, decisions: [Decision]) -> Revision {
   entries = layout.arrange(@issued, @draft.script, decisions, @previous, @chosen)
   found = Findings(@issued, @draft.script, entries)
   items = found.items() + findings.confirmations(@settled, entries, @draft.script)
-  title = summary_items.title(@number, @label)
-  text = marking.render(@draft, entries, found.starred, summary.block(@number, title, items))
-  Revision { text, title, items, news: found.news }
+  title = summary_items.title(@revision, @label)
+  text = marking.render(@draft, entries, found.starred, summary.block(@revision, title, items))
+  Revision { text, title, items, news: found.news, is_repeat: @previous.happened }
 }
 
 // Would the draft come out just as it is, if each scene were the one that its number says?
-fn Job.is_already_done(self, draft_text: Str) -> Bool {
+fn Marker.is_already_done(self, draft_text: Str) -> Bool {
   scenes = @draft.script.scenes
   decisions = List.filled_by(scenes.size, now => @settled[now] else by_number(scenes[now], @issued))
-  marked = @finish(decisions) catch Refusal(_) { return false }
+  marked = @mark_with(decisions) catch Refusal(_) { return false }
   marked.text == draft_text
 }
 
 fn by_number(scene: Scene, issued: Script) -> Decision {
   was = issued.scenes.find_where(each => each.number == scene.number) else return :new
   :same_as(was)
-}
-
-// Returns what the draft's summary says, if the draft has already been marked as this revision.
-fn earlier_items(draft: Document, number: Int) -> List<Text> {
-  if draft.summary is some(found) and found.revision == number { found.items } else { [] }
-}
-
-// A recorded answer stands for a scene with that number and heading, unless a new answer differs or
-// it's an issued number that several scenes carry. Returns the scenes whose answers were recalled.
-fn recall_answers(
-  edit settled: List<Decision?>,
-  previous: LastRun,
-  chosen: Map<Size, Choice>,
-  issued: Script,
-  draft: Script,
-) -> Set<Size> {
-  proved require matching.is_one_to_one(settled, issued.scenes.size)
-  claim matching.is_one_to_one(settled, issued.scenes.size)
-  claim settled.size == (old settled).size
-  claim every now, answer in old settled { answer is none or settled[now] == answer }
-
-  var recalled = Set<Size>()
-  for now in previous.confirmed {
-    number = draft.scenes[now].number
-    if settled[now] is not none { continue }
-    if issued.scenes.find_where(each => each.number == number) is some(was) {
-      is_shared = draft.scenes.count(each => each.number == number) > 1
-      if is_shared or settled.has(:same_as(was)) { continue }
-      settled[now] = :same_as(was)
-    } else {
-      goes_to_copy = chosen.any(
-        (other, choice) => choice.number == number and draft.scenes[other].number == number
-      )
-      if goes_to_copy { continue }
-      settled[now] = :new
-    }
-
-    recalled.add(now)
-  }
-
-  recalled
 }
