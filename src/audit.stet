@@ -3,10 +3,10 @@
 import ./choices { Choice }
 import ./decision { Decision }
 import ./document
-import ./endings
 import ./script { Line, Script }
 import ./star_audit
 import ./verbatim
+import ./versions { Versions }
 
 pub fn passes(
   issued_text: Str,
@@ -15,18 +15,21 @@ pub fn passes(
   marked_text: Str,
   numbers: [Choice] = [],
 ) -> Bool {
-  var issued = document.read_issued(issued_text) catch _ { return false }
+  issued = document.read_issued(issued_text) catch _ { return false }
   draft = document.read(draft_text, "the draft") catch _ { return false }
 
   // This fails if any number is missing or repeated.
-  var marked = document.read_issued(marked_text) catch _ { return false }
-  endings.set_aside(edit issued.script, edit marked.script)
+  marked = document.read_issued(marked_text) catch _ { return false }
   numbers_scenes(issued.script, decisions, marked.script)
     and numbers.all(choice => has_chosen_number(draft.script, choice, marked.script))
     and omits_the_rest(issued.script, draft.script, marked.script)
     and reads_back(draft.script.lines, marked.script.lines)
     and verbatim.keeps_words(draft_text, marked_text)
-    and stars_scenes(issued.script, decisions, marked.script, verbatim.starred_lines(marked_text))
+    and stars_scenes(
+      Versions(issued.script, marked.script),
+      decisions,
+      verbatim.starred_lines(marked_text),
+    )
 }
 
 // A matched scene has the number that it was issued with, and a new one has none that was issued.
@@ -56,14 +59,16 @@ fn omitted(whole: Script) -> Set<Text> {
   Set.of(whole.lines.filter(line => line.kind == :notice).filter_map(line => line.number))
 }
 
-fn stars_scenes(issued: Script, decisions: [Decision], marked: Script, starred: Set<Int>) -> Bool {
-  for now, scene in marked.scenes {
-    original = if decisions[now] is :same_as(was) { some(issued.scenes[was]) } else { none }
-    (after, before) = endings.bodies(marked, scene, issued, original)
+// The draft in `both` is the marked one.
+fn stars_scenes(both: Versions, decisions: [Decision], starred: Set<Int>) -> Bool {
+  for now, scene in both.draft.scenes {
+    original = if decisions[now] is :same_as(was) { some(both.issued.scenes[was]) } else { none }
+    (before, after) = both.bodies(original, scene)
     if starred.has(scene.position) or not star_audit.passes(before, after, starred) { return false }
   }
 
-  star_audit.passes(issued.opening(), marked.opening(), starred)
+  (before, after) = both.openings()
+  star_audit.passes(before, after, starred)
 }
 
 // The parser finds every line of the writer's again, with nothing between but notices and blanks.

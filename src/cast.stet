@@ -1,8 +1,8 @@
 // Finds who is in each scene: those who speak or sing in it, and those whom its action names.
 import unicode
-import ./endings
 import ./passages { Word }
 import ./script { Line, Script }
+import ./versions { Versions }
 import ./voices { Voice }
 import ./words
 
@@ -13,7 +13,8 @@ pub data Casts { issued: Map<Text, Set<Text>>, marked: Map<Text, Set<Text>> }
 
 // Every scene of both copies has to have its number.
 pub fn find(issued: Script, marked: Script) -> Casts {
-  (was, now) = (read_scenes(issued, marked), read_scenes(marked, issued))
+  both = Versions(issued, marked)
+  (was, now) = (read_issued_scenes(both), read_issued_scenes(both.swapped()))
   company = Company((was + now).flat_map(scene => scene.voices))
   Casts {
     issued: Map.of(was, scene => (scene.number, company.present_in(scene))),
@@ -26,10 +27,10 @@ data Evidence { number: Text, voices: List<Voice>, action: List<Action> }
 
 // Each scene is read beside its other copy, as it is for stars, so that rewrapped action isn't
 // taken for a speech.
-fn read_scenes(own: Script, other: Script) -> List<Evidence> {
-  counterparts = Map.of(other.scenes, scene => (scene.number, scene))
-  own.scenes.map(scene => {
-    (lines, beside) = endings.bodies(own, scene, other, counterparts.get(scene.number))
+fn read_issued_scenes(both: Versions) -> List<Evidence> {
+  counterparts = Map.of(both.draft.scenes, scene => (scene.number, scene))
+  both.issued.scenes.map(scene => {
+    (lines, beside) = both.bodies(scene, counterparts.get(scene.number))
     paragraphs = passages.read_both(lines, beside).0
     Evidence {
       number: scene.number else panic("the scenes are numbered"),

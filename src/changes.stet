@@ -4,14 +4,14 @@
 // unchanged lines are found, however they're wrapped, and then the words between them are compared.
 import diff
 import ./alignment { Cost, Start }
-import ./endings
 import ./moves { Cut, Ledger }
 import ./pairing
 import ./passages {
   Word, begins_passage, ends_passage, first_line_size, has_cue, is_mid_speech, line_count,
   shared_count, starts_line, words_in,
 }
-import ./script { Line, Scene, Script }
+import ./script { Line, Scene }
+import ./versions { Versions }
 import ./words
 import ./wrapping
 
@@ -27,8 +27,8 @@ pub fn Changes.is_empty(self) -> Bool { self == Changes {} }
 // A run of the issued items, and the run of the draft's that took its place. Either may be empty.
 data Hunk { was_start: Int, was_end: Int, now_start: Int, now_end: Int }
 
-pub fn compare_scenes(issued: Script, was: Scene, draft: Script, now: Scene) -> Changes {
-  (before, after) = endings.bodies(issued, was, draft, now)
+pub fn compare_scenes(both: Versions, was: Scene, now: Scene) -> Changes {
+  (before, after) = both.bodies(was, now)
   var changes = between(before, after)
   if words.split(was.heading) != words.split(now.heading) { changes.former_heading = was.heading }
   changes

@@ -1,7 +1,6 @@
 // Reports what a revision does to each day of the schedule.
 import ./cast { Casts }
 import ./document
-import ./endings
 import ./findings { News }
 import ./revision { Revision }
 import ./schedule { Day }
@@ -21,9 +20,8 @@ data Report { blocks: List<Block>, on_no_day: List<News> }
 
 // Returns what's printed below the summary. It refuses a number that the marked draft doesn't have.
 pub fn lines(days: [Day], issued_text: Str, marked: Revision) -> List<Text> {
-  var script = document.read(marked.text, "the marked draft").script
-  var issued = document.read_issued(issued_text).script
-  endings.set_aside(edit issued, edit script)
+  script = document.read(marked.text, "the marked draft").script
+  issued = document.read_issued(issued_text).script
   schedule.check_numbers(days, Set.of(script.numbers()))
   notices = script.lines.filter(line => line.kind == :notice).filter_map(line => line.number)
   casts = cast.find(issued, script)

@@ -1,35 +1,28 @@
-// Keeps the closing paragraphs that end both copies, such as THE END, out of the last scene's
-// changes.
-import ./script { Line, Scene, Script }
+// Finds the closing paragraphs that end a script or a scene, such as FADE OUT. and THE END.
+import ./script { Line }
 import ./words
 
 // `start` is the index of its first line.
 data Paragraph { start: Size, wording: List<Text> }
 
-// Ends each script above the closing paragraphs that they share.
-pub fn set_aside(edit issued: Script, edit draft: Script) {
-  var was = closing_paragraphs(issued.lines), now = closing_paragraphs(draft.lines)
+// Returns the index in each list at which the closing paragraphs that end both alike begin. That's
+// its size if there are none.
+pub fn shared_start(issued: [Line], draft: [Line]) -> (Size, Size) {
+  var was = closing_paragraphs(issued), now = closing_paragraphs(draft)
+  var starts: (Size, Size) = (issued.size, draft.size)
   while was.pop() is some(before) and now.pop() is some(after) and before.wording == after.wording {
-    issued.end = before.start
-    draft.end = after.start
+    starts = (before.start, after.start)
   }
+
+  starts
 }
 
-// Returns the lines to compare of a scene, and of its other copy if it has one.
-pub fn bodies(own: Script, scene: Scene, other: Script, counterpart: Scene?) -> ([Line], [Line]) {
-  found = counterpart else return (own.body(scene), [])
-  (body_beside(own, scene, other, found), body_beside(other, found, own, scene))
-}
-
-// A last scene keeps those of the closing paragraphs that its other copy has too. Otherwise it
-// would seem to have lost a FADE OUT. of its own.
-fn body_beside(own: Script, scene: Scene, other: Script, counterpart: Scene) -> [Line] {
-  if scene.end <= own.end { return own.body(scene) }
-  if counterpart.end > other.end { return own.lines[scene.start + 1..] }
-  ours = closing_paragraphs(own.lines)
-  theirs = closing_paragraphs(other.lines[..counterpart.end])
-  if not wordings(ours).starts_with(wordings(theirs)) { return own.body(scene) }
-  own.lines[scene.start + 1..max(own.end, ours.get(theirs.size)?.start else scene.end)]
+// If the closing paragraphs of `lines` begin with all those of `other`, returns the index of the
+// line where the rest of them begin.
+pub fn end_of_repeated(lines: [Line], other: [Line]) -> Size? {
+  (ours, theirs) = (closing_paragraphs(lines), closing_paragraphs(other))
+  if not wordings(ours).starts_with(wordings(theirs)) { return none }
+  ours.get(theirs.size)?.start else lines.size
 }
 
 fn wordings(paragraphs: [Paragraph]) -> List<List<Text>> { paragraphs.map(each => each.wording) }

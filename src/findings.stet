@@ -1,10 +1,10 @@
 // Goes through the running order, and gathers the lines to star and what the summary has to say.
 import ./changes { Changes }
 import ./decision { Decision }
-import ./endings
 import ./layout { Entry }
 import ./script { Scene, Script }
 import ./summary_items { Verb }
+import ./versions { Versions }
 import ./wrapping
 
 // An item of the summary, and its scene's number. The text before the first scene has none.
@@ -13,14 +13,15 @@ pub data News { number: Text?, text: Text }
 // `starred` holds lines' positions.
 pub data Findings { starred: Set<Int> = Set(), news: List<News> = [] }
 
-pub fn Findings.new(issued: Script, draft: Script, entries: [Entry]) -> Findings {
-  opening = changes.between(issued.opening(), draft.opening())
+pub fn Findings.new(both: Versions, entries: [Entry]) -> Findings {
+  (before, after) = both.openings()
+  opening = changes.between(before, after)
   var findings = Findings { starred: opening.starred }
   if not opening.is_empty() {
     findings.news.push(News { number: none, text: summary_items.about_opening(opening) })
   }
 
-  for entry in entries { findings.add_entry(entry, issued, draft) }
+  for entry in entries { findings.add_entry(entry, both) }
   findings
 }
 
@@ -28,24 +29,24 @@ pub fn Findings.items(self) -> List<Text> {
   if @news.is_empty() { [summary_items.no_changes] } else { @news.map(each => each.text) }
 }
 
-fn Findings.add_entry(edit self, entry: Entry, issued: Script, draft: Script) {
+fn Findings.add_entry(edit self, entry: Entry, both: Versions) {
   // A scene that was only rewrapped earns no star, even if it moved or its heading changed.
   claim if entry.role is :kept(was, now) | :moved(was, now)
-      and endings.bodies(issued, issued.scenes[was], draft, draft.scenes[now]) is (first, second)
+      and both.bodies(both.issued.scenes[was], both.draft.scenes[now]) is (first, second)
       and wrapping.is_only_change(first, second) {
     @starred == old @starred
   }
 
   match entry.role {
     :added(now) => {
-      scene = draft.scenes[now]
+      scene = both.draft.scenes[now]
       @add(:added, entry.number, scene, Changes {
-        starred: changes.compare([], draft.body(scene)).starred,
+        starred: changes.compare([], both.bodies(now: scene).1).starred,
       })
     }
     :kept(was, now) | :moved(was, now) => {
-      (before, after) = (issued.scenes[was], draft.scenes[now])
-      found = changes.compare_scenes(issued, before, draft, after)
+      (before, after) = (both.issued.scenes[was], both.draft.scenes[now])
+      found = changes.compare_scenes(both, before, after)
       if entry.role is :moved(_, _) {
         @add(:moved, entry.number, after, found)
       } else if not found.is_empty() {
@@ -54,7 +55,7 @@ fn Findings.add_entry(edit self, entry: Entry, issued: Script, draft: Script) {
     }
     :notice | :missing_notice => {
       // A scene that an earlier revision omitted isn't news.
-      scene = issued.scenes.first_where(each => each.number == entry.number) else return
+      scene = both.issued.scenes.first_where(each => each.number == entry.number) else return
       @add(:omitted, entry.number, scene, Changes {})
     }
   }

@@ -6,6 +6,7 @@ import ./last_run { LastRun }
 import ./numbers
 import ./refusal { Refusal }
 import ./script { Line, Script }
+import ./versions { Versions }
 
 // `was` is the index of an issued scene, and `now` that of a scene in the draft.
 pub type Role =
@@ -49,17 +50,16 @@ pub spec fn is_only_holder(now: Int, number: Text, entries: [Entry]) -> Bool {
 // run gives them only to headings that still carry them, or by choice.
 // `chosen` has the user's choices, by the index of the scene in the draft.
 pub fn arrange(
-  issued: Script,
-  draft: Script,
+  both: Versions,
   decisions: [Decision],
   previous: LastRun = LastRun {},
   chosen: Map<Size, Choice> = Map(),
 ) -> List<Entry> {
-  proved require choices.are_unissued(chosen, issued.numbers())
+  proved require choices.are_unissued(chosen, both.issued.numbers())
 
   // Each of the draft's scenes has an entry on its heading's line, as the scene it was matched to.
   claim if succeeds {
-    every now, scene in draft.scenes {
+    every now, scene in both.draft.scenes {
       any entry in result {
         entry.line == scene.start and is_role_of(entry.role, now, decisions[now])
       }
@@ -67,30 +67,33 @@ pub fn arrange(
   }
 
   claim if succeeds {
-    every entry in result { may_have(entry.role, entry.number, issued, issued.numbers()) }
+    every entry in result {
+      may_have(entry.role, entry.number, both.issued, both.issued.numbers())
+    }
   }
 
   // No issued number is dropped.
   claim if succeeds {
-    every number in issued.numbers() {
+    every number in both.issued.numbers() {
       any entry in result { entry.number == number }
     }
   }
 
   // A new scene has the number that was chosen for it, and nothing else has.
   claim if succeeds {
-    every now in 0..draft.scenes.size {
+    every now in 0..both.draft.scenes.size {
       if decisions[now] == :new and chosen.get(now) is some(choice) {
         is_only_holder(now, choice.number, result)
       }
     }
   }
 
+  (issued, draft) = (both.issued, both.draft)
   kept = kept_numbers(issued, draft, decisions, previous, chosen)
   present = draft_slots(issued, draft, decisions, kept, chosen)
   check_choices(present, chosen, draft)
   check_notices(present, draft)
-  slots = with_missing_notices(present, issued, draft)
+  slots = with_missing_notices(present, both)
   filled = numbers.fill(slots.map(slot => slot.number), issued.numbers() + previous.lettered)
   List.filled_by(slots.size, at => Entry {
     role: slots[at].role,
@@ -251,25 +254,27 @@ spec fn is_missing_notice(slot: Slot, issued_numbers: [Text]) -> Bool {
 // A missing notice goes straight after whatever it followed in the issued copy, leaving aside
 // scenes that have moved away. So a new scene in its place comes after it, and is lettered from it.
 // But its line is never below the closing paragraphs, even if it follows a notice that is.
-fn with_missing_notices(slots: [Slot], issued: Script, draft: Script) -> List<Slot> {
+fn with_missing_notices(slots: [Slot], both: Versions) -> List<Slot> {
   claim if succeeds {
     every slot in slots { result.has(slot) }
   }
 
   claim if succeeds {
-    every slot in result { is_missing_notice(slot, issued.numbers()) or slots.has(slot) }
+    every slot in result {
+      is_missing_notice(slot, both.issued.numbers()) or slots.has(slot)
+    }
   }
 
   claim if succeeds {
-    every number in issued.numbers() {
+    every number in both.issued.numbers() {
       any slot in result { slot.number == number }
     }
   }
 
   var missing = List.filled(slots.size + 1, List<Text>()), gap = 0
-  for number in issued.numbers() {
+  for number in both.issued.numbers() {
     invariant every cut in missing {
-      every each in cut { issued.numbers().has(each) }
+      every each in cut { both.issued.numbers().has(each) }
     }
 
     match slots.find_where(slot => slot.number == number) {
@@ -278,10 +283,11 @@ fn with_missing_notices(slots: [Slot], issued: Script, draft: Script) -> List<Sl
     }
   }
 
-  prove every number in issued.numbers() {
+  prove every number in both.issued.numbers() {
     (any slot in slots { slot.number == number }) or any cut in missing { cut.has(number) }
   }
 
+  (lines, ending) = (both.draft.lines[..], both.draft_ending)
   var all = List<Slot>()
   for at, cut in missing {
     invariant every earlier in missing[..at] {
@@ -290,8 +296,8 @@ fn with_missing_notices(slots: [Slot], issued: Script, draft: Script) -> List<Sl
       }
     }
 
-    line = above_outline(draft.lines, min(slots.get(at)?.line else draft.end, draft.end))
-    if not cut.is_empty() and draft.lines.get(line) is some(next) and next.starts_in_comment {
+    line = above_outline(lines, min(slots.get(at)?.line else ending, ending))
+    if not cut.is_empty() and lines.get(line) is some(next) and next.starts_in_comment {
       fail Refusal {
         message: "a comment ends on line {next.position} of the draft, where it would hide an "
           + "omitted notice; start the heading on a new line",

@@ -5,8 +5,9 @@ fn order(issued_text: Str, draft_text: Str) -> Text {
   issued = script.parse(script.split_lines(issued_text))
   draft = script.parse(script.split_lines(draft_text))
   no_answer: Decision? = none
-  decisions = matching.decide(issued, draft, List.filled(draft.scenes.size, no_answer))
-  arrange(issued, draft, decisions).map(entry => entry.number + sign(entry.role)).join(" ")
+  both = Versions(issued, draft)
+  decisions = matching.decide(both, List.filled(draft.scenes.size, no_answer))
+  arrange(both, decisions).map(entry => entry.number + sign(entry.role)).join(" ")
 }
 
 table sign(role: Role) -> Str {

@@ -1,5 +1,6 @@
 // Measures how alike two scenes are, by location, speakers and wording.
-import ./script { Scene, Script }
+import ./script { Line, Scene }
+import ./versions { Versions }
 import ./words
 
 pub type Percent = u8 where it <= 100
@@ -20,15 +21,15 @@ const wording_weight = 60
 data Features { heading: Set<Text>, place: Set<Text>, speakers: Set<Text>, wording: Set<Text> }
 
 // Returns a row for each of the draft's scenes, with a column for each issued one.
-pub fn measure(issued: Script, draft: Script) -> List<List<Likeness>> {
-  originals = issued.scenes.map(scene => features(issued, scene))
+pub fn measure(both: Versions) -> List<List<Likeness>> {
+  originals = both.issued.scenes.map(scene => features(scene, both.bodies(was: scene).0))
   headings = Index(originals.map(each => each.heading))
   places = Index(originals.map(each => each.place))
   casts = Index(originals.map(each => each.speakers))
   wordings = Index(originals.map(each => each.wording))
 
-  draft.scenes.map(scene => {
-    own = features(draft, scene)
+  both.draft.scenes.map(scene => {
+    own = features(scene, both.bodies(now: scene).1)
     heading = headings.overlaps(own.heading)
     place = places.overlaps(own.place)
     speakers = casts.overlaps(own.speakers)
@@ -46,10 +47,10 @@ pub fn measure(issued: Script, draft: Script) -> List<List<Likeness>> {
   })
 }
 
-fn features(whole: Script, scene: Scene) -> Features {
+fn features(scene: Scene, body: [Line]) -> Features {
   // Wording is compared by pairs of words, since any two scenes have many single words in common.
   var speakers = Set<Text>(), wording = Set<Text>(), previous = ""
-  for line in whole.body(scene) {
+  for line in body {
     if line.kind == :cue { speakers.add(line.speaker()) }
     if line.kind is not (:speech | :action) { continue }
     for word in words.split_loosely(line.printed) {

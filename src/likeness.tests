@@ -1,6 +1,7 @@
 fn likeness_to_kitchen(draft: Str) -> Likeness {
   issued = "INT. KITCHEN - DAY #1#\n\nMARA\nThe kettle has boiled."
-  measure(script.parse(script.split_lines(issued)), script.parse(script.split_lines(draft)))[0][0]
+  (was, now) = (script.parse(script.split_lines(issued)), script.parse(script.split_lines(draft)))
+  measure(Versions(was, now))[0][0]
 }
 
 fn score(draft: Str) -> Int { likeness_to_kitchen(draft).score }

@@ -2,7 +2,8 @@
 import ./decision { Decision, is_one_to_one }
 import ./last_run { LastRun }
 import ./likeness { Likeness, Percent }
-import ./script { Scene, Script }
+import ./script { Scene }
+import ./versions { Versions }
 
 pub data Candidate { scene: Scene, score: Percent }
 pub data Question { scene: Scene, candidates: List<Candidate> }
@@ -41,22 +42,21 @@ type Matcher {
 
 // Returns a decision for each of the draft's scenes. `answers` has those that a person has made.
 pub fn decide(
-  issued: Script,
-  draft: Script,
+  both: Versions,
   answers: [Decision?],
   previous: LastRun = LastRun {},
   is_draft_unchanged: Bool = false,  // Going by its numbers, marking it would change nothing.
 ) -> List<Decision> {
-  require answers.size == draft.scenes.size
-  proved require is_one_to_one(answers, issued.scenes.size)
+  require answers.size == both.draft.scenes.size
+  proved require is_one_to_one(answers, both.issued.scenes.size)
   claim if succeeds { last Matcher.questions returned open and open.is_empty() }
-  claim if succeeds { result.size == draft.scenes.size }
+  claim if succeeds { result.size == both.draft.scenes.size }
 
   // Two of the draft's scenes are never taken for the same issued one.
   claim if succeeds {
     every now, decision in result {
       if decision is :same_as(was) {
-        was < issued.scenes.size and every other in 0..now { result[other] != decision }
+        was < both.issued.scenes.size and every other in 0..now { result[other] != decision }
       }
     }
   }
@@ -69,25 +69,25 @@ pub fn decide(
   // A scene under a different heading gets an issued number only if the writer left that number on
   // it, or somebody confirmed the match.
   claim if succeeds {
-    every now in 0..draft.scenes.size {
+    every now in 0..both.draft.scenes.size {
       if result[now] is :same_as(was) {
-        draft.scenes[now].setting() == issued.scenes[was].setting()
-          or draft.scenes[now].number == issued.scenes[was].number
+        both.draft.scenes[now].setting() == both.issued.scenes[was].setting()
+          or both.draft.scenes[now].number == both.issued.scenes[was].number
           or answers[now] == result[now]
       }
     }
   }
 
-  scores = likeness.measure(issued, draft)
+  scores = likeness.measure(both)
   var matcher = Matcher {
-    issued: issued.scenes,
-    draft: draft.scenes,
+    issued: both.issued.scenes,
+    draft: both.draft.scenes,
     likeness: scores,
     answers,
     previous,
     trust: :ignored,
     decisions: copy answers,
-    is_taken: List.filled_by(issued.scenes.size, was => answers.has(:same_as(was))),
+    is_taken: List.filled_by(both.issued.scenes.size, was => answers.has(:same_as(was))),
   }
 
   if is_draft_unchanged {

@@ -5,7 +5,7 @@ fn outcome(originals: [Sample], edited: Str) -> Text {
   issued = script.parse(script.split_lines(numbered(originals)))
   draft = script.parse(script.split_lines(edited))
   no_answer: Decision? = none
-  decisions = decide(issued, draft, List.filled(draft.scenes.size, no_answer)) catch e {
+  decisions = decide(Versions(issued, draft), List.filled(draft.scenes.size, no_answer)) catch e {
     return e.questions
       .map(question => question.candidates.filter_map(each => each.scene.number).join("/") + "?")
       .join(" ")

@@ -3,7 +3,6 @@ import ./audit
 import ./choices { Choice }
 import ./decision { Decision }
 import ./document { Document }
-import ./endings
 import ./findings { Findings, News }
 import ./last_run { LastRun }
 import ./layout
@@ -15,6 +14,7 @@ import ./refusal { Refusal }
 import ./script { Scene, Script }
 import ./summary
 import ./summary_items
+import ./versions { Versions }
 
 pub data Revision {
   text: Text,  // the marked draft
@@ -64,8 +64,8 @@ pub fn mark(
     }
   }
 
-  var issued = document.read_issued(issued_text), draft = document.read(draft_text, "the draft")
-  endings.set_aside(edit issued.script, edit draft.script)
+  issued = document.read_issued(issued_text)
+  draft = document.read(draft_text, "the draft")
   mixups.check(issued, draft, again, clean)
 
   // This waits until the files seem to be the right ones, so that nobody mends a locked copy.
@@ -75,9 +75,10 @@ pub fn mark(
   chosen = choices.resolve(numbers, edit settled, issued.script, draft.script)
   previous = last_run.recall(edit settled, chosen, issued, draft)
   revision = issued.next_revision()
-  marker = Marker { issued: issued.script, draft, revision, label, settled, chosen, previous }
+  both = Versions(issued.script, draft.script)
+  marker = Marker { both, draft, revision, label, settled, chosen, previous }
   is_draft_unchanged = previous.happened and marker.is_already_done(draft_text)
-  decisions = matching.decide(issued.script, draft.script, settled, previous, is_draft_unchanged)
+  decisions = matching.decide(both, settled, previous, is_draft_unchanged)
   marked = marker.mark_with(decisions)
   if not audit.passes(issued_text, draft_text, decisions, marked.text, numbers) {
     panic("marking this draft would damage its words or its numbers, so nothing was written")
@@ -89,7 +90,7 @@ pub fn mark(
 // Marks the draft for any given matches, and holds all else that the result depends on. So a draft
 // can be marked on trial, to see whether it has changed since the last run, before it's matched.
 type Marker {
-  issued: read Script,
+  both: Versions,
   draft: read Document,
   revision: Int,
   label: Str?,
@@ -97,11 +98,11 @@ type Marker {
   chosen: read Map<Size, Choice>,
   previous: read LastRun,
 }
-  claim choices.are_unissued(@chosen, @issued.numbers())
+  claim choices.are_unissued(@chosen, @both.issued.numbers())
 
 fn Marker.mark_with(self, decisions: [Decision]) -> Revision {
-  entries = layout.arrange(@issued, @draft.script, decisions, @previous, @chosen)
-  found = Findings(@issued, @draft.script, entries)
+  entries = layout.arrange(@both, decisions, @previous, @chosen)
+  found = Findings(@both, entries)
   items = found.items() + findings.confirmations(@settled, entries, @draft.script)
   title = summary_items.title(@revision, @label)
   text = marking.render(@draft, entries, found.starred, summary.block(@revision, title, items))
@@ -111,7 +112,8 @@ fn Marker.mark_with(self, decisions: [Decision]) -> Revision {
 // Would the draft come out just as it is, if each scene were the one that its number says?
 fn Marker.is_already_done(self, draft_text: Str) -> Bool {
   scenes = @draft.script.scenes
-  decisions = List.filled_by(scenes.size, now => @settled[now] else by_number(scenes[now], @issued))
+  decisions =
+    List.filled_by(scenes.size, now => @settled[now] else by_number(scenes[now], @both.issued))
   marked = @mark_with(decisions) catch Refusal(_) { return false }
   marked.text == draft_text
 }

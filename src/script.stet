@@ -22,11 +22,8 @@ pub data Line {
 // whatever is typed below a notice still belongs to a scene.
 pub data Scene { start: Size, end: Size, heading: Text, number: Text?, position: Int }
 
-pub data Script {
-  lines: List<Line>,
-  scenes: List<Scene>,
-  end: Size,  // The lines from this index on have been set aside, and are in no scene's body.
-}
+// To compare a scene's lines, get them from `Versions`, which knows where the last scene stops.
+pub data Script { lines: List<Line>, scenes: List<Scene> }
 
 pub const notice_text = ".OMITTED"
 
@@ -74,13 +71,8 @@ pub fn parse(source: [(Int, Text)]) -> Script {
 
   demote_silent_cues(edit lines)
   close_up_comments(edit lines, printed)
-  Script { scenes: find_scenes(lines), end: lines.size, lines }
+  Script { scenes: find_scenes(lines), lines }
 }
-
-pub fn Script.body(self, scene: Scene) -> [Line] { @lines[scene.start + 1..min(scene.end, @end)] }
-
-// The lines before the first scene.
-pub fn Script.opening(self) -> [Line] { @lines[..(@scenes.first()?.start else @end)] }
 
 // The numbers of the scenes and the omitted notices, in order.
 pub fn Script.numbers(self) -> List<Text> { @lines.filter_map(line => line.number) }

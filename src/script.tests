@@ -1,3 +1,5 @@
+import ./versions { Versions }
+
 fn read(source: Str) -> Script { parse(split_lines(source)) }
 fn kinds(source: Str) -> Text { read(source).lines.map(line => line.kind.name).join(" ") }
 
@@ -29,8 +31,10 @@ test "a heading's number is set apart from what the writer typed" {
 
 test "scenes run from heading to heading, past omitted notices" {
   script = read("Black.\n\nINT. HALL - WINGS - DAY #1#\n\nOMITTED #2#\n\n.DREAM\nMist.\n")
-  expect script.opening().size == 2
-  expect script.scenes.map(scene => script.body(scene).size) == [3, 1]
+  expect script.scenes.map(scene => (scene.start, scene.end)) == [(2, 6), (6, 8)]
+  both = Versions(script, script)
+  expect both.openings().0.size == 2
+  expect script.scenes.map(scene => both.bodies(was: scene).0.size) == [3, 1]
   expect script.scenes.map(scene => scene.place()) == ["HALL - WINGS", "DREAM"]
   expect script.numbers() == ["1", "2"]
 }
