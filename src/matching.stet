@@ -1,7 +1,8 @@
 // Decides which issued scene each of the draft's scenes is, or says that it can't tell.
+import ./clues { Clues, Trust, sure_lead, sure_score }
 import ./decision { Decision, is_one_to_one }
 import ./last_run { LastRun }
-import ./likeness { Likeness, Percent }
+import ./likeness { Percent }
 import ./script { Scene }
 import ./versions { Versions }
 
@@ -9,32 +10,19 @@ pub data Candidate { scene: Scene, score: Percent }
 pub data Question { scene: Scene, candidates: List<Candidate> }
 pub data Uncertain { questions: List<Question> }
 
-const sure_score = 65  // A match needs this score,
-const sure_lead = 15   // and this much more than any rival on either side.
-
-// A scene that's this like a missing one isn't called new without asking.
-const possible_score = 30
-
-// How far the numbers on the draft's headings can be believed. Writers copy and overtype headings,
-// and their software may renumber the whole script.
-type Trust = believed | doubted | ignored
-
 // This many scenes under the wrong numbers means that the draft was renumbered.
 const renumbered_count = 3
 
 // Throughout, `now` is the index of a scene in the draft, and `was` that of an issued one.
 type Matcher {
-  issued: [Scene],
-  draft: [Scene],
-  likeness: [List<Likeness>],
+  clues: Clues,
   answers: [Decision?],
   previous: read LastRun,
-  trust: Trust,
   decisions: List<Decision?>,
   is_taken: List<Bool>,
 }
-  claim @answers.size == @draft.size and @decisions.size == @draft.size
-  claim is_one_to_one(@decisions, @is_taken.size) and @is_taken.size == @issued.size
+  claim @answers.size == @clues.draft.size and @decisions.size == @clues.draft.size
+  claim is_one_to_one(@decisions, @is_taken.size) and @is_taken.size == @clues.issued.size
   claim every decision in @decisions {
     if decision is some(:same_as(was)) { @is_taken[was] }
   }
@@ -80,21 +68,23 @@ pub fn decide(
 
   scores = likeness.measure(both)
   var matcher = Matcher {
-    issued: both.issued.scenes,
-    draft: both.draft.scenes,
-    likeness: scores,
+    clues: Clues {
+      issued: both.issued.scenes,
+      draft: both.draft.scenes,
+      likeness: scores,
+      trust: :unjudged,
+    },
     answers,
     previous,
-    trust: :ignored,
     decisions: copy answers,
     is_taken: List.filled_by(both.issued.scenes.size, was => answers.has(:same_as(was))),
   }
 
   if is_draft_unchanged {
-    matcher.trust = :believed
+    matcher.clues.trust = :believed
     matcher.match_by_number()
   } else {
-    matcher.trust = judge_numbers(matcher)
+    matcher.clues.trust = judge_numbers(matcher)
     matcher.match_sure_scenes()
   }
 
@@ -108,7 +98,7 @@ pub fn decide(
 fn judge_numbers(take trial: Matcher) -> Trust {
   trial.match_sure_scenes(uses_position: false)
   shifted = trial.misnumbered().count(((now, was)) => not trial.could_be_copy(now, was))
-  if shifted >= renumbered_count { return :ignored }
+  if shifted >= renumbered_count { return :renumbered }
   trial.match_sure_scenes()
   if trial.misnumbered().is_empty() { :believed } else { :doubted }
 }
@@ -116,7 +106,9 @@ fn judge_numbers(take trial: Matcher) -> Trust {
 fn Matcher.misnumbered(self) -> List<(Size, Size)> {
   var wrong = List<(Size, Size)>()
   for now, decision in @decisions {
-    if decision is some(:same_as(was)) and @has_other_number(now, was) { wrong.push((now, was)) }
+    if decision is some(:same_as(was)) and @clues.has_other_number(now, was) {
+      wrong.push((now, was))
+    }
   }
 
   wrong
@@ -124,22 +116,22 @@ fn Matcher.misnumbered(self) -> List<(Size, Size)> {
 
 // A copy leaves the original under its heading and number, and takes no number off another scene.
 fn Matcher.could_be_copy(self, now: Size, was: Size) -> Bool {
-  number = @draft[now].number
-  took_number = @issued.any(scene => scene.number == number)
-    and @draft.count(scene => scene.number == number) == 1
-  not took_number and any original in 0..@draft.size {
+  number = @clues.draft[now].number
+  took_number = @clues.issued.any(scene => scene.number == number)
+    and @clues.draft.count(scene => scene.number == number) == 1
+  not took_number and any original in 0..@clues.draft.size {
     @decisions[original] is none
-      and @has_same_number(original, was)
-      and @likeness[original][was].shares_setting
+      and @clues.has_same_number(original, was)
+      and @clues.likeness[original][was].shares_setting
   }
 }
 
 // The last run weighed each scene against its rivals. But action can be rewritten with no change to
 // the marks, so a scene still has to be like its issued one.
 fn Matcher.match_by_number(edit self) {
-  for now in 0..@draft.size {
-    was = @unmatched().first_where(each => @has_same_number(now, each)) else continue
-    if @decisions[now] is none and @score(now, was) >= sure_score { @pair(now, was) }
+  for now in 0..@clues.draft.size {
+    was = @unmatched().first_where(each => @clues.has_same_number(now, each)) else continue
+    if @decisions[now] is none and @clues.score(now, was) >= sure_score { @pair(now, was) }
   }
 }
 
@@ -147,7 +139,7 @@ fn Matcher.match_by_number(edit self) {
 fn Matcher.match_sure_scenes(edit self, uses_position: Bool = true) {
   loop {
     taken = @is_taken.count(is_taken => is_taken)
-    for now in 0..@draft.size {
+    for now in 0..@clues.draft.size {
       if @clear_match(now) is some(was) { @pair(now, was) }
     }
 
@@ -158,25 +150,25 @@ fn Matcher.match_sure_scenes(edit self, uses_position: Bool = true) {
 
 fn Matcher.clear_match(self, now: Size) -> Size? {
   if @decisions[now] is not none { return none }
-  was = try @unmatched().max_by(each => @score(now, each))
-  is_unchanged = @likeness[now][was].score == 100
-  if @is_sure(now, was, lead: if is_unchanged { 1 } else { sure_lead }) { was } else { none }
+  was = try @unmatched().max_by(each => @clues.score(now, each))
+  is_identical = @clues.likeness[now][was].score == 100
+  if @is_sure(now, was, lead: if is_identical { 1 } else { sure_lead }) { was } else { none }
 }
 
 // Twins, such as an establishing shot that's repeated, are told apart by where they stand. That
 // needs a run of unmatched scenes that has the same length and neighbors in both scripts.
 fn Matcher.match_by_position(edit self) {
   var run = List<Size>(), start = 0
-  for now in 0..=@draft.size {
+  for now in 0..=@clues.draft.size {
     invariant every at, each in run {
       each < now
-        and each < @draft.size
+        and each < @clues.draft.size
         and @decisions[each] is none
         and every earlier in 0..at { run[earlier] < each }
     }
 
     // The two scripts' ends count as a matched pair.
-    match if now < @draft.size { @decisions[now] } else { :same_as(@issued.size) } {
+    match if now < @clues.draft.size { @decisions[now] } else { :same_as(@clues.issued.size) } {
       none => run.push(now)
       some(:new) => {}
       some(:same_as(end)) => {
@@ -206,40 +198,28 @@ fn Matcher.odd_ones_out(self, run: [Size], start: Int) -> (Int, Int) {
 }
 
 fn Matcher.is_sure(self, now: Size, was: Size, lead: Int) -> Bool {
-  score = @score(now, was)
+  score = @clues.score(now, was)
   if score < sure_score or @numbers_disagree(now, was) { return false }
-  for rival in 0..@issued.size {
-    if rival != was and not @is_taken[rival] and @score(now, rival) + lead > score { return false }
+  for rival in 0..@clues.issued.size {
+    if rival != was and not @is_taken[rival] and @clues.score(now, rival) + lead > score {
+      return false
+    }
   }
 
   for rival, decision in @decisions {
-    if rival != now and decision is none and @score(rival, was) + lead > score { return false }
+    if rival != now and decision is none and @clues.score(rival, was) + lead > score {
+      return false
+    }
   }
 
   true
 }
 
-fn Matcher.score(self, now: Size, was: Size) -> Int {
-  bonus = if @trust == :believed and @has_same_number(now, was) { sure_lead } else { 0 }
-  Int(@likeness[now][was].score) + bonus
-}
-
 fn Matcher.numbers_disagree(self, now: Size, was: Size) -> Bool {
-  if @trust == :ignored or @has_same_number(now, was) { return false }
-  @has_other_number(now, was)
-    or any rival in 0..@draft.size { @decisions[rival] is none and @has_same_number(rival, was) }
-}
-
-fn Matcher.has_same_number(self, now: Size, was: Size) -> Bool {
-  @draft[now].number is not none and @draft[now].number == @issued[was].number
-}
-
-fn Matcher.keeps_number(self, now: Size, was: Size) -> Bool {
-  @trust != :ignored and @has_same_number(now, was)
-}
-
-fn Matcher.has_other_number(self, now: Size, was: Size) -> Bool {
-  @draft[now].number is not none and @draft[now].number != @issued[was].number
+  if not @clues.trust.heeds_numbers or @clues.has_same_number(now, was) { return false }
+  @clues.has_other_number(now, was) or any rival in 0..@clues.draft.size {
+    @decisions[rival] is none and @clues.has_same_number(rival, was)
+  }
 }
 
 fn Matcher.pair(edit self, now: Size, was: Size) {
@@ -261,16 +241,16 @@ fn Matcher.unmatched(self) -> List<Size> {
 
 fn Matcher.questions(self) -> List<Question> {
   claim if result.is_empty() {
-    every now in 0..@draft.size {
+    every now in 0..@clues.draft.size {
       if @decisions[now] is some(:same_as(was)) {
-        was < @issued.size and not @needs_confirming(now, was)
+        was < @clues.issued.size and not @needs_confirming(now, was)
       }
     }
   }
 
   (unmatched, disputes) = (@unmatched(), @shared_numbers() + @doubtful_recalls())
   var questions = List<Question>()
-  for now, scene in @draft {
+  for now, scene in @clues.draft {
     var possible = Set.of(disputes.filter(each => each.rivals.has(now)).map(each => each.was))
     match @decisions[now] {
       none => {}
@@ -281,8 +261,8 @@ fn Matcher.questions(self) -> List<Question> {
 
     possible.extend(unmatched.filter(was => @is_possible(now, was)))
     candidates = possible.keys()
-      .sorted_by(was => -@score(now, was))
-      .map(was => Candidate { scene: @issued[was], score: @likeness[now][was].score })
+      .sorted_by(was => -@clues.score(now, was))
+      .map(was => Candidate { scene: @clues.issued[was], score: @clues.likeness[now][was].score })
     if not candidates.is_empty() { questions.push(Question { scene, candidates }) }
   }
 
@@ -296,8 +276,8 @@ data Dispute { was: Size, rivals: List<Size> }
 // is.
 fn Matcher.shared_numbers(self) -> List<Dispute> {
   var disputes = List<Dispute>()
-  for was in 0..@issued.size {
-    rivals = @lookalikes(was).filter(now => @has_same_number(now, was))
+  for was in 0..@clues.issued.size {
+    rivals = @lookalikes(was).filter(now => @clues.has_same_number(now, was))
     if rivals.size > 1 and not @answers.has(:same_as(was)) {
       disputes.push(Dispute { was, rivals })
     }
@@ -323,7 +303,7 @@ fn Matcher.doubtful_recalls(self) -> List<Dispute> {
 fn Matcher.lookalikes(self, was: Size) -> List<Size> {
   var found = List<Size>()
   for now, answer in @answers {
-    if answer is none and @resembles(now, was) { found.push(now) }
+    if answer is none and @clues.resembles(now, was) { found.push(now) }
   }
 
   found
@@ -332,16 +312,11 @@ fn Matcher.lookalikes(self, was: Size) -> List<Size> {
 // The text can't show whether a scene under another heading was relocated or replaced. This is
 // asked only after matching, since such a match still shows whether the draft was renumbered.
 fn Matcher.needs_confirming(self, now: Size, was: Size) -> Bool {
-  @draft[now].setting() != @issued[was].setting()
-    and not @keeps_number(now, was)
+  @clues.draft[now].setting() != @clues.issued[was].setting()
+    and not @clues.keeps_number(now, was)
     and @answers[now] != :same_as(was)
 }
 
 fn Matcher.is_possible(self, now: Size, was: Size) -> Bool {
-  @resembles(now, was) or @keeps_number(now, was)
-}
-
-fn Matcher.resembles(self, now: Size, was: Size) -> Bool {
-  alike = @likeness[now][was]
-  alike.score >= possible_score or alike.shares_passage or alike.shares_setting
+  @clues.resembles(now, was) or @clues.keeps_number(now, was)
 }
