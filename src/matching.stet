@@ -1,13 +1,12 @@
 // Decides which issued scene each of the draft's scenes is, or says that it can't tell.
+// This makes the matches that are sure, and doubts.stet says which scenes to ask about.
 import ./clues { Clues, Trust, sure_lead, sure_score }
 import ./decision { Decision, is_one_to_one }
+import ./doubts { Doubts, Question }
 import ./last_run { LastRun }
-import ./likeness { Percent }
-import ./script { Scene }
+import ./likeness
 import ./versions { Versions }
 
-pub data Candidate { scene: Scene, score: Percent }
-pub data Question { scene: Scene, candidates: List<Candidate> }
 pub data Uncertain { questions: List<Question> }
 
 // This many scenes under the wrong numbers means that the draft was renumbered.
@@ -17,7 +16,6 @@ const renumbered_count = 3
 type Matcher {
   clues: Clues,
   answers: [Decision?],
-  previous: read LastRun,
   decisions: List<Decision?>,
   is_taken: List<Bool>,
 }
@@ -37,7 +35,7 @@ pub fn decide(
 ) -> List<Decision> {
   require answers.size == both.draft.scenes.size
   proved require is_one_to_one(answers, both.issued.scenes.size)
-  claim if succeeds { last Matcher.questions returned open and open.is_empty() }
+  claim if succeeds { last Doubts.questions returned open and open.is_empty() }
   claim if succeeds { result.size == both.draft.scenes.size }
 
   // Two of the draft's scenes are never taken for the same issued one.
@@ -75,7 +73,6 @@ pub fn decide(
       trust: :unjudged,
     },
     answers,
-    previous,
     decisions: copy answers,
     is_taken: List.filled_by(both.issued.scenes.size, was => answers.has(:same_as(was))),
   }
@@ -88,9 +85,10 @@ pub fn decide(
     matcher.match_sure_scenes()
   }
 
-  questions = matcher.questions()
+  (clues, decisions, missing) = (matcher.clues, matcher.decisions[..], matcher.unmatched())
+  questions = Doubts { clues, answers, decisions, previous, missing }.questions()
   if not questions.is_empty() { fail Uncertain { questions } }
-  matcher.decisions.map(decision => decision else :new)
+  decisions.map(decision => decision else :new)
 }
 
 // Matches the scenes without their numbers, and sees whether the numbers agree. A twin's place can
@@ -237,86 +235,4 @@ fn Matcher.unmatched(self) -> List<Size> {
   }
 
   found
-}
-
-fn Matcher.questions(self) -> List<Question> {
-  claim if result.is_empty() {
-    every now in 0..@clues.draft.size {
-      if @decisions[now] is some(:same_as(was)) {
-        was < @clues.issued.size and not @needs_confirming(now, was)
-      }
-    }
-  }
-
-  (unmatched, disputes) = (@unmatched(), @shared_numbers() + @doubtful_recalls())
-  var questions = List<Question>()
-  for now, scene in @clues.draft {
-    var possible = Set.of(disputes.filter(each => each.rivals.has(now)).map(each => each.was))
-    match @decisions[now] {
-      none => {}
-      some(:same_as(was)) if @needs_confirming(now, was) or not possible.is_empty() =>
-        possible.add(was)
-      else => continue
-    }
-
-    possible.extend(unmatched.filter(was => @is_possible(now, was)))
-    candidates = possible.keys()
-      .sorted_by(was => -@clues.score(now, was))
-      .map(was => Candidate { scene: @clues.issued[was], score: @clues.likeness[now][was].score })
-    if not candidates.is_empty() { questions.push(Question { scene, candidates }) }
-  }
-
-  questions
-}
-
-// An issued scene, and the scenes of the draft that a person has to choose between for it.
-data Dispute { was: Size, rivals: List<Size> }
-
-// A copy that's pasted with its number may be more like the issued scene than the edited original
-// is.
-fn Matcher.shared_numbers(self) -> List<Dispute> {
-  var disputes = List<Dispute>()
-  for was in 0..@clues.issued.size {
-    rivals = @lookalikes(was).filter(now => @clues.has_same_number(now, was))
-    if rivals.size > 1 and not @answers.has(:same_as(was)) {
-      disputes.push(Dispute { was, rivals })
-    }
-  }
-
-  disputes
-}
-
-// The summary knows a scene only by its number and heading, and another may now stand under those.
-fn Matcher.doubtful_recalls(self) -> List<Dispute> {
-  var disputes = List<Dispute>()
-  for now in @previous.recalled {
-    some(:same_as(was)) = @answers[now] else continue
-    others =
-      @lookalikes(was).filter(other => @decisions[other] is none and not @previous.added.has(other))
-    if not others.is_empty() { disputes.push(Dispute { was, rivals: [now] + others }) }
-  }
-
-  disputes
-}
-
-// Returns the unanswered scenes that resemble an issued one.
-fn Matcher.lookalikes(self, was: Size) -> List<Size> {
-  var found = List<Size>()
-  for now, answer in @answers {
-    if answer is none and @clues.resembles(now, was) { found.push(now) }
-  }
-
-  found
-}
-
-// The text can't show whether a scene under another heading was relocated or replaced. This is
-// asked only after matching, since such a match still shows whether the draft was renumbered.
-fn Matcher.needs_confirming(self, now: Size, was: Size) -> Bool {
-  @clues.draft[now].setting() != @clues.issued[was].setting()
-    and not @clues.keeps_number(now, was)
-    and @answers[now] != :same_as(was)
-}
-
-fn Matcher.is_possible(self, now: Size, was: Size) -> Bool {
-  @clues.resembles(now, was) or @clues.keeps_number(now, was)
 }

@@ -1,4 +1,5 @@
 import ./samples { Sample, barn, kitchen, numbered, reprise, roof, station, theatre, unnumbered }
+import ./script
 
 // Returns each scene's issued number or "new", or else the candidates of each question.
 fn outcome(originals: [Sample], edited: Str) -> Text {

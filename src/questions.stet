@@ -1,7 +1,7 @@
 // Puts uncertain matches to the user, and takes their answers.
 import printf
 import ./decision { Decision, is_one_to_one }
-import ./matching { Question }
+import ./doubts { Question }
 import ./refusal { Refusal }
 import ./script { Script }
 
