@@ -27,11 +27,12 @@ type Matcher {
   claim every now, answer in @answers { answer is none or @decisions[now] == answer }
 
 // Returns a decision for each of the draft's scenes. `answers` has those that a person has made.
+// `last_matches` has the last run's, if the draft is just as that run would have left it.
 pub fn decide(
   both: Versions,
   answers: [Decision?],
   previous: LastRun = LastRun {},
-  is_draft_unchanged: Bool = false,  // Going by its numbers, marking it would change nothing.
+  last_matches: [Decision]? = none,
 ) -> List<Decision> {
   require answers.size == both.draft.scenes.size
   proved require is_one_to_one(answers, both.issued.scenes.size)
@@ -77,9 +78,9 @@ pub fn decide(
     is_taken: List.filled_by(both.issued.scenes.size, was => answers.has(:same_as(was))),
   }
 
-  if is_draft_unchanged {
+  if last_matches is some(made) {
     matcher.clues.trust = :believed
-    matcher.match_by_number()
+    matcher.keep_matches(made)
   } else {
     matcher.clues.trust = judge_numbers(matcher)
     matcher.match_sure_scenes()
@@ -126,10 +127,11 @@ fn Matcher.could_be_copy(self, now: Size, was: Size) -> Bool {
 
 // The last run weighed each scene against its rivals. But action can be rewritten with no change to
 // the marks, so a scene still has to be like its issued one.
-fn Matcher.match_by_number(edit self) {
-  for now in 0..@clues.draft.size {
-    was = @unmatched().first_where(each => @clues.has_same_number(now, each)) else continue
-    if @decisions[now] is none and @clues.score(now, was) >= sure_score { @pair(now, was) }
+fn Matcher.keep_matches(edit self, made: [Decision]) {
+  for now, decision in made {
+    :same_as(was) = decision else continue
+    is_free = @decisions[now] is none and not @is_taken[was]
+    if is_free and @clues.score(now, was) >= sure_score { @pair(now, was) }
   }
 }
 

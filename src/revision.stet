@@ -77,8 +77,7 @@ pub fn mark(
   revision = issued.next_revision()
   both = Versions(issued.script, draft.script)
   marker = Marker { both, draft, revision, label, settled, chosen, previous }
-  is_draft_unchanged = previous.happened and marker.is_already_done(draft_text)
-  decisions = matching.decide(both, settled, previous, is_draft_unchanged)
+  decisions = matching.decide(both, settled, previous, marker.last_matches(draft_text))
   marked = marker.mark_with(decisions)
   if not audit.passes(issued_text, draft_text, decisions, marked.text, numbers) {
     panic("marking this draft would damage its words or its numbers, so nothing was written")
@@ -109,13 +108,14 @@ fn Marker.mark_with(self, decisions: [Decision]) -> Revision {
   Revision { text, title, items, news: found.news, is_repeat: @previous.happened }
 }
 
-// Would the draft come out just as it is, if each scene were the one that its number says?
-fn Marker.is_already_done(self, draft_text: Str) -> Bool {
-  scenes = @draft.script.scenes
-  decisions =
-    List.filled_by(scenes.size, now => @settled[now] else by_number(scenes[now], @both.issued))
-  marked = @mark_with(decisions) catch Refusal(_) { return false }
-  marked.text == draft_text
+// Returns the matches that the draft's numbers stand for, if the draft has been marked before and
+// those would give it back just as it is.
+fn Marker.last_matches(self, draft_text: Str) -> List<Decision>? {
+  if not @previous.happened { return none }
+  (issued, scenes) = (@both.issued, @both.draft.scenes[..])
+  decisions = List.filled_by(scenes.size, now => @settled[now] else by_number(scenes[now], issued))
+  marked = @mark_with(decisions) catch Refusal(_) { return none }
+  if marked.text == draft_text { decisions } else { none }
 }
 
 fn by_number(scene: Scene, issued: Script) -> Decision {
