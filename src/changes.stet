@@ -4,6 +4,7 @@
 // unchanged lines are found, however they're wrapped, and then the words between them are compared.
 import diff
 import ./alignment { Cost, Start }
+import ./hunks { Hunk }
 import ./moves { Cut, Ledger }
 import ./pairing
 import ./passages {
@@ -23,9 +24,6 @@ pub data Changes {
 }
 
 pub fn Changes.is_empty(self) -> Bool { self == Changes {} }
-
-// A run of the issued items, and the run of the draft's that took its place. Either may be empty.
-data Hunk { was_start: Int, was_end: Int, now_start: Int, now_end: Int }
 
 pub fn compare_scenes(both: Versions, was: Scene, now: Scene) -> Changes {
   (before, after) = both.bodies(was, now)
@@ -75,9 +73,7 @@ fn Comparison.new(was: [List<Word>], now: [List<Word>]) -> Comparison {
     if step is :same(before, after) { found.compare_standing(was[before], now[after]) }
   }
 
-  for hunk in hunks(edits) {
-    found.compare_run(was[hunk.was_start..hunk.was_end], now[hunk.now_start..hunk.now_end])
-  }
+  for hunk in hunks.find(edits) { found.compare_run(hunk.removed(was), hunk.added(now)) }
 
   found
 }
@@ -145,35 +141,9 @@ fn Comparison.compare_standing(edit self, was: [Word], now: [Word]) {
 fn Comparison.compare_run(edit self, removed: [List<Word>], added: [List<Word>]) {
   (was, now) = (passages.speeches_in(removed), passages.speeches_in(added))
   for group in pairing.groups(was, now) {
-    @compare_speech(
-      words_in(was[group.was_start..group.was_end]),
-      words_in(now[group.now_start..group.now_end]),
-    )
+    @compare_speech(words_in(group.removed(was)), words_in(group.added(now)))
   }
 }
-
-// `was` and `now` say where the lists that were compared begin.
-fn hunks(edits: [diff.ItemChange], was: Int = 0, now: Int = 0) -> List<Hunk> {
-  var found = List<Hunk>(), hunk = Hunk.empty_at(was, now)
-  for step in edits {
-    match step {
-      :removed(_) => hunk.was_end += 1
-      :added(_) => hunk.now_end += 1
-      :same(_, _) =>
-        found.push(replace(edit hunk, Hunk.empty_at(hunk.was_end + 1, hunk.now_end + 1)))
-    }
-  }
-
-  found.push(hunk)
-  found.filter(each => each.removes() or each.adds())
-}
-
-fn Hunk.empty_at(was: Int, now: Int) -> Hunk {
-  Hunk { was_start: was, was_end: was, now_start: now, now_end: now }
-}
-
-fn Hunk.removes(self) -> Bool { @was_start < @was_end }
-fn Hunk.adds(self) -> Bool { @now_start < @now_end }
 
 fn Comparison.compare_delivery(edit self, was: Word, now: Word) {
   if not passages.is_delivery_changed(was, now) { return }
@@ -208,52 +178,50 @@ fn Comparison.compare_speech(edit self, was: [Word], now: [Word]) {
   }
 
   var by_word = List<Hunk>(), changed = List<Hunk>()
-  for gap in hunks(edits) {
-    if is_action_moved(was[gap.was_start..gap.was_end], now[gap.now_start..gap.now_end]) {
-      @is_action_changed = true
-    }
+  for gap in hunks.find(edits) {
+    if is_action_moved(gap.removed(was), gap.added(now)) { @is_action_changed = true }
 
-    found = gap.word_hunks(was, now)
-    changed.append(gap.join_rewordings(found, was, now))
+    found = word_hunks(gap, was, now)
+    changed.append(join_rewordings(gap, found, was, now))
     by_word.append(found)
   }
 
   for lines in whole_lines(by_word, now) { @star_shortened(lines, was, now) }
   for hunk in by_word {
-    for word in was[hunk.was_start..hunk.was_end] { @ledger.lost.add(word.index) }
-    for word in now[hunk.now_start..hunk.now_end] { @ledger.gained.add(word.index) }
+    for word in hunk.removed(was) { @ledger.lost.add(word.index) }
+    for word in hunk.added(now) { @ledger.gained.add(word.index) }
   }
 
   var was_at = 0, now_at = 0
   for found in changed + [Hunk.empty_at(was.size, now.size)] {
-    hunk = found.aligned(was, now, room: found.was_start - was_at)
+    hunk = aligned(found, was, now, room: found.was_start - was_at)
     for offset in 0..hunk.was_start - was_at {
       @compare_delivery(was[was_at + offset], now[now_at + offset])
     }
 
-    for word in now[hunk.now_start..hunk.now_end] { @starred.add(word.position) }
+    for word in hunk.added(now) { @starred.add(word.position) }
     if hunk.removes() { @note_cut(hunk, was, now) }
     (was_at, now_at) = (hunk.was_end, hunk.now_end)
   }
 }
 
 // Compares the words in a gap between unchanged lines.
-fn Hunk.word_hunks(self, was: [Word], now: [Word]) -> List<Hunk> {
-  (removed, added) = (was[@was_start..@was_end], now[@now_start..@now_end])
-  hunks(passages.diff_words(removed, added), @was_start, @now_start)
+fn word_hunks(gap: Hunk, was: [Word], now: [Word]) -> List<Hunk> {
+  (removed, added) = (gap.removed(was), gap.added(now))
+  hunks.find(passages.diff_words(removed, added), gap.was_start, gap.now_start)
 }
 
 // Makes one hunk of those that were found in this gap, if its lines were only reworded.
-fn Hunk.join_rewordings(self, found: [Hunk], was: [Word], now: [Word]) -> List<Hunk> {
-  (removed, added) = (was[@was_start..@was_end], now[@now_start..@now_end])
+fn join_rewordings(gap: Hunk, found: [Hunk], was: [Word], now: [Word]) -> List<Hunk> {
+  (removed, added) = (gap.removed(was), gap.added(now))
   first = found.first_where(hunk => hunk.adds()) else return found
   last = found.last_where(hunk => hunk.adds()) else return found
   if has_cue(removed) or has_cue(added) or line_count(added) < line_count(removed) { return found }
 
   // Each issued line has one in its place, so none was cut, whatever words they share. Only a line
   // that reaches out of the gap can have lost words that belong to a neighbor.
-  from = if starts_line(was, @was_start) { self } else { first }
-  to = if starts_line(was, @was_end) { self } else { last }
+  from = if starts_line(was, gap.was_start) { gap } else { first }
+  to = if starts_line(was, gap.was_end) { gap } else { last }
   found.filter(hunk => hunk.was_start < from.was_start)
     + [Hunk { ..from, was_end: to.was_end, now_end: to.now_end }]
     + found.filter(hunk => hunk.was_end > to.was_end)
@@ -262,10 +230,15 @@ fn Hunk.join_rewordings(self, found: [Hunk], was: [Word], now: [Word]) -> List<H
 // Two speeches by one character begin alike, so a diff may cut or add one of them from the middle
 // of the other. This slides such a hunk back, over at most `room` words, to cover whole speeches.
 // Verses have no cue to go by, so it covers whole ones only by sliding over lines that wrap alike.
-fn Hunk.aligned(self, was: [Word], now: [Word], room: Int) -> Hunk {
-  if @adds() == @removes() { return self }
-  side = if @adds() { now } else { was }
-  (start, end) = if @adds() { (@now_start, @now_end) } else { (@was_start, @was_end) }
+fn aligned(hunk: Hunk, was: [Word], now: [Word], room: Int) -> Hunk {
+  if hunk.adds() == hunk.removes() { return hunk }
+  side = if hunk.adds() { now } else { was }
+  (start, end) = if hunk.adds() {
+    (hunk.now_start, hunk.now_end)
+  } else {
+    (hunk.was_start, hunk.was_end)
+  }
+
   var wraps_alike = true
   for back in 0..=room {
     (from, to) = (start - back, end - back)
@@ -275,14 +248,14 @@ fn Hunk.aligned(self, was: [Word], now: [Word], room: Int) -> Hunk {
     covers_verses = wraps_alike and begins_passage(side, from) and ends_passage(side, to)
     if not covers_speeches and not covers_verses { continue }
     return Hunk {
-      was_start: @was_start - back,
-      was_end: @was_end - back,
-      now_start: @now_start - back,
-      now_end: @now_end - back,
+      was_start: hunk.was_start - back,
+      was_end: hunk.was_end - back,
+      now_start: hunk.now_start - back,
+      now_end: hunk.now_end - back,
     }
   }
 
-  self
+  hunk
 }
 
 // Widens hunks to cover whole lines of the draft, and joins those that then meet.
@@ -308,7 +281,7 @@ fn whole_lines(found: [Hunk], now: [Word]) -> List<Hunk> {
 // that reached into the hunk, and the rest hasn't wrapped.
 fn Comparison.star_shortened(edit self, hunk: Hunk, was: [Word], now: [Word]) {
   if not hunk.removes() { return }
-  (removed, added) = (was[hunk.was_start..hunk.was_end], now[hunk.now_start..hunk.now_end])
+  (removed, added) = (hunk.removed(was), hunk.added(now))
 
   if now[..hunk.now_start].find_last_where(word => word.starts_line) is some(above)
       and (was.get(hunk.was_start - (hunk.now_start - above))?.position == removed[0].position
@@ -366,7 +339,7 @@ fn Comparison.note_cut(edit self, hunk: Hunk, was: [Word], now: [Word]) {
     and not (hunk.adds() and is_mid_speech(now, hunk.now_start))
   var stars_after =
     not ends_passage(was, hunk.was_end) and not (hunk.adds() and is_mid_speech(now, hunk.now_end))
-  removed = was[hunk.was_start..hunk.was_end]
+  removed = hunk.removed(was)
   is_in_one_verse = removed.all(word => word.verse <= 1 or word.verse == removed[0].verse)
   if stars_before and stars_after and is_in_one_verse and is_mid_speech(now, hunk.now_end) {
     stars_after = was[hunk.was_start].starts_line
@@ -375,7 +348,7 @@ fn Comparison.note_cut(edit self, hunk: Hunk, was: [Word], now: [Word]) {
 
   if stars_before { @starred.add(now[hunk.now_start - 1].position) }
   if stars_after { @starred.add(now[hunk.now_end].position) }
-  if is_reworded_song(removed, now[hunk.now_start..hunk.now_end]) { return }
+  if is_reworded_song(removed, hunk.added(now)) { return }
 
   var replacements = whole_speeches(now, hunk.now_start, hunk.now_end).map(each => each.name())
   for cut in whole_speeches(was, hunk.was_start, hunk.was_end) {

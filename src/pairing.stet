@@ -3,11 +3,9 @@
 // Counting stars can't, since a name costs one star whichever speech it's on. So speeches are
 // paired by how alike they are, and only then compared line by line.
 import ./alignment
+import ./hunks { Hunk }
 import ./passages { Word, words_in }
 import ./words
-
-// A run of the issued speeches, and the run of the draft's that it's to be compared with.
-pub data Group { was_start: Int, was_end: Int, now_start: Int, now_end: Int }
 
 // The indexes of an issued speech and one of the draft's.
 type Pair = (Int, Int)
@@ -20,9 +18,9 @@ const reach = 50
 const same_speaker_score = 40 * 40
 const same_words_score = 1_000_000
 
-// Divides both lists of speeches into groups, in order.
-pub fn groups(was: [List<Word>], now: [List<Word>]) -> List<Group> {
-  whole = Group { was_start: 0, was_end: was.size, now_start: 0, now_end: now.size }
+// Divides both lists of speeches into groups, in order. Each is compared by itself.
+pub fn groups(was: [List<Word>], now: [List<Word>]) -> List<Hunk> {
+  whole = Hunk { was_start: 0, was_end: was.size, now_start: 0, now_end: now.size }
   if was.size * now.size <= 1 { return [whole] }
   pairs = best_pairs(was, now)
   if pairs.size < was.size and is_reworded_in_place(was, now) { return [whole] }
@@ -32,16 +30,14 @@ pub fn groups(was: [List<Word>], now: [List<Word>]) -> List<Group> {
     links.append(splits(was, now, pairs.get(at - 1), pairs.get(at)))
   }
 
-  var found = List<Group>(), rest = whole
+  var found = List<Hunk>(), rest = whole
   for group in linked(links) {
-    found.push(Group { ..rest, was_end: group.was_start, now_end: group.now_start })
+    found.push(Hunk { ..rest, was_end: group.was_start, now_end: group.now_start })
     found.push(group)
-    rest = Group { ..rest, was_start: group.was_end, now_start: group.now_end }
+    rest = Hunk { ..rest, was_start: group.was_end, now_start: group.now_end }
   }
 
-  (found + [rest]).filter(
-    group => group.was_start < group.was_end or group.now_start < group.now_end
-  )
+  (found + [rest]).filter(group => not group.is_empty())
 }
 
 // Rewording never stars a name, even if it makes a speech more like another than like itself.
@@ -218,10 +214,10 @@ fn account_for(pairs: [Pair], was: [List<Word>], now: [List<Word>]) -> (Int, Set
 fn without_cue(speech: [Word]) -> List<Word> { speech.filter(word => word.kind != :cue) }
 
 // Makes a group of each pair, and joins those that share a speech or cross.
-fn linked(pairs: [Pair]) -> List<Group> {
-  var found = List<Group>()
+fn linked(pairs: [Pair]) -> List<Hunk> {
+  var found = List<Hunk>()
   for (i, j) in pairs.sorted() {
-    var group = Group { was_start: i, was_end: i + 1, now_start: j, now_end: j + 1 }
+    var group = Hunk { was_start: i, was_end: i + 1, now_start: j, now_end: j + 1 }
     while found.last() is some(last)
         and (last.was_end > group.was_start or last.now_end > group.now_start) {
       group.was_start = last.was_start
