@@ -13,8 +13,8 @@ const min_reach = 100
 const max_tries = 10_000_000
 
 // Costs are compared field by field, so the later fields only break ties.
-pub data Cost {
-  // One for each changed line, and for each cut between two that are kept.
+data Cost {
+  // What the changed lines weigh, and one for each cut between two that are kept.
   stars: Int = 0,
   // What may turn out to need another star: an issued line or passage that's lost with no star of
   // its own, or a change that begins or ends in the middle of an issued line.
@@ -46,13 +46,15 @@ type Search { was: [Start], now: [Start], allows_rewrapping: Bool = true, kept: 
 
 // Returns a diff in which each of the draft's lines is either all the same or all added.
 // `rough` is a plain diff of the two lists, and `is_same` takes an index into each. So does
-// `keeping`, which returns any further cost of keeping a line that starts there.
+// `is_stray`, which says whether a line that starts there is on the other side of some action.
+// `weight` says how many stars it takes to change the draft's line that starts at an index.
 pub fn by_lines(
   was: [Start],
   now: [Start],
   rough: [diff.ItemChange],
   is_same: fn(Int, Int) -> Bool,
-  keeping: fn(Int, Int) -> Cost,
+  is_stray: fn(Int, Int) -> Bool,
+  weight: fn(Int) -> Size,
 ) -> List<diff.ItemChange> {
   lines = lines_of(now)
   var search = Search { was, now }
@@ -69,7 +71,8 @@ pub fn by_lines(
   for line in reverse lines + [Span { start: now.size, end: now.size }] {
     low = if line.start == 0 { 0 } else { max(places[line.start] - reach, 0) }
     high = min(places[line.end] + reach, was.size)
-    row = search.row_above(row, line, low, high, is_same, keeping)
+    stars = if line.size() > 0 { weight(line.start) } else { 1 }
+    row = search.row_above(row, line, stars, low, high, is_same, is_stray)
   }
 
   search.edits(row.at(0) else panic("starring every line is always a reading"))
@@ -130,10 +133,11 @@ fn Search.row_above(
   edit self,
   below: Row,
   line: Span,
+  weight: Size,
   low: Int,
   high: Int,
   is_same: fn(Int, Int) -> Bool,
-  keeping: fn(Int, Int) -> Cost,
+  is_stray: fn(Int, Int) -> Bool,
 ) -> Row {
   var readings = List<Reading?>()
   var kept_later: Reading? = none      // the line is kept further on, after a cut
@@ -151,7 +155,10 @@ fn Search.row_above(
     skipping = cheaper(ends_here, plus(skipping, skip))
 
     var kept = if @has_words_at(line, at, is_same) { @keep(line, at, below) } else { none }
-    if kept is not none and line.size() > 0 { kept = plus(kept, keeping(at, line.start)) }
+    if kept is not none and line.size() > 0 and is_stray(at, line.start) {
+      kept = plus(kept, Cost { strays: 1 })
+    }
+
     var best = cheaper(kept, plus(kept_later, Cost { stars: 1 }))
     if start == :passage {
       best = cheaper(best, plus(after_passages, skip))
@@ -160,7 +167,7 @@ fn Search.row_above(
 
     // Starring a line that stands wouldn't spare the shortened one above it.
     if start != :nothing { stands_next = kept is not none }
-    stars = 1 + one_if(start == :nothing and stands_next)
+    stars = weight + one_if(start == :nothing and stands_next)
     readings.push(cheaper(best, plus(replacing, Cost { ..edge, stars, altered: 1 })))
     kept_later = cheaper(kept, plus(kept_later, skip))
   }

@@ -3,7 +3,7 @@
 // Paragraphs are compared first, and the speeches that differ are paired. In each pair, the draft's
 // unchanged lines are found, however they're wrapped, and then the words between them are compared.
 import diff
-import ./alignment { Cost, Start }
+import ./alignment { Start }
 import ./hunks { Hunk }
 import ./moves { Cut, Ledger }
 import ./pairing
@@ -92,14 +92,14 @@ fn align_paragraphs(was: [List<Word>], now: [List<Word>]) -> List<diff.ItemChang
   after = now.map(paragraph => outline(paragraph))
 
   // If a song and a speech change places, each interruption and the verse below it count toward the
-  // song's staying put. Only the draft's count, so that keeping every paragraph is always cheapest.
-  weights = now.map(paragraph => 2 * interruptions(paragraph))
+  // song's staying put.
   edits = alignment.by_lines(
     List.filled(was.size, Start.passage),
     List.filled(now.size, Start.passage),
     diff.items(before, after),
     (i, j) => before[i] == after[j],
-    (_, j) => Cost { stars: -weights[j] },
+    is_stray: (_, _) => false,
+    weight: j => 1 + 2 * interruptions(now[j]),
   )
 
   // If a speech is now said more or less often, it's left to the pairing to say which copy is

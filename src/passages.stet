@@ -1,6 +1,6 @@
 // Reads a scene's lines as paragraphs of words, each of which knows its speaker, verse and line.
 import diff
-import ./alignment { Cost, Start }
+import ./alignment { Start }
 import ./lead_ins { Reading }
 import ./script { Kind, Line }
 import ./words
@@ -173,7 +173,8 @@ pub fn align_lines(was: [Word], now: [Word]) -> List<diff.ItemChange> {
     starts(now),
     diff_words(was, now),
     (i, j) => is_unchanged(was[i], now[j]),
-    (i, j) => Cost { strays: if was[i].action_above == now[j].action_above { 0 } else { 1 } },
+    is_stray: (i, j) => was[i].action_above != now[j].action_above,
+    weight: _ => 1,
   )
 }
 
