@@ -3,15 +3,16 @@
 // Paragraphs are compared first, and the speeches that differ are paired. In each pair, the draft's
 // unchanged lines are found, however they're wrapped, and then the words between them are compared.
 import diff
-import ./alignment { Start }
 import ./hunks { Hunk }
 import ./moves { Cut, Ledger }
 import ./pairing
+import ./paragraphs
 import ./passages {
   Word, begins_passage, ends_passage, first_line_size, has_cue, is_mid_speech, line_count,
   shared_count, starts_line, words_in,
 }
 import ./script { Line, Scene }
+import ./shortening
 import ./versions { Versions }
 import ./words
 import ./wrapping
@@ -67,7 +68,7 @@ fn true_cuts(was: [List<Word>], now: [List<Word>], first: Ledger) -> List<Cut> {
 type Comparison { starred: Set<Int> = Set(), is_action_changed: Bool, ledger: Ledger = Ledger {} }
 
 fn Comparison.new(was: [List<Word>], now: [List<Word>]) -> Comparison {
-  edits = align_paragraphs(was, now)
+  edits = paragraphs.align(was, now)
   var found = Comparison { is_action_changed: passages.action_in(was) != passages.action_in(now) }
   for step in edits {
     if step is :same(before, after) { found.compare_standing(was[before], now[after]) }
@@ -76,54 +77,6 @@ fn Comparison.new(was: [List<Word>], now: [List<Word>]) -> Comparison {
   for hunk in hunks.find(edits) { found.compare_run(hunk.removed(was), hunk.added(now)) }
 
   found
-}
-
-// A song is the same paragraph whatever action is within it.
-fn outline(paragraph: [Word]) -> List<Text> {
-  paragraph.filter_map(word => if word.interrupts_song() { none } else { some(word.text) })
-}
-
-fn interruptions(paragraph: [Word]) -> Int {
-  paragraph.filter(word => word.interrupts_song()).chunks_by(word => word.verse).size
-}
-
-fn align_paragraphs(was: [List<Word>], now: [List<Word>]) -> List<diff.ItemChange> {
-  before = was.map(paragraph => outline(paragraph))
-  after = now.map(paragraph => outline(paragraph))
-
-  // If a song and a speech change places, each interruption and the verse below it count toward the
-  // song's staying put.
-  edits = alignment.by_lines(
-    List.filled(was.size, Start.passage),
-    List.filled(now.size, Start.passage),
-    diff.items(before, after),
-    (i, j) => before[i] == after[j],
-    is_stray: (_, _) => false,
-    weight: j => 1 + 2 * interruptions(now[j]),
-  )
-
-  // If a speech is now said more or less often, it's left to the pairing to say which copy is
-  // which, by the reworded speeches around them.
-  var surplus = Map<List<Text>, Int>()
-  for step in edits {
-    if step is :removed(at) { surplus.get_or_insert(before[at], 0) -= 1 }
-    if step is :added(at) { surplus.get_or_insert(after[at], 0) += 1 }
-  }
-
-  surplus.retain((_, count) => count != 0)
-  var settled = List<diff.ItemChange>()
-  for step in edits {
-    if step is :same(i, j)
-        and surplus.has(before[i])
-        and has_cue(was[i])
-        and was[i][0].key() == now[j][0].key() {
-      settled.extend([:removed(i), :added(j)])
-    } else {
-      settled.push(step)
-    }
-  }
-
-  settled
 }
 
 // Compares two paragraphs that have the same outline.
@@ -186,7 +139,7 @@ fn Comparison.compare_speech(edit self, was: [Word], now: [Word]) {
     by_word.append(found)
   }
 
-  for lines in whole_lines(by_word, now) { @star_shortened(lines, was, now) }
+  @starred.extend(shortening.find(by_word, was, now))
   for hunk in by_word {
     for word in hunk.removed(was) { @ledger.lost.add(word.index) }
     for word in hunk.added(now) { @ledger.gained.add(word.index) }
@@ -256,80 +209,6 @@ fn aligned(hunk: Hunk, was: [Word], now: [Word], room: Int) -> Hunk {
   }
 
   hunk
-}
-
-// Widens hunks to cover whole lines of the draft, and joins those that then meet.
-fn whole_lines(found: [Hunk], now: [Word]) -> List<Hunk> {
-  var widened = List<Hunk>()
-  bounds = List.filled_by(now.size + 1, at => at).filter(at => starts_line(now, at))
-  for hunk in found {
-    now_start = bounds[bounds.partition_point(at => at <= hunk.now_start) - 1]
-    now_end = bounds[bounds.partition_point(at => at < hunk.now_end)]
-    was_start = hunk.was_start - (hunk.now_start - now_start)
-    was_end = hunk.was_end + (now_end - hunk.now_end)
-    if edit widened.last() is some(last) and last.now_end >= now_start {
-      last = Hunk { ..last, was_end, now_end }
-    } else {
-      widened.push(Hunk { was_start, was_end, now_start, now_end })
-    }
-  }
-
-  widened
-}
-
-// Stars the line on either side of a hunk of whole lines, if it's what is left of an issued line
-// that reached into the hunk, and the rest hasn't wrapped.
-fn Comparison.star_shortened(edit self, hunk: Hunk, was: [Word], now: [Word]) {
-  if not hunk.removes() { return }
-  (removed, added) = (hunk.removed(was), hunk.added(now))
-
-  if now[..hunk.now_start].find_last_where(word => word.starts_line) is some(above)
-      and (was.get(hunk.was_start - (hunk.now_start - above))?.position == removed[0].position
-        or could_be_left_of(was, hunk.was_start, now[above..hunk.now_start]))
-      and not has_wrapped(removed, added) {
-    @starred.add(now[above].position)
-  }
-
-  line = now[hunk.now_end..].first_items(first_line_size(now[hunk.now_end..]))
-  if line.first() is some(below)
-      and (was.get(hunk.was_end + line.size - 1)?.position == was[hunk.was_end - 1].position
-        or could_be_left_of(was, hunk.was_end, line))
-      and not has_wrapped(removed.reversed(), added.reversed()) {
-    @starred.add(below.position)
-  }
-}
-
-// A line that lost its middle may seem to have wrapped, if a neighbor has the same words at its
-// edge. This asks whether the issued line that runs across this index has all of the line's words.
-fn could_be_left_of(was: [Word], at: Int, line: [Word]) -> Bool {
-  if starts_line(was, at) { return false }
-  start = was.partition_point(word => word.position < was[at].position)
-  shared_count(was[start..start + first_line_size(was[start..])], line) == line.size
-}
-
-// Is the first of the removed words among the added ones? Both lists run outward from the line that
-// it left. It doesn't count if the neighboring line had that word already.
-fn has_wrapped(removed: [Word], added: [Word]) -> Bool {
-  (nearest, taken_off) = (removed[0].key(), first_line_size(removed))
-  shared = shared_count(removed, added)
-  others = removed[..taken_off].filter(word => word.key() != nearest) + removed[taken_off..]
-  if shared_count(others, added) >= shared { return false }
-  if added[0].key() == nearest { return true }
-
-  // Beyond new words it could be there by chance. On its own, it has to be half of its line.
-  if removed.size == 1 {
-    return added
-      .chunks_by(word => word.position)
-      .any(line => line.size <= 2 and line.any(word => word.key() == nearest))
-  }
-
-  // Otherwise the next word has to follow it, and most of those that went with it have to be there.
-  run = min(taken_off + 1, removed.size)
-  is_parted = every at in 1..added.size {
-    added[at - 1].key() != nearest or added[at].key() != removed[1].key()
-  }
-
-  not is_parted and 2 * (shared - shared_count(removed[run..], added)) > run
 }
 
 // Stars the line that words were cut from, unless new words in their place already show the change.
