@@ -1,19 +1,24 @@
 // Finds the verses and speeches that a scene loses in one place and gains in another.
+import ./comparison { Comparison, Ledger }
+import ./cuts { Cut }
 import ./passages { Word, texts, words_in }
 
-// A speech or a verse that's gone from its place.
-pub data Cut { speaker: Text, has_cue: Bool, last_word: Int }
+// Returns the cuts that are still there once the moves are taken out. If a passage moved into the
+// place of another, that one is cut in its stead, but a move never adds to the cuts.
+pub fn true_cuts(was: [List<Word>], now: [List<Word>], first: Ledger) -> List<Cut> {
+  if first.cuts.is_empty() { return [] }
+  var was_left = copy was, now_left = copy now, ledger = copy first
+  while not ledger.cuts.is_empty() and take_out(edit was_left, edit now_left, ledger) {
+    ledger = Comparison(was_left, now_left).ledger
+  }
 
-// The name that it's reported under, which is "" for a verse.
-pub fn Cut.name(self) -> Text {
-  if @has_cue { @speaker } else { "" }
+  apparent = Set.of(first.cuts)
+  left = confirm(ledger.cuts.sorted_by(cut => not apparent.has(cut)), was, now)
+  left.first_items(first.cuts.size)
 }
 
-// What comparing a scene in order has found. Words are given by their indexes.
-pub data Ledger { cuts: List<Cut> = [], lost: Set<Int> = Set(), gained: Set<Int> = Set() }
-
 // Takes all that moved out of both copies, and returns whether there was any.
-pub fn take_out(edit was: List<List<Word>>, edit now: List<List<Word>>, ledger: Ledger) -> Bool {
+fn take_out(edit was: List<List<Word>>, edit now: List<List<Word>>, ledger: Ledger) -> Bool {
   missing = missing_passages(was, ledger)
   var draft = Draft(was, now, ledger.gained, Set.of(texts(words_in(missing))))
   var moved = List<Word>()
@@ -38,7 +43,7 @@ pub fn take_out(edit was: List<List<Word>>, edit now: List<List<Word>>, ledger: 
 // Where passages share their lines, one that moved can be matched piecemeal to others, and so not
 // seem gained. So this keeps no more of a speaker's cuts than they have passages with no equal
 // left.
-pub fn confirm(cuts: [Cut], was: [List<Word>], now: [List<Word>]) -> List<Cut> {
+fn confirm(cuts: [Cut], was: [List<Word>], now: [List<Word>]) -> List<Cut> {
   var shortfalls = Map<(Text, List<Text>), Int>()
   for passage in passages_in(was) { shortfalls.get_or_insert(key(passage), 0) += 1 }
   for passage in passages_in(now) { shortfalls.get_or_insert(key(passage), 0) -= 1 }
