@@ -1,5 +1,7 @@
+import ./script
+
 fn changes_in(issued: Str, draft: Str) -> Changes {
-  compare(
+  word_by_word(
     script.parse(script.split_lines(issued)).lines,
     script.parse(script.split_lines(draft)).lines,
   )

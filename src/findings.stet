@@ -14,8 +14,7 @@ pub data News { number: Text?, text: Text }
 pub data Findings { starred: Set<Int> = Set(), news: List<News> = [] }
 
 pub fn Findings.new(both: Versions, entries: [Entry]) -> Findings {
-  (before, after) = both.openings()
-  opening = changes.between(before, after)
+  opening = changes.before_first_scene(both)
   var findings = Findings { starred: opening.starred }
   if not opening.is_empty() {
     findings.news.push(News { number: none, text: summary_items.about_opening(opening) })
@@ -40,13 +39,11 @@ fn Findings.add_entry(edit self, entry: Entry, both: Versions) {
   match entry.role {
     :added(now) => {
       scene = both.draft.scenes[now]
-      @add(:added, entry.number, scene, Changes {
-        starred: changes.compare([], both.bodies(now: scene).1).starred,
-      })
+      @add(:added, entry.number, scene, changes.in_new_scene(both, scene))
     }
     :kept(was, now) | :moved(was, now) => {
       (before, after) = (both.issued.scenes[was], both.draft.scenes[now])
-      found = changes.compare_scenes(both, before, after)
+      found = changes.in_matched_scene(both, before, after)
       if entry.role is :moved(_, _) {
         @add(:moved, entry.number, after, found)
       } else if not found.is_empty() {

@@ -78,7 +78,7 @@ fn song(lines: [Text], breaks: [Gap] = []) -> Text {
 }
 
 fn changes_in(issued: Str, draft: Str) -> Changes {
-  changes.compare(
+  changes.word_by_word(
     script.parse(script.split_lines(issued)).lines,
     script.parse(script.split_lines(draft)).lines,
   )
