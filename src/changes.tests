@@ -1,11 +1,4 @@
-import ./script
-
-fn changes_in(issued: Str, draft: Str) -> Changes {
-  word_by_word(
-    script.parse(script.split_lines(issued)).lines,
-    script.parse(script.split_lines(draft)).lines,
-  )
-}
+import ./helpers { changes_in }
 
 fn starred(issued: Str, draft: Str) -> List<Text> {
   lines = draft.lines()

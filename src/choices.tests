@@ -1,5 +1,6 @@
 // Marks one draft several times with generated choices, beside a model of which ones are free.
 import ./day_report
+import ./helpers { scene_numbers }
 import ./revision
 import ./schedule
 
@@ -51,7 +52,7 @@ test "any free number can be chosen, is shown everywhere and is kept" (runs: [Ru
     }
 
     expect is_allowed(picks, held)
-    now = ids.map(id => "{marked.text.split_text("INT. ROOM{id} #")[1].cut('#').0}")
+    now = scene_numbers(marked.text)
     expect Set.of(now).size == ids.size
     for at, number in held { expect now[at] == number or picks.any(pick => pick.at == at) }
     for pick in picks {

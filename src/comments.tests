@@ -1,4 +1,5 @@
 // A script with comments in it has to be marked as what it prints.
+import ./helpers { above_summary }
 import ./margin
 import ./questions { Answer }
 import ./revision
@@ -41,7 +42,7 @@ test "wherever comments come and go, a speech has a star just when what it print
   ])
   expect marked.items[0]
     == if is_reworded { "Changed 1: INT. HALL (1 line starred)" } else { "No changes." }
-  expect marked.text.cut_text("[[revmark").0
+  expect above_summary(marked.text)
     .lines()
     .all(line => line.contains(margin.star) == line.contains("9"))
 }

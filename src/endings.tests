@@ -1,5 +1,6 @@
 // Cuts, adds and moves the scenes above a script's closing paragraphs.
 import ./day_report
+import ./helpers { above_summary }
 import ./revision { Revision }
 import ./samples { Sample, barn, kitchen, numbered, roof, theatre, unnumbered }
 import ./schedule
@@ -19,8 +20,6 @@ const pier = Sample { heading: "EXT. PIER - DAY", body: "Establishing." }
 const originals: List<Sample> = [kitchen, roof, theatre, pier]
 
 type Edit = cut(u8) | move_to_end(u8)
-
-fn above_summary(marked: Revision) -> Text { marked.text.cut_text("[[revmark").0 }
 
 fn report(issued: Str, marked: Revision) -> List<Text> {
   day_report.lines(schedule.read("Mon: 1\nTue: 2\nWed: 3\nThu: 4"), issued, marked)
@@ -47,7 +46,7 @@ test "a draft is marked and reported just as it would be if neither copy had its
   ending = closings.map(each => "{each.text}\n\n").join("")
   (bare, ended) = (revision.mark(issued, draft), revision.mark(issued + ending, draft + ending))
   expect ended.items == bare.items and report(issued + ending, ended) == report(issued, bare)
-  expect above_summary(ended) == above_summary(bare) + ending
+  expect above_summary(ended.text) == above_summary(bare.text) + ending
   expect revision.mark(issued + ending, ended.text, again: true).text == ended.text
 }
 
@@ -57,7 +56,7 @@ test "a notice that's below the ending stays put, and a new one goes above" {
   (typed, missing) = each(("2", "3"), ("3", "2"))
   ending = "{the_end}.OMITTED #{typed}#\n\n"
   marked = revision.mark(numbered([kitchen, roof, pier]) + the_end, kitchen.at("1") + ending)
-  expect above_summary(marked) == kitchen.at("1") + ".OMITTED #{missing}#\n\n" + ending
+  expect above_summary(marked.text) == kitchen.at("1") + ".OMITTED #{missing}#\n\n" + ending
   expect marked.items == ["Omitted 2: {roof.heading}", "Omitted 3: {pier.heading}"]
 
   longer = marked.text.replace(the_end, theatre.plain() + the_end)
@@ -92,6 +91,6 @@ test "a scene that fades out by itself is unchanged when it becomes the last, or
 
 test "the ending is no change even if every scene is cut" {
   marked = revision.mark(numbered([kitchen, pier]) + the_end, ".OMITTED #1#\n\n{the_end}")
-  expect above_summary(marked) == ".OMITTED #1#\n\n.OMITTED #2#\n\n{the_end}"
+  expect above_summary(marked.text) == ".OMITTED #1#\n\n.OMITTED #2#\n\n{the_end}"
   expect marked.items.all(item => item.starts_with("Omitted"))
 }

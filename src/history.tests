@@ -1,4 +1,5 @@
 // Runs generated edits through several revisions, beside a model that knows which scene is which.
+import ./helpers { above_summary, omitted_numbers, scene_numbers, summary_in }
 import ./margin
 import ./matching { Uncertain }
 import ./questions { Answer }
@@ -156,8 +157,8 @@ fn History.mark(self, style: Style) -> Text {
   }
 
   if style.source == :issued_copy {
-    for number in numbers_on(@issued, ".OMITTED") { draft += notice(number) }
-    if decode(@issued).cut_text("[[revmark").1 is some(rest) { draft += "[[revmark{rest}" }
+    for number in omitted_numbers(@issued) { draft += notice(number) }
+    draft += summary_in(decode(@issued))
   }
 
   mark_truthfully(@issued, style.encode(draft), truth, answers)
@@ -173,30 +174,14 @@ fn mark_truthfully(issued: Str, draft: Str, truth: [Answer], given: [Answer] = [
   marked.text
 }
 
-fn above_summary(text: Str) -> Text { text.cut_text("[[revmark").0 }
-
 fn notice(number: Str) -> Text { ".OMITTED #{number}#\n\n" }
-
-fn numbers_on(text: Str, prefix: Str) -> List<Text> {
-  text.lines().filter(line => line.starts_with(prefix)).map(line => number_on(line))
-}
-
-fn number_on(line: Str) -> Text {
-  line.cut_text(" /*").0.trim_suffix("#").cut_last('#').1 else ""
-}
-
-fn scene_numbers(text: Str) -> List<Text> {
-  text.lines()
-    .filter(line => ["INT. ROOM", "INT. STAGE", ".ROOM"].any(start => line.starts_with(start)))
-    .map(line => number_on(line))
-}
 
 // Once twins have come, gone or moved, nothing in their text says which is which. So unless their
 // numbers say, they may trade places, but they have to keep the same number of issued numbers.
 fn History.follow_twins(edit self, live: [Text]) {
   originals = @issued.split_text("INT. STAGE - NIGHT")[1..]
     .filter(rest => rest.contains("marquee"))
-    .map(rest => number_on(rest.lines()[0]))
+    .map(rest => scene_numbers("INT. STAGE - NIGHT{rest}")[0])
   standing = @scenes.count(scene => scene.sort == :twin and scene.number is not none)
   expect originals.count(number => live.has(number)) == standing
   for at, number in live {
@@ -209,8 +194,8 @@ fn History.follow_twins(edit self, live: [Text]) {
 
 fn History.issue(edit self, style: Style) {
   marked = @mark(style)
-  ever_issued = scene_numbers(@issued) + numbers_on(@issued, ".OMITTED")
-  (live, omitted) = (scene_numbers(marked), numbers_on(marked, ".OMITTED"))
+  ever_issued = scene_numbers(@issued) + omitted_numbers(@issued)
+  (live, omitted) = (scene_numbers(marked), omitted_numbers(marked))
   expect live.size == @scenes.size and Set.of(live).size == live.size
   expect omitted.sorted() == ever_issued.filter(number => not live.has(number)).sorted()
 

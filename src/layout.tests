@@ -1,9 +1,10 @@
+import ./helpers { parsed }
 import ./matching
 import ./samples { barn, kitchen, numbered, roof, station, theatre, unnumbered }
 
 fn order(issued_text: Str, draft_text: Str) -> Text {
-  issued = script.parse(script.split_lines(issued_text))
-  draft = script.parse(script.split_lines(draft_text))
+  issued = parsed(issued_text)
+  draft = parsed(draft_text)
   no_answer: Decision? = none
   both = Versions(issued, draft)
   decisions = matching.decide(both, List.filled(draft.scenes.size, no_answer))

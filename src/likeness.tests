@@ -1,7 +1,8 @@
+import ./helpers { parsed }
+
 fn likeness_to_kitchen(draft: Str) -> Likeness {
   issued = "INT. KITCHEN - DAY #1#\n\nMARA\nThe kettle has boiled."
-  (was, now) = (script.parse(script.split_lines(issued)), script.parse(script.split_lines(draft)))
-  measure(Versions(was, now))[0][0]
+  measure(Versions(parsed(issued), parsed(draft)))[0][0]
 }
 
 fn score(draft: Str) -> Int { likeness_to_kitchen(draft).score }

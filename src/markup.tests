@@ -1,12 +1,16 @@
 // Marks scripts that are made of odd fragments. A run that the audit stops would panic.
 import unicode
 import ./day_report
+import ./helpers { refusal_of }
 import ./margin
 import ./matching { Uncertain }
 import ./questions { Answer }
 import ./refusal { Refusal }
 import ./revision { Revision }
 import ./schedule
+
+// Every draft here begins with issued scene 1, however little it resembles that.
+const opening_match: List<Answer> = [Answer { line: 1, number: "1" }]
 
 table Fragment   | text: Str {
   heading        | "INT. HALL"
@@ -46,9 +50,11 @@ fn is_about_markup(refused: Refusal) -> Bool {
 
 fn check_odd_draft(ending: Str) {
   issued = "INT. HALL #1#\n\nMARA\ndéjà vu\n\n.OMITTED #2#\n\nEXT. YARD #3#\n"
-  marked = revision.mark(issued, "INT. HALL #1#\n\nMARA\ndéjà {ending}", [
-    Answer { line: 1, number: "1" },
-  ]) catch failure {
+  marked = revision.mark(
+    issued,
+    "INT. HALL #1#\n\nMARA\ndéjà {ending}",
+    opening_match,
+  ) catch failure {
     if failure is Refusal(e) {
       expect e.message.contains("omits scene 2") or is_about_markup(e)
     }
@@ -100,7 +106,7 @@ test "odd markup passes the audit in both copies, and isn't a change once it's i
   }
 
   for draft in [first, second] {
-    marked = mark_anyway(issued, draft, [Answer { line: 1, number: "1" }]) else return
+    marked = mark_anyway(issued, draft, opening_match) else return
     expect revision.mark(issued, marked.text, again: true).text == marked.text
     days = schedule.read("Mon: 1")
     expect day_report.lines(days, issued, marked).has("SCHEDULE")
@@ -138,7 +144,7 @@ test "however a numbered line is typed, cutting it leaves its notice, or the cop
   line = "{dress.before}{title.text} #1A#{dress.after}"
   issued = "INT. BARN #1#\n\n{line}{each("\n", "\n\n")}Wheels.\n"
   draft = "INT. BARN #1#\n\nEXT. YARD\n\nJO\nGo.\n"
-  marked = revision.mark(issued, draft, [Answer { line: 1, number: "1" }]) catch Refusal(e) {
+  marked = revision.mark(issued, draft, opening_match) catch Refusal(e) {
     expect e.message.contains("of the issued copy")
     expect not (title is :interior | :notice and dress is :plain | :forced | :noted)
     return
@@ -150,9 +156,11 @@ test "however a numbered line is typed, cutting it leaves its notice, or the cop
 test "a draft with any scrap of a fence is marked, or refused as damaged" {
   fence = each("[[revmark: revision 1]]", "[[revmark: end 00000000]]")
   line = each("", "EXT. YARD ", "JO\n") + fence[..each(0..=fence.size)]
-  marked = revision.mark("INT. HALL #1#\n", "INT. HALL #1#\n\n{line}\n", [
-    Answer { line: 1, number: "1" },
-  ]) catch Refusal(e) {
+  marked = revision.mark(
+    "INT. HALL #1#\n",
+    "INT. HALL #1#\n\n{line}\n",
+    opening_match,
+  ) catch Refusal(e) {
     expect e.message.contains("is damaged")
     return
   }
@@ -181,14 +189,6 @@ table Setting | above: Str         | below: Str {
   sung        | "\nJO\n~La\n\n"    | "\n~La\n"
 }
 
-fn refusal_of(issued: Str, draft: Str) -> Text {
-  _ = revision.mark(issued, draft, [Answer { line: 1, number: "1" }]) catch Refusal(e) {
-    return e.message
-  }
-
-  "accepted"
-}
-
 test "however a cut is recorded in capitals, its number isn't left free" {
   (cut, dress, setting) = (each(Cut.all), each(Dress.all), each(Setting.all))
   top = "INT. BARN #1#\n{setting.above}{dress.before}"
@@ -198,10 +198,11 @@ test "however a cut is recorded in capitals, its number isn't left free" {
   // that's listed below it is found first.
   is_heading = dress == :forced and cut != :hashed
   line = top.count("\n") + if is_heading and setting == :listed { 2 } else { 1 }
-  expect refusal_of(recorded, "INT. BARN #1#\n\nEXT. YARD\n")
+  expect refusal_of(recorded, "INT. BARN #1#\n\nEXT. YARD\n", opening_match)
     .contains("line {line} of the issued copy")
   if not is_heading {
-    expect refusal_of("INT. BARN #1#\n", recorded).contains("line {line} of the draft")
+    expect refusal_of("INT. BARN #1#\n", recorded, opening_match)
+      .contains("line {line} of the draft")
   }
 }
 
@@ -232,7 +233,7 @@ test "a heading below a speech is refused, unless it's read out after a name or 
     + if has_note { "[[a]]\n" } else { "" }
   typed = "{above}{each("INT.", "EXT.")} YARD - DAY\n\nWheels.\n"
   draft = if is_windows { typed.replace("\n", "\r\n") } else { typed }
-  outcome = refusal_of("INT. BARN #1#\n", draft)
+  outcome = refusal_of("INT. BARN #1#\n", draft, opening_match)
   if speech.last()?.is_words else false {
     expect outcome.starts_with("line {above.count("\n") + 1} of the draft")
   } else {
@@ -275,9 +276,7 @@ fn indented(rows: [Row], spaces: [Char]) -> Text {
 // Returns the words of each line of the marked draft and its report, or else of the refusal.
 fn words_written(draft: Str) -> List<Text> {
   issued = "INT. HALL #1#\n\nMARA\n~La la\n\n.OMITTED #2#\n"
-  marked = revision.mark(issued, draft, [Answer { line: 1, number: "1" }]) catch Refusal(e) {
-    return [e.message]
-  }
+  marked = revision.mark(issued, draft, opening_match) catch Refusal(e) { return [e.message] }
 
   report = day_report.lines(schedule.read("Mon: 1"), issued, marked)
   marked.text.lines().map(line => unicode.words(line).join(" ")) + report

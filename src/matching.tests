@@ -1,10 +1,10 @@
+import ./helpers { parsed }
 import ./samples { Sample, barn, kitchen, numbered, reprise, roof, station, theatre, unnumbered }
-import ./script
 
 // Returns each scene's issued number or "new", or else the candidates of each question.
 fn outcome(originals: [Sample], edited: Str) -> Text {
-  issued = script.parse(script.split_lines(numbered(originals)))
-  draft = script.parse(script.split_lines(edited))
+  issued = parsed(numbered(originals))
+  draft = parsed(edited)
   no_answer: Decision? = none
   decisions = decide(Versions(issued, draft), List.filled(draft.scenes.size, no_answer)) catch e {
     return e.questions

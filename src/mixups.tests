@@ -1,4 +1,5 @@
 // Names the wrong files, as somebody might who has every issued copy in one folder.
+import ./helpers { Numbered, numbered_lines }
 import ./revision
 
 type Edit = insert(u8) | cut(u8)
@@ -25,14 +26,6 @@ fn Edit.apply(self, issued: Str, new_id: Int) -> Text {
   paragraphs.join("\n\n")
 }
 
-// Returns each number with the heading or the notice that it's on.
-fn numbers_in(text: Str) -> Map<Text, Text> {
-  Map.of(text.lines().filter(line => line.ends_with("#")), line => {
-    (heading, number) = line.trim_suffix("#").cut_text(" #")
-    ("{number else ""}", "{heading}")
-  })
-}
-
 test "whichever issued copy is named, a number that went out is never dropped or reused" (
   steps: Steps,
 ) {
@@ -45,9 +38,9 @@ test "whichever issued copy is named, a number that went out is never dropped or
       revision.mark(last, draft)
     }
 
-    now = numbers_in(marked.text)
-    for number, heading in numbers_in(last) {
-      expect now.get(number) == heading or now.get(number) == ".OMITTED"
+    now = Map.of(numbered_lines(marked.text), line => (line.number, line.title))
+    for Numbered { title, number } in numbered_lines(last) {
+      expect now.get(number) == title or now.get(number) == ".OMITTED"
     }
 
     copies.push(marked.text)

@@ -1,8 +1,8 @@
-import ./refusal { Refusal }
+import ./helpers { above_summary, refusal_of }
 import ./samples { Sample, barn, kitchen, numbered, roof, station, theatre, unnumbered, with_star }
 
 // Returns the marked draft as far as its summary.
-fn marked(issued: Str, draft: Str) -> Text { mark(issued, draft).text.cut_text("[[revmark").0 }
+fn marked(issued: Str, draft: Str) -> Text { above_summary(mark(issued, draft).text) }
 
 test "a draft gets its numbers, notices and stars" {
   issued = numbered([kitchen, roof, station])
@@ -65,11 +65,6 @@ test "sharps at the end of a heading aren't taken for its number" {
   medley = Sample { ..theatre, heading: ".MEDLEY IN C#-F#" }
   expect marked(kitchen.at("1"), unnumbered([kitchen, medley])) == kitchen.at("1") + medley.at("1A")
   expect marked(kitchen.at("1"), kitchen.at("1").replace(" #", "#")) == kitchen.at("1")
-}
-
-fn refusal_of(issued: Str, draft: Str) -> Text {
-  _ = marked(issued, draft) catch Refusal(e) { return e.message }
-  "accepted"
 }
 
 test "scripts that can't be trusted are refused" {

@@ -1,4 +1,5 @@
 // Makes small edits to generated speeches, and compares the whole marked text with a model's.
+import ./helpers { above_summary }
 import ./margin
 import ./questions { Answer }
 import ./revision { Revision }
@@ -140,7 +141,7 @@ fn check_speeches(speeches: [Speech], newline: Str) {
     is_above_starred = row.is_starred
   }
 
-  expect marked.text.cut_text("[[revmark").0 == expected.replace("\n", newline)
+  expect above_summary(marked.text) == expected.replace("\n", newline)
   count = expected.count(margin.star)
   expect if count == 0 {
     marked.items.all(item => not item.starts_with("Changed"))

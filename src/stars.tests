@@ -1,6 +1,7 @@
 // Edits generated scenes whose lines are much alike, beside a model that knows what was done to
 // each.
 import ./changes { Changes }
+import ./helpers { changes_in }
 import ./script
 
 table Phrase | text: Str {
@@ -75,13 +76,6 @@ fn song(lines: [Text], breaks: [Gap] = []) -> Text {
   List
     .filled_by(lines.size, at => { (breaks.get(at - 1) else Gap.closed).typed + "~{lines[at]}" })
     .join("\n")
-}
-
-fn changes_in(issued: Str, draft: Str) -> Changes {
-  changes.word_by_word(
-    script.parse(script.split_lines(issued)).lines,
-    script.parse(script.split_lines(draft)).lines,
-  )
 }
 
 test "just the added and reworded lines are starred, and nothing is called cut" (

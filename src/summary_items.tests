@@ -1,3 +1,5 @@
+import ./helpers { parsed }
+
 table Heading | text: Str {
   short       | "INT. ATTIC"
   long        | "INT. ATTIC - NIGHT"
@@ -9,7 +11,7 @@ table Heading | text: Str {
 test "a scene is listed only by its whole heading" {
   (listed, typed) = (each(Heading.all), each(Heading.all))
   rest = each("", " (1 line starred)") + each("", " Omitted 3: INT. BARN")
-  draft = script.parse(script.split_lines("{typed.text} #2A#\n\n{typed.text} #2B#\n"))
+  draft = parsed("{typed.text} #2A#\n\n{typed.text} #2B#\n")
   items: List<Text> = ["Added 2A: {listed.text}{rest}"]
   added = listed_as(:added, items, draft).scenes
   expect added.has(0) == (listed == typed) and not added.has(1)

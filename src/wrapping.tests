@@ -1,8 +1,7 @@
+import ./helpers { parsed }
+
 fn is_rewrapped(issued: Str, draft: Str) -> Bool {
-  is_only_change(
-    script.parse(script.split_lines(issued)).lines,
-    script.parse(script.split_lines(draft)).lines,
-  )
+  is_only_change(parsed(issued).lines, parsed(draft).lines)
 }
 
 test is_rewrapped {

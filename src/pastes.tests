@@ -1,5 +1,6 @@
 // Pastes copies of scenes and headings into a draft, and sees that none takes another's number.
 import ./choices { Choice }
+import ./helpers { scene_numbers, summary_in }
 import ./matching { Uncertain }
 import ./questions { Answer }
 import ./refusal { Refusal }
@@ -38,12 +39,6 @@ fn text_of(draft: [Typed]) -> Text { draft.map(scene => scene.text).join("") }
 
 fn line_of(draft: [Typed], at: Int) -> Int { text_of(draft[..at]).count("\n") + 1 }
 
-fn numbers_in(marked: Str) -> List<Text> {
-  marked.lines()
-    .filter(line => line.ends_with("#") and not line.starts_with(".OMITTED"))
-    .map(line => "{line.split_text("#")[1]}")
-}
-
 // Answers each question that's raised, and expects each scene to have the number that it should.
 fn check_truthfully(draft: [Typed], summary: Str = "", answers: [Answer] = []) {
   marked = revision.mark(white, text_of(draft) + summary, answers, again: true) catch Uncertain(e) {
@@ -53,8 +48,8 @@ fn check_truthfully(draft: [Typed], summary: Str = "", answers: [Answer] = []) {
     return check_truthfully(draft, summary, answers + asked)
   }
 
-  for at, number in numbers_in(marked.text) {
-    expect draft[at].truth == if numbers_in(white).has(number) { some(number) } else { none }
+  for at, number in scene_numbers(marked.text) {
+    expect draft[at].truth == if scene_numbers(white).has(number) { some(number) } else { none }
   }
 
   expect revision.mark(white, marked.text, again: true).text == marked.text
@@ -92,8 +87,6 @@ test "whatever is pasted, a scene under its own heading and number keeps that nu
 
   check_truthfully(draft)
 }
-
-fn summary_in(marked: Str) -> Str { marked[marked.cut_text("[[revmark").0.size..] }
 
 fn renumber(edit draft: List<Typed>) {
   for at in 0..draft.size {
@@ -176,5 +169,5 @@ test "a number that a run gave isn't taken by a copy of its heading, wherever th
   }
 
   expect owners.size == min(rivals.size, 1)
-  expect numbers_in(marked.text)[2..].find("2A") == owners.first()
+  expect scene_numbers(marked.text)[2..].find("2A") == owners.first()
 }
