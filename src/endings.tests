@@ -2,7 +2,7 @@
 import ./day_report
 import ./helpers { above_summary }
 import ./revision { Revision }
-import ./samples { Sample, barn, kitchen, numbered, roof, theatre, unnumbered }
+import ./samples { Sample, barn, kitchen, numbered, pier, roof, theatre, unnumbered }
 import ./schedule
 
 table Closing | text: Str {
@@ -16,7 +16,6 @@ table Closing | text: Str {
   naming      | ">Mara will return\nwith Jo."
 }
 
-const pier = Sample { heading: "EXT. PIER - DAY", body: "Establishing." }
 const originals: List<Sample> = [kitchen, roof, theatre, pier]
 
 type Edit = cut(u8) | move_to_end(u8)

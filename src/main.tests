@@ -3,13 +3,13 @@ import sim
 import server/scenarios {
   CommandResult, check_all_or_nothing, check_concurrent, read_file, run_command, write_file,
 }
-import ./samples { Sample, barn, kitchen, numbered, roof, unnumbered }
-
-const white = numbered([kitchen, roof])
-const edited = unnumbered([kitchen, barn])
+import ./samples {
+  Sample, attic, ballroom, before_office, breakfast, edited, margate, numbered, office, pier,
+  platform, relocated, roof, unnumbered,
+}
 
 fn with_tool(scene: fn()) {
-  scenarios.run(main, autostart: false, files: [("white", white), ("draft", edited)], scene)
+  scenarios.run(main, autostart: false, files: [("white", margate), ("draft", edited)], scene)
 }
 
 test "the draft is marked in place, and the issued copy is left alone" with scenarios {
@@ -17,14 +17,15 @@ test "the draft is marked in place, and the issued copy is left alone" with scen
     expect run_command("white draft --label Blue") == CommandResult {
       stdout: """
         REVISION 1 SUMMARY: Blue
-        Omitted 2: EXT. ROOF - NIGHT
-        Added 2A: INT. BARN - DAWN (2 lines starred)
+        Changed 2: EXT. ROOF - NIGHT (1 line starred)
+        Omitted 3: INT. TICKET OFFICE - DAY
+        Added 3A: INT. ATTIC - NIGHT (2 lines starred)
 
         """,
     }
 
-    expect read_file("draft") == revision.mark(white, edited, label: "Blue").text
-    expect read_file("white") == white
+    expect read_file("draft") == revision.mark(margate, edited, label: "Blue").text
+    expect read_file("white") == margate
   })
 }
 
@@ -59,7 +60,7 @@ test "two runs at once act as if one ran after the other" with scenarios {
   with_tool(() => check_concurrent(command, command, busy: ["changed"]))
 }
 
-const rewritten = kitchen.at("1") + "{roof.heading} #2#\n\nJO\n~A different tune\n"
+const rewritten = margate.replace(roof.body, "JO\n~A different tune")
 
 test "an uncertain match is raised, and nothing is written until it's answered" with scenarios {
   with_tool(() => {
@@ -69,9 +70,9 @@ test "an uncertain match is raised, and nothing is written until it's answered" 
       stderr: """
         revmark: 1 scene is uncertain, so nothing was written.
 
-        Line 7: EXT. ROOF - NIGHT #2#
-          --match 7=2    if it's EXT. ROOF - NIGHT (40% alike)
-          --match 7=new  if it's a new scene
+        Line 12: EXT. ROOF - NIGHT #2#
+          --match 12=2    if it's EXT. ROOF - NIGHT (40% alike)
+          --match 12=new  if it's a new scene
 
         Run the same command again, adding one --match for each.
 
@@ -81,7 +82,7 @@ test "an uncertain match is raised, and nothing is written until it's answered" 
     expect read_file("draft") == rewritten
 
     (answer, number) = each(("2", "2"), ("new", "2A"))
-    expect run_command("white draft --match 7={answer}").stdout
+    expect run_command("white draft --match 12={answer}").stdout
       .ends_with("Confirmed by hand {number}: {roof.heading}\n")
     marked = read_file("draft")
     expect marked is some(text) and text.contains("{roof.heading} #{number}#")
@@ -89,19 +90,19 @@ test "an uncertain match is raised, and nothing is written until it's answered" 
   })
 }
 
-table BadOptions | arguments: Str              | message: Str {
-  malformed      | "--match 7="                | "has to be like 120=24"
-  no_heading     | "--match 2=1"               | "no scene heading on that line"
-  no_scene       | "--match 7=9"               | "no such scene"
-  omitted        | "--match 7=3"               | "omitted in an earlier issue"
-  line_twice     | "--match 7=2 --match 7=new" | "already has an answer"
-  number_twice   | "--match 1=2 --match 7=2"   | "another line has been given that number"
-  fence          | "--label '[[revmark: end '" | "has to be one line"
+table BadOptions | arguments: Str                | message: Str {
+  malformed      | "--match 12="                 | "has to be like 120=24"
+  no_heading     | "--match 2=1"                 | "no scene heading on that line"
+  no_scene       | "--match 12=9"                | "no such scene"
+  omitted        | "--match 12=5"                | "omitted in an earlier issue"
+  line_twice     | "--match 12=2 --match 12=new" | "already has an answer"
+  number_twice   | "--match 1=2 --match 12=2"    | "another line has been given that number"
+  fence          | "--label '[[revmark: end '"   | "has to be one line"
 }
 
 test "a wrong answer or label is refused" with scenarios {
   with_tool(() => {
-    write_file("white", white + ".OMITTED #3#\n")
+    write_file("white", margate + ".OMITTED #5#\n")
     for options in BadOptions.all {
       outcome = run_command("white draft {options.arguments}")
       expect outcome.exit_code == 2 and outcome.stderr.contains(options.message)
@@ -142,37 +143,6 @@ test "what the writer saves during a run is kept, up to the last look at the dra
   })
 }
 
-const locked = """
-  INT. KITCHEN - DAY #1#
-
-  Steam everywhere. Mara stacks plates nobody has used.
-
-  MARA
-  The kettle has boiled twice and nobody has come down for it.
-
-  JO
-  They're all at the station.
-
-  EXT. PIER - DAY #2#
-
-  Establishing.
-
-  EXT. ROOF - NIGHT #3#
-
-  Jo climbs out between the chimneys.
-
-  JO
-  ~Over the chimneys, under the moon
-  ~Morning is coming a little too soon
-
-  INT. TICKET OFFICE - DAY #4#
-
-  PORTER
-  No singles to Margate. Only returns.
-
-
-  """
-
 fn run_on(issued: Str, draft: Str, options: Str = "") -> CommandResult {
   write_file("white", issued)
   write_file("draft", draft)
@@ -181,29 +151,29 @@ fn run_on(issued: Str, draft: Str, options: Str = "") -> CommandResult {
 
 test "a scene under a new heading is raised, unless it has its number" with scenarios {
   with_tool(() => {
-    pier = "EXT. PIER - DAY #2#\n\nEstablishing.\n\n"
-    replaced = locked.replace(pier, "") + "EXT. CEMETERY - NIGHT\n\nEstablishing.\n"
-    retimed = locked.replace("ROOF - NIGHT #3#", "ROOF - DAWN")
-    for (draft, choice) in [(replaced, "24=2"), (retimed, "15=3")] {
-      raised = run_on(locked, draft)
+    issued = before_office(pier.at("2A"))
+    replaced = margate + "EXT. CEMETERY - NIGHT\n\n{pier.body}\n"
+    retimed = issued.replace("ROOF - NIGHT #2#", "ROOF - DAWN")
+    for (draft, choice) in [(replaced, "31=2A"), (retimed, "12=2")] {
+      raised = run_on(issued, draft)
       expect raised.exit_code == 1 and raised.stdout == "" and raised.stderr.contains(choice)
       expect read_file("draft") == draft
     }
 
-    expect run_on(locked, replaced, "--match 24=new") == CommandResult {
+    expect run_on(issued, replaced, "--match 31=new") == CommandResult {
       stdout: """
         REVISION 1 SUMMARY
-        Omitted 2: EXT. PIER - DAY
+        Omitted 2A: EXT. PIER - DAY
         Added 4A: EXT. CEMETERY - NIGHT
         Confirmed by hand 4A: EXT. CEMETERY - NIGHT
 
         """,
     }
 
-    expected = locked.replace(pier, ".OMITTED #2#\n\n") + "EXT. CEMETERY - NIGHT #4A#\n"
+    expected = before_office(".OMITTED #2A#\n\n") + "EXT. CEMETERY - NIGHT #4A#\n"
     expect read_file("draft") is some(marked) and marked.starts_with(expected)
-    expect run_on(locked, locked.replace("PIER", "STATION")) == CommandResult {
-      stdout: "REVISION 1 SUMMARY\nChanged 2: EXT. STATION - DAY (was EXT. PIER - DAY)\n",
+    expect run_on(issued, issued.replace("PIER", "STATION")) == CommandResult {
+      stdout: "REVISION 1 SUMMARY\nChanged 2A: EXT. STATION - DAY (was EXT. PIER - DAY)\n",
     }
   })
 }
@@ -215,7 +185,7 @@ fn starred_lines() -> List<Text> {
 
 test "singers get a star on just the lyric that changed" with scenarios {
   with_tool(() => {
-    platform = "EXT. PLATFORM TWO - DAY #1#\n\n"
+    top = "EXT. PLATFORM TWO - DAY #1#\n\n"
       + "The company waits with its luggage, and the porter counts the trunks again.\n\nCOMPANY\n"
     chorus = "~All aboard\n~For the life we can't afford\n"
     (was, now, changed) = each(
@@ -226,7 +196,7 @@ test "singers get a star on just the lyric that changed" with scenarios {
       ),
       ("~All aboard\n{chorus}", "~Come along\n{chorus}", "~Come along"),
     )
-    expect run_on(platform + was, platform + now) == CommandResult {
+    expect run_on(top + was, top + now) == CommandResult {
       stdout: "REVISION 1 SUMMARY\nChanged 1: EXT. PLATFORM TWO - DAY (1 line starred)\n",
     }
 
@@ -356,51 +326,15 @@ fn refusal_of(issued: Str, draft: Str, options: Str = "") -> Text {
   outcome.stderr
 }
 
-const first_issue = """
-  INT. KITCHEN - NIGHT #1#
-
-  Mara counts coins into a jar.
-
-  MARA
-  The rent is due on Friday.
-
-  EXT. ROOF - NIGHT #2#
-
-  Jo climbs out between the chimneys.
-
-  JO
-  ~Over the chimneys, under the moon
-  ~Morning is coming a little too soon
-
-  INT. STATION - DAY #3#
-
-  A porter drags a trunk.
-
-  PORTER
-  Mind your backs, please.
-
-  """
-
-const attic = Sample {
-  heading: "INT. ATTIC - NIGHT",
-  body: "Dust and hatboxes.\n\nMARA\nCome in before you wake the gulls.",
-}
-
-fn after_roof(script: Str, added: Str) -> Text {
-  script.replace("INT. STATION", "{added}INT. STATION")
-}
-
 // This is revision 1 with no stars or summary.
-fn clean_blue() -> Text {
-  after_roof(first_issue.replace("Morning", "Monday"), attic.at("2A"))
-}
+fn clean_blue() -> Text { before_office(attic.at("2A")).replace("Morning", "Monday") }
 
-fn blue() -> Text { revision.mark(first_issue, clean_blue()).text }
+fn blue() -> Text { revision.mark(margate, clean_blue()).text }
 
 test "a scene that went out doesn't vanish because an old issued copy is named" with scenarios {
   with_tool(() => {
-    cut = blue().cut_text(attic.heading).0 + blue()[blue().cut_text("INT. STATION").0.size..]
-    message = refusal_of(first_issue, cut)
+    cut = blue().cut_text(attic.heading).0 + blue()[blue().cut_text(office.heading).0.size..]
+    message = refusal_of(margate, cut)
     expect message.contains("name its copy as ISSUED") and message.contains("add --again")
     expect run_on(blue(), cut)
       == CommandResult { stdout: "REVISION 2 SUMMARY\nOmitted 2A: INT. ATTIC - NIGHT\n" }
@@ -409,10 +343,10 @@ test "a scene that went out doesn't vanish because an old issued copy is named" 
 
 test "a revision that hasn't gone out is marked over with --again" with scenarios {
   with_tool(() => {
-    outcome = run_on(first_issue, blue().replace("Friday", "Sunday"), "--again")
+    outcome = run_on(margate, blue().replace("twice", "once"), "--again")
     expect outcome.exit_code == 0 and outcome.stdout == """
       REVISION 1 SUMMARY
-      Changed 1: INT. KITCHEN - NIGHT (1 line starred)
+      Changed 1: INT. KITCHEN - MORNING (1 line starred)
       Changed 2: EXT. ROOF - NIGHT (1 line starred)
       Added 2A: INT. ATTIC - NIGHT (2 lines starred)
 
@@ -423,24 +357,24 @@ test "a revision that hasn't gone out is marked over with --again" with scenario
 test "a summary that's empty or typed in still shows that the draft was marked" with scenarios {
   with_tool(() => {
     emptied = clean_blue() + "[[revmark: revision 1]]\n[[revmark: end 00000000]]\n"
-    expect refusal_of(first_issue, emptied).contains("add --again")
+    expect refusal_of(margate, emptied).contains("add --again")
     typed_in = blue().replace("Added", "Ask Bob. Added")
-    expect refusal_of(first_issue, typed_in).contains("add --again")
-    expect refusal_of(first_issue, typed_in, "--again").contains("has been typed in")
+    expect refusal_of(margate, typed_in).contains("add --again")
+    expect refusal_of(margate, typed_in, "--again").contains("has been typed in")
   })
 }
 
 test "swapped files don't spoil the locked copy" with scenarios {
   with_tool(() => {
-    message = refusal_of(blue(), first_issue, each("", "--again"))
+    message = refusal_of(blue(), margate, each("", "--again"))
     expect message.contains("may be swapped") and message.contains("--clean")
   })
 }
 
 test "a draft that was written in a clean copy is marked with --clean" with scenarios {
   with_tool(() => {
-    expect run_on(blue(), clean_blue().replace("backs", "heads"), "--clean") == CommandResult {
-      stdout: "REVISION 2 SUMMARY\nChanged 3: INT. STATION - DAY (1 line starred)\n",
+    expect run_on(blue(), clean_blue().replace("singles", "tickets"), "--clean") == CommandResult {
+      stdout: "REVISION 2 SUMMARY\nChanged 3: INT. TICKET OFFICE - DAY (1 line starred)\n",
     }
   })
 }
@@ -461,9 +395,9 @@ table needs(issued: Int, draft: Int) -> Need {
 
 test "each option lifts only its own refusal, and otherwise changes nothing" with scenarios {
   with_tool(() => {
-    copies: List<Text> = [first_issue, blue(), revision.mark(blue(), blue()).text]
+    copies: List<Text> = [margate, blue(), revision.mark(blue(), blue()).text]
     (was, now) = (each(0..3), each(0..3))
-    (issued, draft) = (copies[was], copies[now].replace("Friday", "Sunday"))
+    (issued, draft) = (copies[was], copies[now].replace("twice", "once"))
     for options in ["", "--again", "--clean", "--again --clean"] {
       is_allowed = match needs(was, now) {
         :nothing => true
@@ -484,14 +418,14 @@ test "each option lifts only its own refusal, and otherwise changes nothing" wit
 
 test "a cut that was recorded by hand doesn't lose its number" with scenarios {
   with_tool(() => {
-    issued = after_roof(first_issue, each("2A OMITTED", "SCENE 2A OMITTED", "OMITTED 2A") + "\n\n")
-    draft = after_roof(first_issue, attic.plain())
+    issued = before_office(each("2A OMITTED", "SCENE 2A OMITTED", "OMITTED 2A") + "\n\n")
+    draft = before_office(attic.plain())
     message = refusal_of(issued, draft, each("", "--again --clean"))
-    expect message.contains("line 16 of the issued copy")
+    expect message.contains("line 18 of the issued copy")
     expect message.contains("one .OMITTED #24# for each number") and message.contains("! in front")
-    expect refusal_of(first_issue, issued).contains("line 16 of the draft")
+    expect refusal_of(margate, issued).contains("line 18 of the draft")
 
-    expect run_on(after_roof(first_issue, ".OMITTED #2A#\n\n"), draft) == CommandResult {
+    expect run_on(before_office(".OMITTED #2A#\n\n"), draft) == CommandResult {
       stdout: "REVISION 1 SUMMARY\nAdded 2B: INT. ATTIC - NIGHT (2 lines starred)\n",
     }
   })
@@ -500,19 +434,20 @@ test "a cut that was recorded by hand doesn't lose its number" with scenarios {
 test "a missing blank line doesn't hide a scene" with scenarios {
   with_tool(() => {
     options = each("", "--again --clean")
-    draft = first_issue.replace("\nEXT. ROOF - NIGHT #2#", "EXT. ROOF - NIGHT")
-    message = refusal_of(first_issue, draft, options)
-    expect message.contains("line 7 of the draft") and message.contains("put a blank line above it")
+    draft = margate.replace("\nEXT. ROOF - NIGHT #2#", "EXT. ROOF - NIGHT")
+    message = refusal_of(margate, draft, options)
+    expect message.contains("line 11 of the draft")
+      and message.contains("put a blank line above it")
     expect message.contains("join it to the line above if it's spoken")
-    added = first_issue.replace("too soon\n", "too soon\n{attic.plain()}")
-    expect refusal_of(first_issue, added, options).contains("line 15 of the draft")
+    added = margate.replace("too soon\n", "too soon\n{attic.plain()}")
+    expect refusal_of(margate, added, options).contains("line 17 of the draft")
   })
 }
 
 test "a heading that's spoken is read as before in the issued copy" with scenarios {
   with_tool(() => {
-    issued = first_issue.replace("Friday.", "Friday.\nINT. BARN - DAY")
-    expect refusal_of(issued, issued).contains("line 7 of the draft")
+    issued = margate.replace("station.", "station.\nINT. BARN - DAY")
+    expect refusal_of(issued, issued).contains("line 11 of the draft")
     expect run_on(issued, issued.replace("\nINT. BARN", " INT. BARN"))
       == CommandResult { stdout: "REVISION 1 SUMMARY\nNo changes.\n" }
   })
@@ -522,8 +457,9 @@ test "action and speech may look like a cut or a heading" with scenarios {
   with_tool(() => {
     alike = "!PAGE 12 OMITTED FROM THE LEDGER\n\nMARA\nPAGE 12 OMITTED?\n\n"
       + "JO\n(reading)\nINT. BARN - DAY\n\n"
-    issued = first_issue.replace("EXT. ROOF", "{alike}EXT. ROOF")
-    expect run_on(issued, after_roof(issued, attic.plain()), "--again --clean") == CommandResult {
+    issued = margate.replace("EXT. ROOF", "{alike}EXT. ROOF")
+    draft = issued.replace(office.heading, attic.plain() + office.heading)
+    expect run_on(issued, draft, "--again --clean") == CommandResult {
       stdout: "REVISION 1 SUMMARY\nAdded 2A: INT. ATTIC - NIGHT (2 lines starred)\n",
     }
   })
@@ -531,37 +467,17 @@ test "action and speech may look like a cut or a heading" with scenarios {
 
 test "each refusal comes before any question about a match" with scenarios {
   with_tool(() => {
-    marked = revision.mark(white, white).text
-    expect run_on(white, rewritten).exit_code == 1
+    marked = revision.mark(margate, margate).text
+    expect run_on(margate, rewritten).exit_code == 1
     (issued, draft, words) = each(
-      (white, marked.replace(white, "{rewritten}\n"), "--again"),
+      (margate, marked.replace(margate, rewritten), "--again"),
       (marked, rewritten, "--clean"),
-      (white + "2A OMITTED\n", rewritten, "records a cut"),
-      (white, rewritten + "INT. HALL\n", "looks like a heading"),
+      (margate + "2A OMITTED\n", rewritten, "records a cut"),
+      (margate, "{rewritten.trim()}\nINT. HALL\n", "looks like a heading"),
     )
     expect refusal_of(issued, draft).contains(words)
   })
 }
-
-const margate_kitchen = Sample {
-  heading: "INT. KITCHEN - MORNING",
-  body: "Steam everywhere.\n\nMARA\nThe kettle has boiled twice and\nnobody has come down for it.\n\n"
-    + "JO\nThey're all at the station.",
-}
-
-const office = Sample {
-  heading: "INT. TICKET OFFICE - DAY",
-  body: "PORTER\nNo singles to Margate. Only returns.",
-}
-
-const platform_two = Sample {
-  heading: "EXT. PLATFORM TWO - DAY",
-  body: "Luggage is piled high.\n\nCOMPANY\n{aboard.trim()}",
-}
-
-const ash_attic = Sample { ..attic, body: "MRS. ASH\nCome in before you wake the gulls." }
-const margate = numbered([margate_kitchen, roof, office, platform_two])
-const margate_blue = margate.replace("Morning", "Monday").replace(office.at("3"), ash_attic.plain())
 
 // Returns the report, once it has checked that the schedule makes no other difference.
 fn report_of(issued: Str, draft: Str, days: Str, options: Str = "") -> Text {
@@ -578,7 +494,7 @@ fn report_of(issued: Str, draft: Str, days: Str, options: Str = "") -> Text {
 
 test "each day is told of its own scenes, in the summary's order" with scenarios {
   with_tool(() => {
-    expect report_of(margate, margate_blue, "Mon 11 Jan: 1, 4\nTue 12 Jan: 3, 2\n") == """
+    expect report_of(margate, edited, "Mon 11 Jan: 1, 4\nTue 12 Jan: 3, 2\n") == """
       Tue 12 Jan:
         Changed 2: EXT. ROOF - NIGHT (1 line starred)
         Omitted 3: INT. TICKET OFFICE - DAY
@@ -593,7 +509,7 @@ test "each day is told of its own scenes, in the summary's order" with scenarios
 test "a new scene can be scheduled once it has its letter" with scenarios {
   with_tool(() => {
     days = " Wed 9:30 : 3a 2,2\r\n\r\nTravel:\r\nThu: 3\r\nFri: 1,2\r\n"
-    expect report_of(margate, revision.mark(margate, margate_blue).text, days, "--again") == """
+    expect report_of(margate, revision.mark(margate, edited).text, days, "--again") == """
       Wed 9:30:
         Changed 2: EXT. ROOF - NIGHT (1 line starred)
         Added 3A: INT. ATTIC - NIGHT (2 lines starred)
@@ -612,7 +528,7 @@ test "a new scene can be scheduled once it has its letter" with scenarios {
 test "a day is told of earlier cuts and of moves, but not of answers" with scenarios {
   with_tool(() => {
     issued = margate.replace("INT. TICKET", ".OMITTED #2A#\n\nINT. TICKET") + ".OMITTED #5#\n\n"
-    draft = platform_two.at("4") + issued.replace(platform_two.at("4"), "")
+    draft = platform.at("4") + issued.replace(platform.at("4"), "")
     expect report_of(issued, draft, "Mon: 5, 2a\nTue: 2A, 4\n", "--match 1=4") == """
       Mon:
         Already omitted: 5, 2A
@@ -627,7 +543,7 @@ test "a day is told of earlier cuts and of moves, but not of answers" with scena
 
 test "a revision may affect no day" with scenarios {
   with_tool(() => {
-    draft = margate.replace("Morning", "Monday").replace(" and\nnobody", "\nand nobody")
+    draft = margate.replace("Morning", "Monday").replace("\nand nobody", " and\nnobody")
     expect report_of("Black.\n\n{margate}", "Black. A whistle.\n\n{draft}", "Mon: 1, 3, 4\n") == """
       No day is affected.
       On no day:
@@ -666,7 +582,7 @@ test "a day's cast is compared over all of its scenes" with scenarios {
 
 test "somebody who speaks elsewhere is in a scene whose action names them" with scenarios {
   with_tool(() => {
-    issued = margate + ash_attic.at("5")
+    issued = margate + attic.at("5")
     draft = issued
       .replace("JO\nThey're all at the station.\n\n", "")
       .replace("everywhere.", "everywhere. Jo's asleep.")
@@ -705,8 +621,6 @@ test "names are sorted by code point" with scenarios {
   })
 }
 
-const relocated = margate.replace("EXT. ROOF - NIGHT #2#", "EXT. PIER - DAY")
-
 test "a schedule that can't be read is refused before any question" with scenarios {
   with_tool(() => {
     expect refusal_of(margate, relocated, "--schedule days").contains("days: no such file")
@@ -723,7 +637,7 @@ test "a schedule that can't be read is refused before any question" with scenari
 test "a number that's on no scene is refused after the questions" with scenarios {
   with_tool(() => {
     write_file("days", "Mon 11 Jan: 1\nTue 12 Jan: 2-4\n")
-    expect refusal_of(margate, margate_blue, "--schedule days")
+    expect refusal_of(margate, edited, "--schedule days")
       == "revmark: line 2 of the schedule has \"2-4\", which is on no scene or omitted notice\n"
 
     write_file("days", "Mon: 2a\n")
@@ -740,20 +654,11 @@ test "a schedule isn't marked because it's also named as the draft" with scenari
   })
 }
 
-fn before_office(added: Str) -> Text { margate.replace(office.heading, added + office.heading) }
-
 // The attic's heading is on line 18.
-const one_added = before_office(ash_attic.plain())
-
-const dawn_pier = Sample { heading: "EXT. PIER - DAWN", body: "Waves break against rusted piles." }
-
-const ballroom = Sample {
-  heading: "INT. BALLROOM - EVENING",
-  body: "BANDLEADER\n~Take your partners, mind your feet\n~Every heartbreak keeps a beat",
-}
+const one_added = before_office(attic.plain())
 
 // Their headings are on lines 18, 22 and 27.
-const three_added = before_office(unnumbered([dawn_pier, ash_attic, ballroom]))
+const three_added = before_office(unnumbered([pier, attic, ballroom]))
 
 fn attic_summary(number: Str) -> Text {
   "REVISION 1 SUMMARY\nAdded {number}: INT. ATTIC - NIGHT (2 lines starred)\n"
@@ -801,7 +706,7 @@ test "other new scenes are lettered around the chosen ones" with scenarios {
     expect run_on(margate, three_added, "--number 22=2C") == CommandResult {
       stdout: """
         REVISION 1 SUMMARY
-        Added A2C: EXT. PIER - DAWN
+        Added A2C: EXT. PIER - DAY
         Added 2C: INT. ATTIC - NIGHT (2 lines starred)
         Added 2D: INT. BALLROOM - EVENING (3 lines starred)
         Confirmed by hand 2C: INT. ATTIC - NIGHT
@@ -816,13 +721,13 @@ test "other new scenes are lettered around the chosen ones" with scenarios {
 
 test "a number that's chosen out of order is passed over, even where it's typed" with scenarios {
   with_tool(() => {
-    draft = before_office(each(dawn_pier.plain(), dawn_pier.at("2A")))
-      .replace(roof.heading, ash_attic.plain() + roof.heading)
+    draft = before_office(each(pier.plain(), pier.at("2A")))
+      .replace(roof.heading, attic.plain() + roof.heading)
     expect run_on(margate, draft, "--number 12=2A -n") == CommandResult {
       stdout: """
         REVISION 1 SUMMARY
         Added 2A: INT. ATTIC - NIGHT (2 lines starred)
-        Added 2B: EXT. PIER - DAWN
+        Added 2B: EXT. PIER - DAY
         Confirmed by hand 2A: INT. ATTIC - NIGHT
 
         """,
@@ -865,7 +770,7 @@ test "a wrong --number is refused by name" with scenarios {
 test "a cut scene's number can't be chosen" with scenarios {
   with_tool(() => {
     (issued, draft, choice) = each(
-      (margate, margate_blue, "18=3"),
+      (margate, edited, "18=3"),
       (margate, margate, "18=3"),
       (margate + ".OMITTED #5a#\n", one_added + ".OMITTED #5a#\n", "18=5A"),
       (margate + ".OMITTED #5#\n", one_added, "18=5"),
@@ -885,7 +790,7 @@ test "an earlier run's number can be chosen only if its scene doesn't keep it" w
 
     traded = run_on(margate, marked, "--again --number 18=2C --number 27=2A")
     expect added_by(traded) == "2C 2B 2A"
-    deleted = marked.replace(dawn_pier.at("2A"), "")
+    deleted = marked.replace(pier.at("2A"), "")
     expect added_by(run_on(margate, deleted, "--again --number 18=2A")) == "2A 2C"
     cut = marked.replace(office.at("3"), "")
     expect added_by(run_on(margate, cut, "--again --match 27=3 --number 22=2C")) == "2A 2C"
@@ -920,8 +825,8 @@ const burglary = Sample { ..roof_by_day, body: "A burglar prises up the skylight
 
 test "an earlier answer doesn't go to another scene" with scenarios {
   with_tool(() => {
-    rest = [office, platform_two, dawn_pier]
-    issued = numbered([margate_kitchen, roof] + rest)
+    rest = [office, platform, pier]
+    issued = numbered([breakfast, roof] + rest)
     expect run_on(
       issued,
       issued.replace(roof.heading, roof_by_day.heading),
@@ -929,8 +834,7 @@ test "an earlier answer doesn't go to another scene" with scenarios {
     ).exit_code == 0
     marked = read_file("draft") else panic("the draft is there")
     draft = each(
-      numbered([margate_kitchen, burglary, roof_by_day] + rest)
-        + marked.split_text(dawn_pier.body)[1],
+      numbered([breakfast, burglary, roof_by_day] + rest) + marked.split_text(pier.body)[1],
       marked.replace(roof_by_day.at("2"), burglary.at("2") + roof.plain()),
     )
     expect offered(issued, draft, "--again") == "12=2 12=new 16=2 16=new"
@@ -950,11 +854,11 @@ test "a copied heading doesn't take a new scene's number" with scenarios {
   with_tool(() => {
     expect run_on(margate, one_added, "--number 18=2C").exit_code == 0
     marked = read_file("draft") else panic("the draft is there")
-    overtyped = marked.replace("{attic.heading} #", "{dawn_pier.at("2C")}{attic.heading} #")
+    overtyped = marked.replace("{attic.heading} #", "{pier.at("2C")}{attic.heading} #")
     expect run_on(margate, overtyped, "--again").stdout
-      == attic_summary("2C").replace("Added", "Added A2C: EXT. PIER - DAWN\nAdded")
+      == attic_summary("2C").replace("Added", "Added A2C: EXT. PIER - DAY\nAdded")
 
-    copied = overtyped.replace(dawn_pier.heading, attic.heading)
+    copied = overtyped.replace(pier.heading, attic.heading)
     expect refusal_of(margate, copied, "--again")
       == "revmark: lines 18 and 22 of the draft are new scenes with the number 2C; leave the number on only one, or choose with --number\n"
     for choice in ["22=2C", "18=2A"] {
@@ -968,11 +872,11 @@ test "a copied heading doesn't take a new scene's number" with scenarios {
 test "a heading or a lyric that's indented by a Unicode space isn't missed" with scenarios {
   with_tool(() => {
     space = each("\u{a0}", "\u{3000}")
-    draft = before_office("{space}~Pack up the teapot\n\n{space}{dawn_pier.plain()}")
+    draft = before_office("{space}~Pack up the teapot\n\n{space}{pier.plain()}")
     expect run_on(margate, draft).stdout
-      == "REVISION 1 SUMMARY\nChanged 2: EXT. ROOF - NIGHT (1 line starred)\nAdded 2A: EXT. PIER - DAWN\n"
+      == "REVISION 1 SUMMARY\nChanged 2: EXT. ROOF - NIGHT (1 line starred)\nAdded 2A: EXT. PIER - DAY\n"
     expect starred_lines() == ["{space}~Pack up the teapot"]
-    expect read_file("draft") is some(text) and text.contains("\n{space}{dawn_pier.at("2A")}")
+    expect read_file("draft") is some(text) and text.contains("\n{space}{pier.at("2A")}")
   })
 }
 
@@ -980,7 +884,7 @@ test "a cut last scene's notice goes above THE END, and the scene above is uncha
     with scenarios {
   with_tool(() => {
     ending = "FADE OUT.\n\n> THE END <\n"
-    standing = margate.replace(platform_two.at("4"), "")
+    standing = margate.replace(platform.at("4"), "")
     expect report_of(margate + ending, standing + ending, "Mon: 3\nTue: 4\n") == """
       Tue:
         Omitted 4: EXT. PLATFORM TWO - DAY
@@ -990,18 +894,18 @@ test "a cut last scene's notice goes above THE END, and the scene above is uncha
       """
     expect read_file("draft") is some(text)
       and text.starts_with("{standing}.OMITTED #4#\n\n{ending}")
-    expect run_on(margate + ending, margate + dawn_pier.plain() + ending).stdout
-      == "REVISION 1 SUMMARY\nAdded 4A: EXT. PIER - DAWN\n"
+    expect run_on(margate + ending, margate + pier.plain() + ending).stdout
+      == "REVISION 1 SUMMARY\nAdded 4A: EXT. PIER - DAY\n"
   })
 }
 
 test "a draft with no numbers gets them back, through a move and two new scenes" with scenarios {
   with_tool(() => {
-    draft = unnumbered([dawn_pier, margate_kitchen, office, platform_two, roof, ash_attic])
+    draft = unnumbered([pier, breakfast, office, platform, roof, attic])
     expect run_on(margate, draft, "--label 'Blue, 7 January'") == CommandResult {
       stdout: """
         REVISION 1 SUMMARY: Blue, 7 January
-        Added A1: EXT. PIER - DAWN
+        Added A1: EXT. PIER - DAY
         Moved 2: EXT. ROOF - NIGHT
         Added 2A: INT. ATTIC - NIGHT (2 lines starred)
 
@@ -1012,10 +916,9 @@ test "a draft with no numbers gets them back, through a move and two new scenes"
 
 test "a draft that was renumbered gets its issued numbers back" with scenarios {
   with_tool(() => {
-    expect run_on(margate, numbered([margate_kitchen, ash_attic, roof, office, platform_two]))
-      == CommandResult {
-        stdout: "REVISION 1 SUMMARY\nAdded 1A: INT. ATTIC - NIGHT (2 lines starred)\n",
-      }
+    expect run_on(margate, numbered([breakfast, attic, roof, office, platform])) == CommandResult {
+      stdout: "REVISION 1 SUMMARY\nAdded 1A: INT. ATTIC - NIGHT (2 lines starred)\n",
+    }
   })
 }
 
@@ -1043,14 +946,14 @@ test "an answer and a letter are recalled from a summary that was rewrapped" wit
     expect run_on(margate, retimed, "--match 12=2").exit_code == 0
     marked = read_file("draft") else panic("the draft is there")
     draft = marked
-      .replace("{ash_attic.heading} #", "{dawn_pier.plain()}{ash_attic.heading} #")
+      .replace("{attic.heading} #", "{pier.plain()}{attic.heading} #")
       .replace("\nAdded ", " Added\n")
       .replace("by hand", "by\nhand")
     outcome = run_on(margate, draft, "--again")
     expect outcome.exit_code == 0 and outcome.stdout == """
       REVISION 1 SUMMARY
       Changed 2: EXT. ROOF - DAWN (was EXT. ROOF - NIGHT)
-      Added A2A: EXT. PIER - DAWN
+      Added A2A: EXT. PIER - DAY
       Added 2A: INT. ATTIC - NIGHT (2 lines starred)
       Confirmed by hand 2: EXT. ROOF - DAWN
 
@@ -1060,7 +963,7 @@ test "an answer and a letter are recalled from a summary that was rewrapped" wit
 
 test "a lettered heading that's copied with its number is refused" with scenarios {
   with_tool(() => {
-    heading = "{ash_attic.heading} #2A#"
+    heading = "{attic.heading} #2A#"
     copied = revision.mark(margate, one_added).text
       .replace(heading, "{heading}\n\nA mouse crosses the beams.\n\n{heading}")
     expect refusal_of(margate, copied, "--again").contains("only one")
@@ -1070,8 +973,8 @@ test "a lettered heading that's copied with its number is refused" with scenario
 test "a scene that becomes the last keeps its FADE OUT, and gains no cast" with scenarios {
   with_tool(() => {
     ending = "FADE OUT.\n\n> Mara will return <\n"
-    issued = margate.replace(platform_two.heading, "FADE OUT.\n\n{platform_two.heading}") + ending
-    draft = margate.replace(platform_two.at("4"), ending)
+    issued = margate.replace(platform.heading, "FADE OUT.\n\n{platform.heading}") + ending
+    draft = margate.replace(platform.at("4"), ending)
     expect report_of(issued, draft, "Tue: 3\nWed: 4\n") == """
       Wed:
         Omitted 4: EXT. PLATFORM TWO - DAY
@@ -1085,7 +988,7 @@ test "a scene that becomes the last keeps its FADE OUT, and gains no cast" with 
 test "a scene in the boneyard is cut, and a note, a wrap or CR LF is no change" with scenarios {
   with_tool(() => {
     draft = margate
-      .replace(" and\nnobody", "\nand nobody")
+      .replace("\nand nobody", " and\nnobody")
       .replace("station.", "station[[or the pier?]].")
       .replace(office.at("3"), "/*\n{office.at("3")}*/\n\n")
       .replace("can't", "can")

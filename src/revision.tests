@@ -1,5 +1,7 @@
 import ./helpers { above_summary, refusal_of }
-import ./samples { Sample, barn, kitchen, numbered, roof, station, theatre, unnumbered, with_star }
+import ./samples {
+  Sample, barn, kitchen, numbered, pier, roof, station, theatre, unnumbered, with_star,
+}
 
 // Returns the marked draft as far as its summary.
 fn marked(issued: Str, draft: Str) -> Text { above_summary(mark(issued, draft).text) }
@@ -163,8 +165,6 @@ test "a question says how many more scenes it could be" {
   expect asked(numbered(List.filled(7, theatre)), theatre.plain())
     .contains("(100% alike)\n  --match 1=...  if it's another scene (2 more could be)\n")
 }
-
-const pier = Sample { heading: "EXT. PIER - DAY", body: "Establishing." }
 
 test "a cut scene's number doesn't go to a like scene in another place without asking" {
   body = each(pier.body, "", roof.body)
