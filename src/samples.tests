@@ -71,3 +71,9 @@ pub const relocated = margate.replace("{roof.heading} #2#", pier.heading)
 
 // One with this text on line 18.
 pub fn before_office(added: Str) -> Text { margate.replace(office.heading, added + office.heading) }
+
+// One in which scene 2 has other words, so that it's raised.
+pub const rewritten = margate.replace(roof.body, "JO\n~A different tune")
+
+// One with a new scene, whose heading is on line 18.
+pub const one_added = before_office(attic.plain())
