@@ -120,7 +120,7 @@ fn Company.new(heard: [Voice]) -> Company {
     spelled = words.split(spelling).flat_map(word => tokens(word)).map(token => folded(token))
     company.sizes.add(spelled.size)
     company.by_tokens.get_or_insert(spelled, []).push(name)
-    if not can_begin_with_capital(spelling) and is_in_unspaced_language(spelling) {
+    if not can_begin_with_capital(spelling) and words.is_in_unspaced_language(spelling) {
       company.found_anywhere.get_or_insert(spelled.join(""), []).push(name)
     }
   }
@@ -155,12 +155,6 @@ fn folded(token: Str) -> Text {
 fn can_begin_with_capital(name: Str) -> Bool {
   small = unicode.lower_char(name.char_list().first() else return false)
   unicode.title_char(small) != small
-}
-
-fn is_in_unspaced_language(name: Str) -> Bool {
-  name.char_list().any(c => {
-    unicode.script(c) is :han | :hiragana | :katakana | :thai | :lao | :khmer | :myanmar | :tibetan
-  })
 }
 
 fn Company.name_of(self, voice: Voice) -> Text {

@@ -1,6 +1,8 @@
 // Reads what stands straight above a lyric in the same way in both copies of a scene, since a line
 // break can make action look like a name or a parenthetical.
+import ./parentheticals
 import ./script { Line }
+import ./voices
 import ./words
 
 // `asides` has the positions of the lines that make up a parenthetical straight above a lyric.
@@ -40,14 +42,13 @@ fn find(lines: [Line]) -> List<LeadIn> {
 }
 
 fn LeadIn.new(lines: [Line]) -> LeadIn {
-  opening = lines.find_last_where(line => line.printed.starts_with("(")) else lines.size
-  aside = if lines[lines.size - 1].printed.ends_with(")") { opening } else { lines.size }
+  aside = parentheticals.start_of_last(lines) else lines.size
   LeadIn {
     wording: words_on(lines),
     lines: lines.map(line => line.position),
     aside: lines[aside..].map(line => line.position),
     sense: Sense {
-      speaker: if lines[0].kind == :cue { lines[0].speaker() } else { none },
+      speaker: if lines[0].kind == :cue { voices.label(lines[0]) } else { none },
       action_size: words_on(lines[..aside].filter(line => line.kind == :action)).size,
     },
   }

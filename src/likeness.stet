@@ -1,6 +1,7 @@
 // Measures how alike two scenes are, by location, speakers and wording.
 import ./script { Line, Scene }
 import ./versions { Versions }
+import ./voices
 import ./words
 
 pub type Percent = u8 where it <= 100
@@ -51,7 +52,7 @@ fn features(scene: Scene, body: [Line]) -> Features {
   // Wording is compared by pairs of words, since any two scenes have many single words in common.
   var speakers = Set<Text>(), wording = Set<Text>(), previous = ""
   for line in body {
-    if line.kind == :cue { speakers.add(line.speaker()) }
+    if line.kind == :cue { speakers.add(voices.label(line)) }
     if line.kind is not (:speech | :action) { continue }
     for word in words.split_loosely(line.printed) {
       wording.add("{previous} {word}")

@@ -1,4 +1,9 @@
-// Tells a speech's parentheticals from the words that are spoken or sung.
+// Tells parentheticals from the words around them, in two ways.
+//
+// `find` is strict, since a line that it takes for one can hide a scene heading below it. It only
+// looks at speech. `start_of_last` has to look at action too, which is how Fountain reads a
+// parenthetical after a gap in a song. It goes by the outer marks alone, so it takes
+// "(beat) Go. (sighs)" for one, and `find` doesn't.
 import ./script { Line }
 
 // Returns the positions of their lines. One may be wrapped, but it has to close within its speech,
@@ -15,6 +20,12 @@ pub fn find(lines: [Line]) -> Set<Int> {
   }
 
   found
+}
+
+// Returns the index of the line that opens a parenthetical, if these lines end in one.
+pub fn start_of_last(lines: [Line]) -> Size? {
+  if not (try lines.last()).printed.ends_with(")") { return none }
+  lines.find_last_where(line => line.printed.starts_with("("))
 }
 
 // Returns how many parentheses are open at the line's end, or none if it has anything outside them

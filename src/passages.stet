@@ -3,6 +3,7 @@ import diff
 import ./alignment { Start }
 import ./lead_ins { Reading }
 import ./script { Kind, Line }
+import ./voices
 import ./words
 
 pub data Word {
@@ -96,7 +97,7 @@ fn paragraphs(scene: Reading) -> List<List<Word>> {
     kind = if is_song and scene.asides.has(line.position) { Kind.speech } else { line.kind }
     (follows_action, follows_blank) = (kind == :action, false)
     if line.printed.starts_with(words.lyric_mark) { is_song = true }
-    if line.kind == :cue { speaker = line.speaker() }
+    if line.kind == :cue { speaker = voices.label(line) }
 
     var starts_line = true, has_tilde = false
     for text in words.split(line.printed) {

@@ -303,12 +303,3 @@ fn find_scenes(lines: [Line]) -> List<Scene> {
 
   scenes
 }
-
-// Returns the name in a cue, without an extension such as (V.O.) or the mark for dual dialogue.
-pub fn Line.speaker(self) -> Text {
-  require @kind == :cue
-
-  unicode.upper(
-    @printed.trim_prefix("@").cut('(').0.trim().trim_suffix("^").words().list().join(" ")
-  )
-}

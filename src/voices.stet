@@ -1,5 +1,19 @@
-// Reads who speaks or sings from the name above a speech, which several people may share.
+// Reads the name above a speech, in two ways.
+//
+// Stars and the summary go by its `label`, which stays as it's typed and may stand for several
+// people, as in "1 speech of JO & MARA cut". A day's cast needs the people themselves, so `read`
+// parts a shared name and drops what isn't part of anyone's, such as emphasis.
 import unicode
+import ./script { Line }
+
+// Returns the name in capitals, without an extension such as (V.O.) or the mark for dual dialogue.
+pub fn label(cue: Line) -> Text {
+  require cue.kind == :cue
+
+  unicode.upper(
+    cue.printed.trim_prefix("@").cut('(').0.trim().trim_suffix("^").words().list().join(" ")
+  )
+}
 
 // `name` is in capitals, with single spaces.
 pub data Voice { name: Text, is_voice_over: Bool }

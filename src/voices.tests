@@ -1,3 +1,5 @@
+import ./helpers { parsed }
+
 // A voice-over is shown in brackets.
 fn names_in(cue: Str) -> Text {
   read(cue).map(voice => if voice.is_voice_over { "[{voice.name}]" } else { voice.name }).join("+")
@@ -30,4 +32,9 @@ test "in a shared name, (V.O.) covers those before it" {
   expect names_in("JO & MARA (V.O.)") == "[JO]+[MARA]"
   expect names_in("MARA (V.O.)AND JO") == "[MARA]+JO"
   expect names_in("JO (O.S.) / MARA (V.O.)") == "JO+[MARA]"
+}
+
+test "a label keeps a shared name whole, and its emphasis" {
+  cue = "@**Jo**  & Mara (V.O.) ^"
+  expect label(parsed("{cue}\nGo.").lines[0]) == "**JO** & MARA" and names_in(cue) == "[JO]+[MARA]"
 }

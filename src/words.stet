@@ -47,6 +47,14 @@ fn is_unspaced(c: Char) -> Bool {
   Int(c) > 127 and unicode.script(c) is :thai | :lao | :khmer | :myanmar
 }
 
+// Could a name be joined to the words around it? This has more alphabets than `is_unspaced`, since
+// `split` tells Chinese and Japanese by their width, which takes in their punctuation but not
+// half-width kana. And it doesn't split Tibetan, which is a limit in README.md.
+pub fn is_in_unspaced_language(name: Str) -> Bool {
+  name.char_list()
+    .any(c => is_unspaced(c) or unicode.script(c) is :han | :hiragana | :katakana | :tibetan)
+}
+
 // Nobody says (CONT'D), and it comes and goes as a script is edited.
 fn without_continued(word: Str) -> Text {
   if not word.has('(') { return word }
@@ -77,3 +85,4 @@ expect split("MARA (CONT'D)   *") == ["MARA"]
 expect split("~La ~*") == ["~", "La", "~"]
 expect loose("“Don't!”") == "dont"
 expect split_loosely("Oh - ฉันรักเธอ!") == ["oh", loose("ฉันรักเธอ")]
+expect ["ﾏﾘ", "བཀྲ་ཤིས"].all(name => is_in_unspaced_language(name) and split(name).size == 1)
