@@ -6,7 +6,7 @@ import ./voices
 import ./words
 
 // `asides` has the positions of the lines that make up a parenthetical straight above a lyric.
-pub data Reading { lines: List<Line>, asides: Set<Int> }
+pub data SceneLines { lines: List<Line>, asides: Set<Int> }
 
 // The printed lines of a paragraph, above its first lyric. Lines are given by their positions.
 data LeadIn { wording: List<Text>, lines: List<Int>, aside: List<Int>, sense: Sense }
@@ -15,7 +15,7 @@ data LeadIn { wording: List<Text>, lines: List<Int>, aside: List<Int>, sense: Se
 data Sense { speaker: Text?, action_size: Int }
 
 // If both copies have a lead-in, but not always in the same sense, it's all action.
-pub fn read_both(issued: [Line], draft: [Line]) -> (Reading, Reading) {
+pub fn read_both(issued: [Line], draft: [Line]) -> (SceneLines, SceneLines) {
   (was, now) = (find(issued), find(draft))
   shared = wordings(was).intersection(wordings(now))
   var disputed = Set<List<Text>>()
@@ -56,16 +56,16 @@ fn LeadIn.new(lines: [Line]) -> LeadIn {
 
 fn words_on(lines: [Line]) -> List<Text> { lines.flat_map(line => words.split(line.printed)) }
 
-fn read(lines: [Line], found: [LeadIn], disputed: Set<List<Text>>) -> Reading {
+fn read(lines: [Line], found: [LeadIn], disputed: Set<List<Text>>) -> SceneLines {
   var action = Set<Int>(), asides = Set<Int>()
   for each in found {
     if disputed.has(each.wording) { action.extend(each.lines) } else { asides.extend(each.aside) }
   }
 
-  var reading = Reading { lines, asides }
-  for edit line in reading.lines {
+  var scene = SceneLines { lines, asides }
+  for edit line in scene.lines {
     if action.has(line.position) { line.kind = :action }
   }
 
-  reading
+  scene
 }

@@ -84,7 +84,7 @@ data Step { pair: Pair, previous: Size? }
 // Returns the pairs, in order, that score most. Of equal choices, it takes the earlier.
 fn best_pairs(was: [List<Word>], now: [List<Word>]) -> List<Pair> {
   issued = was.map(speech => Profile(speech))
-  places = rough_places(was, now) + [was.size]
+  places = speech_places(was, now) + [was.size]
 
   // best[n] pairs the first n issued speeches with those of the draft so far.
   var best: List<Chain> = [Chain { score: 0, last: none }], steps = List<Step>()
@@ -114,7 +114,7 @@ fn best_pairs(was: [List<Word>], now: [List<Word>]) -> List<Pair> {
 }
 
 // Returns the issued speech that a word diff has reached at the start of each of the draft's.
-fn rough_places(was: [List<Word>], now: [List<Word>]) -> List<Int> {
+fn speech_places(was: [List<Word>], now: [List<Word>]) -> List<Int> {
   word_places = alignment.rough_places(passages.diff_words(words_in(was), words_in(now)))
   var owners = List<Int>()
   for at, speech in was { owners.grow_by(speech.size, at) }

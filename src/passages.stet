@@ -1,7 +1,7 @@
 // Reads a scene's lines as paragraphs of words, each of which knows its speaker, verse and line.
 import diff
 import ./alignment { Start }
-import ./lead_ins { Reading }
+import ./lead_ins { SceneLines }
 import ./script { Kind, Line }
 import ./voices
 import ./words
@@ -73,7 +73,7 @@ fn place_action(edit scene: List<List<Word>>, other_action: Set<List<Text>>) {
 pub fn Word.interrupts_song(self) -> Bool { @kind == :action and @verse > 1 }
 
 // A song is one paragraph, even with blank lines or action between its lyrics.
-fn paragraphs(scene: Reading) -> List<List<Word>> {
+fn paragraphs(scene: SceneLines) -> List<List<Word>> {
   lines = scene.lines
   var done = List<List<Word>>(), current = List<Word>(), speaker = "", verse = 0, index = 0
   var follows_tilde = false, is_song = false, follows_action = false, follows_blank = false

@@ -12,9 +12,9 @@ const max_candidates_shown = 5
 
 // Reads 120=24 or 120=new.
 pub fn parse_answer(text: Str) -> Answer? {
-  (line, some(choice)) = text.cut('=') else return none
-  if choice.is_empty() { return none }
-  number = choice.upper_ascii()
+  (line, some(typed)) = text.cut('=') else return none
+  if typed.is_empty() { return none }
+  number = typed.upper_ascii()
   Answer { line: try line.to_int(), number: if number == "NEW" { none } else { number } }
 }
 
@@ -59,34 +59,34 @@ pub fn describe(questions: [Question]) -> Text {
   ]
   for question in questions {
     lines.push("")
-    lines.append(choices(question))
+    lines.append(describe_one(question))
   }
 
   lines.append(["", "Run the same command again, adding one --match for each."])
   lines.map(line => printf.replace_control_chars(line)).join("\n")
 }
 
-fn choices(question: Question) -> List<Text> {
+fn describe_one(question: Question) -> List<Text> {
   scene = question.scene
   tag = scene.number.map(number => " #{number}#") else ""
   var lines: List<Text> = ["Line {scene.position}: {scene.heading}{tag}"]
   for candidate in question.candidates.first_items(max_candidates_shown) {
     number = candidate.scene.number else panic("every issued scene has a number")
     lines.push(
-      choice(scene.position, number, "{candidate.scene.heading} ({candidate.score}% alike)")
+      offer(scene.position, number, "{candidate.scene.heading} ({candidate.score}% alike)")
     )
   }
 
   hidden = question.candidates.size - max_candidates_shown
   if hidden > 0 {
-    lines.push(choice(scene.position, "...", "another scene ({hidden} more could be)"))
+    lines.push(offer(scene.position, "...", "another scene ({hidden} more could be)"))
   }
 
-  lines.push(choice(scene.position, "new", "a new scene"))
+  lines.push(offer(scene.position, "new", "a new scene"))
   lines
 }
 
-fn choice(line: Int, answer: Str, meaning: Str) -> Text {
+fn offer(line: Int, answer: Str, meaning: Str) -> Text {
   "  --match {line}={answer.pad_end(4)} if it's {meaning}"
 }
 
