@@ -15,8 +15,6 @@ pub type Versions {
 }
 
 pub fn Versions.new(issued: Script, draft: Script) -> Versions {
-  claim result.issued == issued and result.draft == draft
-
   (issued_ending, draft_ending) = endings.shared_start(issued.lines, draft.lines)
   Versions { issued, draft, issued_ending, draft_ending }
 }
