@@ -82,9 +82,14 @@ fn Doubts.has_unconfirmed_heading(self, now: Size) -> Bool {
 // A copy that's pasted with its number may be more like the issued scene than the edited original
 // is.
 fn Doubts.shared_numbers(self) -> Disputes {
-  var disputes: Disputes = Map()
-  for was in 0..@clues.issued.size {
-    rivals = @lookalikes(was).filter(now => @clues.has_same_number(now, was))
+  var carriers = Map<Text, List<Size>>(), disputes: Disputes = Map()
+  for now, scene in @clues.draft {
+    if scene.number is some(number) { carriers.get_or_insert(number, []).push(now) }
+  }
+
+  for was, scene in @clues.issued {
+    sharing = carriers.get(scene.number else continue) else continue
+    rivals = sharing.filter(now => @is_lookalike(now, was))
     if rivals.size <= 1 or @answers.has(:same_as(was)) { continue }
     for rival in rivals { disputes.get_or_insert(rival, []).push(was) }
   }
@@ -97,8 +102,13 @@ fn Doubts.doubtful_recalls(self) -> Disputes {
   var disputes: Disputes = Map()
   for now in @previous.recalled {
     some(:same_as(was)) = @answers[now] else continue
-    others =
-      @lookalikes(was).filter(other => @decisions[other] is none and not @previous.added.has(other))
+    var others = List<Size>()
+    for other, decision in @decisions {
+      if decision is none and @is_lookalike(other, was) and not @previous.added.has(other) {
+        others.push(other)
+      }
+    }
+
     if others.is_empty() { continue }
     for rival in [now] + others { disputes.get_or_insert(rival, []).push(was) }
   }
@@ -106,12 +116,7 @@ fn Doubts.doubtful_recalls(self) -> Disputes {
   disputes
 }
 
-// Returns the unanswered scenes that resemble an issued one.
-fn Doubts.lookalikes(self, was: Size) -> List<Size> {
-  var found = List<Size>()
-  for now, answer in @answers {
-    if answer is none and @clues.resembles(now, was) { found.push(now) }
-  }
-
-  found
+// Is it an unanswered scene that resembles the issued one?
+fn Doubts.is_lookalike(self, now: Size, was: Size) -> Bool {
+  @answers[now] is none and @clues.resembles(now, was)
 }
