@@ -11,7 +11,7 @@ come down for it.
 JO
 They're all at the station.
 
-EXT. BOARDING HOUSE ROOF - NIGHT #24#
+EXT. BOARDING HOUSE ROOF - DAWN
 
 Jo climbs out between the chimneys.
 
