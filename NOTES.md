@@ -111,7 +111,7 @@ Their only exceptions are the limits in README.md.
 - All of a new scene's speeches are starred. A scene that only moved gets no stars.
 - Of a character's speeches, the one most like the issued one is the reworded one, or else the first. If the
   same characters still speak in the same order, each speech is taken as reworded in its place, unless that
-  needs more stars.
+  needs more stars. One that's reworded and also moves past any unchanged paragraph is new.
 - When a speech is split, the second name is starred, but not the words that stand, provided that the piece has
   most of a line of them, or they're half of the piece.
 - Where a speech's edit can be read in several ways, the reading with the fewest stars is taken, and then the one
